@@ -1,0 +1,46 @@
+// The square grid that the round dish is drawn on.
+
+pub const width = 19
+pub const area = width * width
+
+// Spots are numbered along each row, from the top left.
+pub type Spot = Int where 0 <= it < area
+
+pub const center: Spot = area / 2
+
+pub type Direction = up | down | left | right
+
+pub fn column_of(spot: Spot) -> Int { spot % width }
+
+pub fn row_of(spot: Spot) -> Int { spot / width }
+
+pub fn spot_at(column: Int, row: Int) -> Spot? {
+  if 0 <= column < width and 0 <= row < width { row * width + column } else { none }
+}
+
+// Returns none at the edge of the grid.
+pub fn neighbor(spot: Spot, direction: Direction) -> Spot? {
+  match direction {
+    :up => if spot >= width { spot - width } else { none }
+    :down => if spot < area - width { spot + width } else { none }
+    :left => if column_of(spot) > 0 { spot - 1 } else { none }
+    :right => if column_of(spot) < width - 1 { spot + 1 } else { none }
+  }
+}
+
+// The number of steps from one spot to another, if nothing is in the way.
+pub fn steps_between(a: Spot, b: Spot) -> Int {
+  (column_of(a) - column_of(b)).abs() + (row_of(a) - row_of(b)).abs()
+}
+
+test "a spot's neighbors are the spots one step away" {
+  for spot in 0..area {
+    neighbors = Direction.all.filter_map(direction => neighbor(spot, direction))
+    for other in 0..area {
+      expect neighbors.has(other) == (steps_between(spot, other) == 1)
+    }
+  }
+}
+
+expect spot_at(9, 9) == center
+expect spot_at(19, 0) is none and spot_at(0, -1) is none
