@@ -1,0 +1,131 @@
+// What's in the dish, and what growing, salting and starving do to it. Turns are in game.stet.
+import ./grid { Direction, Spot, area, center, column_of, neighbor, row_of }
+import ./routes { Region }
+
+pub const tubes_per_mold = 32
+
+// A tube withers when it has gone unfed for this many turns in a row.
+pub const turns_to_wither = 3
+
+pub type Mold = player | computer
+
+pub fn Mold.rival(self) -> Mold {
+  if self is :player { :computer } else { :player }
+}
+
+pub type Food = Int where 1 <= it <= 5
+
+// The number of turns in a row that a tube has gone unfed.
+pub type Hunger = Int where 0 <= it < turns_to_wither
+
+pub type Cell = glass | agar | salt | tube(Mold, Hunger) | flake(Food, Mold?)
+
+pub fn Cell.owner(self) -> Mold? {
+  match self {
+    :tube(mold, _) => mold
+    :flake(_, owner) => owner
+    :glass | :agar | :salt => none
+  }
+}
+
+pub fn Cell.is_tube_of(self, mold: Mold) -> Bool { self is :tube(owner, _) and owner == mold }
+
+pub fn Cell.is_flake_of(self, mold: Mold) -> Bool { self is :flake(_, owner) and owner == mold }
+
+pub type Dish { pub readonly cells: [Cell; area], supplies: [Size; 2] }
+  // No mold ever gains or loses a tube.
+  claim @cells.count(cell => cell.is_tube_of(:player)) + @supplies[0] == tubes_per_mold
+  claim @cells.count(cell => cell.is_tube_of(:computer)) + @supplies[1] == tubes_per_mold
+
+// A round dish of bare agar.
+pub fn Dish.new() -> Dish {
+  var cells: [Cell; area] = [:glass; area]
+  for spot in 0..area {
+    if is_inside_rim(spot) { cells[spot] = :agar }
+  }
+
+  Dish { cells, supplies: [tubes_per_mold; 2] }
+}
+
+fn is_inside_rim(spot: Spot) -> Bool {
+  across = column_of(spot) - column_of(center)
+  down = row_of(spot) - row_of(center)
+  radius = row_of(center)
+  across * across + down * down <= radius * (radius + 1)
+}
+
+// The number of tubes that the mold has left to lay.
+pub fn Dish.supply(self, mold: Mold) -> Size { @supplies[Int(mold)] }
+
+// Whether a tube or a flake of the mold is next to the spot.
+pub fn Dish.is_beside(self, mold: Mold, spot: Spot) -> Bool {
+  Direction.all.any(way => neighbor(spot, way) is some(next) and @cells[next].owner() == mold)
+}
+
+// Whether the spot has a flake that's free, or whose owner has let go of it.
+pub fn Dish.is_flake_open_to(self, mold: Mold, spot: Spot) -> Bool {
+  :flake(_, holder) = @cells[spot] else return false
+  owner = holder else return true
+  owner != mold and not @is_beside(owner, spot)
+}
+
+pub fn Dish.can_salt(self, spot: Spot) -> Bool { @cells[spot] is :agar | :tube(_, _) }
+
+pub fn Dish.add_flake(edit self, spot: Spot, food: Food) {
+  require @cells[spot] is :agar
+
+  @cells[spot] = :flake(food, none)
+}
+
+pub fn Dish.take_flake(edit self, mold: Mold, spot: Spot) {
+  :flake(food, _) = @cells[spot] else panic("there's no flake to take")
+  @cells[spot] = :flake(food, mold)
+}
+
+pub fn Dish.lay_tube(edit self, mold: Mold, spot: Spot) {
+  require @cells[spot] is :agar and @supply(mold) > 0
+
+  @cells[spot] = :tube(mold, 0)
+  @supplies[Int(mold)] -= 1
+}
+
+pub fn Dish.drop_salt(edit self, spot: Spot) {
+  require @can_salt(spot)
+
+  if @cells[spot] is :tube(mold, _) { @supplies[Int(mold)] += 1 }
+  @cells[spot] = :salt
+}
+
+// The mold's tubes and flakes.
+pub fn Dish.body(self, mold: Mold) -> Region {
+  var body: Region = [false; area]
+  for spot in 0..area { body[spot] = @cells[spot].owner() == mold }
+  body
+}
+
+pub fn Dish.flakes(self, mold: Mold) -> List<Spot> {
+  var flakes = List<Spot>()
+  for spot in 0..area {
+    if @cells[spot].is_flake_of(mold) { flakes.push(spot) }
+  }
+
+  flakes
+}
+
+pub fn Dish.fed_region(self, mold: Mold) -> Region { routes.fed_region(@body(mold), @flakes(mold)) }
+
+// Starves both molds at once. What's fed is settled for both before any tube withers.
+pub fn Dish.starve(edit self) {
+  fed = [@fed_region(:player), @fed_region(:computer)]
+  for spot in 0..area {
+    :tube(mold, hunger) = @cells[spot] else continue
+    if fed[Int(mold)][spot] {
+      @cells[spot] = :tube(mold, 0)
+    } else if hunger + 1 < turns_to_wither {
+      @cells[spot] = :tube(mold, hunger + 1)
+    } else {
+      @cells[spot] = :agar
+      @supplies[Int(mold)] += 1
+    }
+  }
+}
