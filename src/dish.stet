@@ -28,6 +28,10 @@ pub fn Cell.owner(self) -> Mold? {
   }
 }
 
+pub fn Cell.food(self) -> Int {
+  if self is :flake(food, _) { food } else { 0 }
+}
+
 pub fn Cell.is_tube_of(self, mold: Mold) -> Bool { self is :tube(owner, _) and owner == mold }
 
 pub fn Cell.is_flake_of(self, mold: Mold) -> Bool { self is :flake(_, owner) and owner == mold }
