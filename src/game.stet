@@ -1,0 +1,115 @@
+// Turns, and what a mold may do in one. The player moves, then the computer, and then both starve.
+import ./dish { Dish, Mold }
+import ./grid { Spot }
+import ./score { connected_food }
+
+pub const turns_per_game = 18
+pub const steps_per_move = 3
+pub const grains_per_mold = 3
+
+// Salt does nothing after this turn, so that there's time to repair any cut.
+pub const last_salt_turn = turns_per_game - 3
+
+// A move is up to `steps_per_move` of `grow`, or one `salt`.
+pub type Action = grow(Spot) | salt(Spot)
+
+pub table Refusal | message: Str {
+  game_over       | "The dish has dried out."
+  move_used_up    | "Your move is used up."
+  occupied        | "There's no room to grow there."
+  flake_held      | "That flake is already held."
+  out_of_reach    | "That isn't beside your mold."
+  out_of_tubes    | "You're out of tubes. A shortcut would starve some back to you."
+  already_growing | "Salt takes a whole move."
+  out_of_salt     | "You're out of salt."
+  too_dry         | "The dish is too dry for salt."
+  cannot_salt     | "Salt only goes on bare agar or a tube."
+}
+
+pub type Outcome = win(Mold) | draw
+
+pub type Game {
+  pub readonly dish: Dish,
+  pub readonly turns_played: Size = 0,
+  pub readonly mover: Mold = :player,
+  pub readonly steps_left: Size = steps_per_move,
+  grains: [Size; 2] = [grains_per_mold; 2],
+}
+
+pub fn Game.new(take dish: Dish) -> Game { Game { dish } }
+
+pub fn Game.is_over(self) -> Bool { @turns_played >= turns_per_game }
+
+pub fn Game.is_too_dry_for_salt(self) -> Bool { @turns_played >= last_salt_turn }
+
+pub fn Game.grains_left(self, mold: Mold) -> Size { @grains[Int(mold)] }
+
+// Returns why the mold whose move it is can't do this, or none if it can.
+pub fn Game.refusal(self, action: Action) -> Refusal? {
+  if @is_over() { return :game_over }
+  if @steps_left == 0 { return :move_used_up }
+
+  match action {
+    :grow(spot) => @growth_refusal(spot)
+    :salt(spot) => @salt_refusal(spot)
+  }
+}
+
+fn Game.growth_refusal(self, spot: Spot) -> Refusal? {
+  match @dish.cells[spot] {
+    :agar => if @dish.supply(@mover) == 0 { return :out_of_tubes }
+    :flake(_, _) => if not @dish.is_flake_open_to(@mover, spot) { return :flake_held }
+    :glass | :salt | :tube(_, _) => return :occupied
+  }
+
+  if @dish.is_beside(@mover, spot) { none } else { :out_of_reach }
+}
+
+fn Game.salt_refusal(self, spot: Spot) -> Refusal? {
+  if @grains_left(@mover) == 0 { return :out_of_salt }
+  if @is_too_dry_for_salt() { return :too_dry }
+  if @steps_left < steps_per_move { return :already_growing }
+  if @dish.can_salt(spot) { none } else { :cannot_salt }
+}
+
+pub fn Game.act(edit self, action: Action) {
+  if @refusal(action) is some(reason) { fail reason }
+
+  match action {
+    :grow(spot) => {
+      if @dish.cells[spot] is :agar {
+        @dish.lay_tube(@mover, spot)
+      } else {
+        @dish.take_flake(@mover, spot)
+      }
+
+      @steps_left -= 1
+    }
+    :salt(spot) => {
+      @dish.drop_salt(spot)
+      @grains[Int(@mover)] -= 1
+      @steps_left = 0
+    }
+  }
+}
+
+// A mold may end its move early, or without doing anything.
+pub fn Game.end_move(edit self) {
+  require not @is_over()
+
+  if @mover is :computer {
+    @dish.starve()
+    @turns_played += 1
+  }
+
+  @mover = @mover.rival()
+  @steps_left = steps_per_move
+}
+
+// Returns none until the dish has dried out.
+pub fn Game.outcome(self) -> Outcome? {
+  if not @is_over() { return none }
+
+  lead = connected_food(@dish, :player) - connected_food(@dish, :computer)
+  if lead > 0 { :win(:player) } else if lead < 0 { :win(:computer) } else { :draw }
+}

@@ -1,0 +1,126 @@
+import ./grid { area }
+import ./pictures { at, dish_of, picture_of }
+
+fn game_of(picture: [Str]) -> Game { Game.new(dish_of(picture)) }
+
+fn Game.pass_turns(edit self, turns: Int) {
+  for _ in 0..2 * turns { @end_move() }
+}
+
+test "a move is three steps, and a step onto a flake uses no tube" {
+  var game = game_of(["P..2."])
+  for column in 1..=3 { game.act(:grow(at(column, 0))) }
+  expect picture_of(game.dish, 5, 1) == ["PppP."] and game.dish.supply(:player) == 30
+  expect game.act(:grow(at(4, 0))) fails :move_used_up
+}
+
+test "a mold grows only from its own body, onto agar or an open flake" {
+  var game = game_of(["*Pc.", ".p..", ".Cc."])
+  expect game.act(:grow(at(0, 0))) fails :occupied
+  expect game.act(:grow(at(2, 0))) fails :occupied
+  expect game.act(:grow(at(1, 1))) fails :occupied
+  expect game.act(:grow(0)) fails :occupied
+  expect game.act(:grow(at(1, 0))) fails :flake_held
+  expect game.act(:grow(at(1, 2))) fails :flake_held
+  expect game.act(:grow(at(3, 0))) fails :out_of_reach
+  expect game.act(:grow(at(0, 2))) fails :out_of_reach
+}
+
+test "a flake that salt has cut off can be taken" {
+  var game = game_of(["PpCcC"])
+  game.act(:salt(at(3, 0)))
+  game.pass_turns(1)
+  game.act(:grow(at(2, 0)))
+  expect picture_of(game.dish, 5, 1) == ["PpP*C"]
+}
+
+test "with no tubes left, a mold can still take a flake" {
+  var game = game_of(["Ppppppppp2", "pppppppp..", "pppppppp..", "pppppppp.."])
+  expect game.act(:grow(at(8, 1))) fails :out_of_tubes
+  game.act(:grow(at(9, 0)))
+}
+
+test "salt takes a whole move, and can't go on a flake, salt or the glass" {
+  var game = game_of(["P.*2."])
+  expect game.act(:salt(each(at(0, 0), at(2, 0), at(3, 0), 0))) fails :cannot_salt
+
+  game.act(:grow(at(1, 0)))
+  expect game.act(:salt(at(4, 0))) fails :already_growing
+
+  game.pass_turns(1)
+  game.act(:salt(at(4, 0)))
+  expect game.act(:grow(at(0, 1))) fails :move_used_up
+}
+
+test "each mold has three grains of salt" {
+  var game = game_of([])
+  for column in 0..3 {
+    game.act(:salt(at(column, 0)))
+    game.pass_turns(1)
+  }
+
+  expect game.act(:salt(at(3, 0))) fails :out_of_salt and game.grains_left(:computer) == 3
+}
+
+test "the last three turns are too dry for salt" {
+  var game = game_of([])
+  game.pass_turns(14)
+  game.act(:salt(at(0, 0)))
+  game.pass_turns(1)
+  expect game.act(:salt(at(1, 0))) fails :too_dry
+}
+
+test "nothing starves until both molds have moved" {
+  var game = game_of(["Pp.cC"])
+  game.end_move()
+  expect game.dish == dish_of(["Pp.cC"]) and game.mover == :computer
+
+  game.end_move()
+  expect game.dish.cells[at(1, 0)] == :tube(:player, 1)
+  expect game.dish.cells[at(3, 0)] == :tube(:computer, 1)
+}
+
+test "a mold can just reach a flake nine steps away" {
+  var game = game_of(["P........1"])
+  for column in 1..=9 {
+    game.act(:grow(at(column, 0)))
+    if column % 3 == 0 { game.pass_turns(1) }
+  }
+
+  game.pass_turns(5)
+  expect picture_of(game.dish, 10, 1) == ["PppppppppP"]
+}
+
+test "after 18 turns, the mold with more food connected wins" {
+  (picture, outcome) = each(
+    ("PpPpP.CcC", Outcome.win(:player)),
+    ("PpP.CcCcC", Outcome.win(:computer)),
+    ("PpP.P.CcC", Outcome.draw),
+  )
+  var game = game_of([picture])
+  game.pass_turns(17)
+  expect game.outcome() is none
+
+  game.pass_turns(1)
+  expect game.outcome() == outcome
+  expect game.act(:grow(at(0, 1))) fails :game_over
+}
+
+type Step = Int where 0 <= it < 6
+type Input = grow(Step, Step) | salt(Step, Step) | end_move
+
+test "whatever is tried, no tube is lost and a refusal changes nothing" (inputs: List<Input>) {
+  var game = game_of(["PppP.2", "p..p..", "pppp.1", "3.cccc", "..c..c", "1.CccC"])
+  for input in inputs {
+    before = game
+    match input {
+      :end_move => if not game.is_over() { game.end_move() }
+      :grow(column, row) => game.act(:grow(at(column, row))) catch _ { expect game == before }
+      :salt(column, row) => game.act(:salt(at(column, row))) catch _ { expect game == before }
+    }
+
+    for mold in Mold.all {
+      expect game.dish.cells.count(cell => cell.is_tube_of(mold)) + game.dish.supply(mold) == 32
+    }
+  }
+}
