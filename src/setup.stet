@@ -1,0 +1,76 @@
+// Lays out a dish from its number. The computer's half is the player's, turned around.
+import random { Rng }
+import ./dish { Dish, Food, Mold }
+import ./grid { Spot, area, center, spot_at, steps_between }
+
+const scattered_pairs = 9
+const flake_spacing = 3
+
+// Each mold starts as two flakes (O) with a long way round between them, so that there's a shortcut
+// to find from the first turn.
+const starting_bodies: [[Str; 7]; 4] = [
+  ["......", ".O###.", "....##", ".....#", "....##", ".O###.", "......"],
+  ["..###.", ".##.#.", ".O..##", ".....#", "....##", "..O##.", "......"],
+  ["......", "..O##.", "....#.", "....##", ".O...#", ".##.##", "..###."],
+  ["..O##.", "....##", ".....#", ".O..##", ".#..#.", ".####.", "......"],
+]
+
+pub fn numbered_dish(number: u32) -> Dish {
+  var rng = random.new(number), dish = Dish.new()
+  add_molds(edit dish, starting_bodies[rng.below(starting_bodies.size)])
+  dish.add_flake(center, 5)
+  scatter_flakes(edit dish, edit rng)
+  dish
+}
+
+fn opposite(spot: Spot) -> Spot { area - 1 - spot }
+
+fn add_molds(edit dish: Dish, body: [Str]) {
+  for row, line in body {
+    for column, mark in line.bytes {
+      spot = spot_at(column, row + 6) else panic("a starting body fits in the grid")
+      add_part(edit dish, :player, spot, mark)
+      add_part(edit dish, :computer, opposite(spot), mark)
+    }
+  }
+}
+
+fn add_part(edit dish: Dish, mold: Mold, spot: Spot, mark: u8) {
+  if mark == '#' { dish.lay_tube(mold, spot) }
+  if mark == 'O' {
+    dish.add_flake(spot, 1)
+    dish.take_flake(mold, spot)
+  }
+}
+
+fn scatter_flakes(edit dish: Dish, edit rng: Rng) {
+  var spots: List<Spot> = List.filled_by(center, spot => spot), pairs = 0
+  rng.shuffle(edit spots)
+  for spot in spots {
+    if pairs == scattered_pairs { return }
+    if not has_room_for_flake(dish, spot) { continue }
+
+    food = random_food(edit rng, spot)
+    dish.add_flake(spot, food)
+    dish.add_flake(opposite(spot), food)
+    pairs += 1
+  }
+}
+
+fn has_room_for_flake(dish: Dish, spot: Spot) -> Bool {
+  if dish.cells[spot] is not :agar { return false }
+
+  for other, cell in dish.cells {
+    steps = steps_between(spot, other)
+    if cell is :flake(_, _) and steps < flake_spacing { return false }
+    if cell is :tube(_, _) and steps <= 1 { return false }
+  }
+
+  true
+}
+
+// Flakes are richer along the middle of the dish, where both molds can get to them.
+fn random_food(edit rng: Rng, spot: Spot) -> Food {
+  is_contested = (grid.column_of(spot) - grid.column_of(center)).abs() <= 3
+  if is_contested { rng.between(2, 4) } else { rng.between(1, 3) }
+}

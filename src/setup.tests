@@ -1,0 +1,27 @@
+import ./dish { Cell }
+import ./score { connected_food }
+
+fn with_sides_swapped(cell: Cell) -> Cell {
+  match cell {
+    :tube(mold, hunger) => :tube(mold.rival(), hunger)
+    :flake(food, some(mold)) => :flake(food, mold.rival())
+    else => cell
+  }
+}
+
+test "a dish is the same for both molds" (number: u32) {
+  dish = numbered_dish(number)
+  for spot, cell in dish.cells { expect dish.cells[360 - spot] == with_sides_swapped(cell) }
+}
+
+test "each mold starts joined up and fully fed, with 19 flakes to go for" (number: u32) {
+  dish = numbered_dish(number)
+  var starved = copy dish
+  starved.starve()
+  expect starved == dish and connected_food(dish, :player) == 2
+  expect dish.cells.count(cell => cell is :flake(_, none)) == 19
+}
+
+test "a dish's number decides its layout" {
+  expect numbered_dish(7) == numbered_dish(7) and numbered_dish(7) != numbered_dish(8)
+}
