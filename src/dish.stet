@@ -107,14 +107,16 @@ pub fn Dish.body(self, mold: Mold) -> Region {
   body
 }
 
-pub fn Dish.flakes(self, mold: Mold) -> List<Spot> {
-  var flakes = List<Spot>()
+pub fn Dish.spots_where(self, is_wanted: fn(Cell) -> Bool) -> List<Spot> {
+  var spots = List<Spot>()
   for spot in 0..area {
-    if @cells[spot].is_flake_of(mold) { flakes.push(spot) }
+    if is_wanted(@cells[spot]) { spots.push(spot) }
   }
 
-  flakes
+  spots
 }
+
+pub fn Dish.flakes(self, mold: Mold) -> List<Spot> { @spots_where(cell => cell.is_flake_of(mold)) }
 
 pub fn Dish.fed_region(self, mold: Mold) -> Region { routes.fed_region(@body(mold), @flakes(mold)) }
 
