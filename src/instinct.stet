@@ -1,0 +1,51 @@
+// A quick, greedy way to play: always grow toward the most food for each step.
+import ./dish { turns_to_wither }
+import ./game { Action, Game, steps_per_move, turns_per_game }
+import ./grid { Spot }
+import ./score
+import ./trails { Trails }
+
+pub data Goal { trail: List<Spot>, food: Int }
+
+// The food that the mover could add to its richest network: open flakes, and parts of itself that
+// have been cut off.
+pub fn goals(game: Game) -> List<Goal> {
+  networks = score.networks(game.dish, game.mover)
+  richest = networks.max_by(network => network.food) else return []
+  trails = Trails.new(game.dish, game.mover, richest.flakes)
+
+  var prizes = networks.map(network => (network.flakes[0], network.food))
+  for spot in game.dish.spots_where(cell => cell is :flake(_, _)) {
+    if game.dish.is_flake_open_to(game.mover, spot) {
+      prizes.push((spot, game.dish.cells[spot].food()))
+    }
+  }
+
+  prizes.filter_map(((spot, food)) => {
+    trail = try trails.to(spot)
+    if can_finish(game, trail) { Goal { trail, food } } else { none }
+  })
+}
+
+// Whether there are enough tubes, and enough time before the trail withers or the dish dries out.
+fn can_finish(game: Game, trail: [Spot]) -> Bool {
+  turns = min(turns_to_wither, turns_per_game - game.turns_played)
+  steps = game.steps_left + (turns - 1) * steps_per_move
+  tubes = trail.count(spot => game.dish.cells[spot] is :agar)
+  1 <= trail.size <= steps and tubes <= game.dish.supply(game.mover)
+}
+
+// Spends what's left of the move, and returns what it did.
+pub fn use_up_move(edit game: Game) -> List<Action> {
+  var actions = List<Action>()
+  while game.steps_left > 0 {
+    options = goals(game)
+    best = options.max_by(goal => F64(goal.food) / F64(goal.trail.size)) else break
+    for spot in best.trail.first_items(game.steps_left) {
+      game.act(:grow(spot)) catch reason { panic("a goal's trail was refused: {reason}") }
+      actions.push(:grow(spot))
+    }
+  }
+
+  actions
+}

@@ -1,0 +1,28 @@
+import ./pictures { dish_of, picture_of }
+
+fn after_move(picture: [Str], turns_passed: Int = 0) -> List<Text> {
+  var game = Game.new(dish_of(picture))
+  for _ in 0..2 * turns_passed { game.end_move() }
+  _ = use_up_move(edit game)
+  picture_of(game.dish, picture[0].size, picture.size)
+}
+
+test "it goes for the most food for each step" {
+  expect after_move(["1.P..4"]) == ["1.PppP"]
+  expect after_move(["3.P...4"]) == ["PpPp..4"]
+}
+
+test "it repairs a cut" {
+  expect after_move(["...*.", "PpP*P", "....."]) == ["...*.", "PpP*P", "..ppp"]
+}
+
+test "it doesn't start a trail that would wither before it's finished" {
+  expect after_move(["P........5"]) == ["Pppp.....5"]
+  expect after_move(["P.........5"]) == ["P.........5"]
+}
+
+test "in the last turn, it takes what it can reach" {
+  expect after_move(["1..P...5"], turns_passed: 17) == ["PppP...5"]
+}
+
+test "a mold with nothing left does nothing" { expect after_move(["C.2"]) == ["C.2"] }
