@@ -2,7 +2,7 @@
 import ./grid { Direction, Spot, area, center, column_of, neighbor, row_of }
 import ./routes { Region }
 
-pub const tubes_per_mold = 32
+pub const tubes_per_mold = 24
 
 // A tube withers when it has gone unfed for this many turns in a row.
 pub const turns_to_wither = 3

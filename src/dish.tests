@@ -7,18 +7,18 @@ fn Dish.starve_for(edit self, turns: Int) {
 test "the dish is round" {
   dish = Dish.new()
   expect dish.cells[0] == :glass and dish.cells[9] == :agar and dish.cells[center] == :agar
-  expect dish.supply(:player) == 32 and dish.supply(:computer) == 32
+  expect dish.supply(:player) == 24 and dish.supply(:computer) == 24
 }
 
 test "both molds' unfed tubes wither in the third turn, and go back to their supplies" {
   var dish = dish_of(["PpP.CcC", "p.p.c.c", "ppp.ccc"])
   dish.starve_for(2)
   expect picture_of(dish, 7, 3) == ["PpP.CcC", "p.p.c.c", "ppp.ccc"]
-  expect dish.supply(:player) == 26 and dish.supply(:computer) == 26
+  expect dish.supply(:player) == 18 and dish.supply(:computer) == 18
 
   dish.starve()
   expect picture_of(dish, 7, 3) == ["PpP.CcC", ".......", "......."]
-  expect dish.supply(:player) == 31 and dish.supply(:computer) == 31
+  expect dish.supply(:player) == 23 and dish.supply(:computer) == 23
 }
 
 test "a starving tube recovers completely once it's fed" {
@@ -41,7 +41,7 @@ test "salt sends a tube back to its owner, and brings the long way round back to
   var dish = dish_of(["PpP", "p.p", "ppp"])
   dish.starve_for(2)
   dish.drop_salt(at(1, 0))
-  expect dish.supply(:player) == 27 and dish.supply(:computer) == 32
+  expect dish.supply(:player) == 19 and dish.supply(:computer) == 24
 
   dish.starve_for(5)
   expect picture_of(dish, 3, 3) == ["P*P", "p.p", "ppp"]

@@ -3,7 +3,7 @@ import ./dish { Dish, Mold }
 import ./grid { Spot }
 import ./score { connected_food }
 
-pub const turns_per_game = 18
+pub const turns_per_game = 15
 pub const steps_per_move = 3
 pub const grains_per_mold = 3
 

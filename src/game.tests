@@ -1,4 +1,3 @@
-import ./grid { area }
 import ./pictures { at, dish_of, picture_of }
 
 fn game_of(picture: [Str]) -> Game { Game.new(dish_of(picture)) }
@@ -10,7 +9,7 @@ fn Game.pass_turns(edit self, turns: Int) {
 test "a move is three steps, and a step onto a flake uses no tube" {
   var game = game_of(["P..2."])
   for column in 1..=3 { game.act(:grow(at(column, 0))) }
-  expect picture_of(game.dish, 5, 1) == ["PppP."] and game.dish.supply(:player) == 30
+  expect picture_of(game.dish, 5, 1) == ["PppP."] and game.dish.supply(:player) == 22
   expect game.act(:grow(at(4, 0))) fails :move_used_up
 }
 
@@ -35,7 +34,7 @@ test "a flake that salt has cut off can be taken" {
 }
 
 test "with no tubes left, a mold can still take a flake" {
-  var game = game_of(["Ppppppppp2", "pppppppp..", "pppppppp..", "pppppppp.."])
+  var game = game_of(["Ppppppppp2", "pppppppp..", "pppppppp.."])
   expect game.act(:grow(at(8, 1))) fails :out_of_tubes
   game.act(:grow(at(9, 0)))
 }
@@ -64,7 +63,7 @@ test "each mold has three grains of salt" {
 
 test "the last three turns are too dry for salt" {
   var game = game_of([])
-  game.pass_turns(14)
+  game.pass_turns(11)
   game.act(:salt(at(0, 0)))
   game.pass_turns(1)
   expect game.act(:salt(at(1, 0))) fails :too_dry
@@ -91,14 +90,14 @@ test "a mold can just reach a flake nine steps away" {
   expect picture_of(game.dish, 10, 1) == ["PppppppppP"]
 }
 
-test "after 18 turns, the mold with more food connected wins" {
+test "after 15 turns, the mold with more food connected wins" {
   (picture, outcome) = each(
     ("PpPpP.CcC", Outcome.win(:player)),
     ("PpP.CcCcC", Outcome.win(:computer)),
     ("PpP.P.CcC", Outcome.draw),
   )
   var game = game_of([picture])
-  game.pass_turns(17)
+  game.pass_turns(14)
   expect game.outcome() is none
 
   game.pass_turns(1)
@@ -120,7 +119,7 @@ test "whatever is tried, no tube is lost and a refusal changes nothing" (inputs:
     }
 
     for mold in Mold.all {
-      expect game.dish.cells.count(cell => cell.is_tube_of(mold)) + game.dish.supply(mold) == 32
+      expect game.dish.cells.count(cell => cell.is_tube_of(mold)) + game.dish.supply(mold) == 24
     }
   }
 }

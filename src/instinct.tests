@@ -22,7 +22,7 @@ test "it doesn't start a trail that would wither before it's finished" {
 }
 
 test "in the last turn, it takes what it can reach" {
-  expect after_move(["1..P...5"], turns_passed: 17) == ["PppP...5"]
+  expect after_move(["1..P...5"], turns_passed: 14) == ["PppP...5"]
 }
 
 test "a mold with nothing left does nothing" { expect after_move(["C.2"]) == ["C.2"] }

@@ -23,7 +23,7 @@ test "a mold that's cut in two scores the richer part" {
 
 test "an empty dish scores nothing" { expect connected_food(Dish.new(), :player) == 0 }
 
-test "starving never parts two flakes" (patch: [u8; 30]) {
+test "starving never parts two flakes" (patch: [u8; 24]) {
   kinds = ["p", "p", "p", "p", "P", ".", "c", "C"]
   rows = patch.chunks(6).map(row => row.map(kind => kinds[kind % 8]).join(""))
   var dish = dish_of(rows.map(row => row[..]))
