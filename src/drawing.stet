@@ -1,0 +1,157 @@
+// Draws the dish. Each spot takes one character, with another between it and the next, which makes
+// the dish look round and leaves room for a tube to join up sideways.
+import extra/tui { Color, Frame, Style }
+import ./dish { Dish, Hunger, Mold, turns_to_wither }
+import ./game { Game, turns_per_game }
+import ./grid { Direction, Spot, area, column_of, neighbor, row_of }
+import ./routes
+
+// These include the rim.
+pub const columns = 2 * grid.width + 5
+pub const rows = grid.width + 2
+
+// Each mold has its own lines and beads, so that they can be told apart without color.
+pub data Look {
+  color: Color,
+  starving_color: Color,
+  // The line for each set of neighbors: 1 for up, 2 for down, 4 for left and 8 for right.
+  joints: [Str; 16],
+  line: Str,
+  bead: Str,
+  flake_edge: Str,
+}
+
+pub table look_of(mold: Mold) -> Look {
+  :player   => Look {
+    color: :numbered(220),
+    starving_color: :numbered(172),
+    joints: ["╋", "┃", "┃", "┃", "━", "┛", "┓", "┫", "━", "┗", "┏", "┣", "━", "┻", "┳", "╋"],
+    line: "━",
+    bead: "●",
+    flake_edge: " ",
+  }
+  :computer => Look {
+    color: :numbered(213),
+    starving_color: :numbered(134),
+    joints: ["╬", "║", "║", "║", "═", "╝", "╗", "╣", "═", "╚", "╔", "╠", "═", "╩", "╦", "╬"],
+    line: "═",
+    bead: "○",
+    flake_edge: "═",
+  }
+}
+
+pub const oat_color: Color = :numbered(230)
+pub const withering_color: Color = :numbered(196)
+const bright: Color = :numbered(231)
+const rim_color: Color = :numbered(67)
+const faint: Color = :numbered(242)
+
+// What's drawn over the dish to help the player.
+pub data Marks {
+  cursor: Spot? = none,
+  // Where the player would grow to reach the cursor.
+  trail: List<Spot> = [],
+  // Where the computer has just acted.
+  fresh: List<Spot> = [],
+}
+
+type Painter { frame: Frame, agar: Color }
+
+pub fn draw(game: Game, marks: Marks) -> Frame {
+  var painter = Painter { frame: Frame.new((columns, rows)), agar: agar_color(game.turns_played) }
+  painter.draw_agar(game.dish)
+  for step, spot in marks.trail {
+    painter.put(spot, 0, "+", if step < game.steps_left { look_of(:player).color } else { faint })
+  }
+
+  for mold in Mold.all { painter.draw_tubes(game.dish, mold, marks.fresh) }
+  painter.draw_flakes_and_salt(game.dish, marks.fresh)
+  if marks.cursor is some(spot) {
+    painter.put(spot, -1, "[", bright)
+    painter.put(spot, 1, "]", bright)
+  }
+
+  painter.frame
+}
+
+// The agar fades from a wet green to a dry brown.
+fn agar_color(turns_played: Size) -> Color {
+  dryness = 100 * turns_played / turns_per_game
+  :rgb(u8(10 + dryness * 44 / 100), 38, u8(40 - dryness * 18 / 100))
+}
+
+fn position(spot: Spot) -> (Int, Int) { (2 * column_of(spot) + 3, row_of(spot) + 1) }
+
+// `offset` is the number of characters to the right of the spot.
+fn Painter.put(edit self, spot: Spot, offset: Int, text: Str, color: Color) {
+  (column, row) = position(spot)
+  @frame.put(column + offset, row, text, Style { color, background: @agar })
+}
+
+fn Painter.draw_agar(edit self, dish: Dish) {
+  inside = dish.spots_where(cell => cell is not :glass)
+
+  // The rim is what's left of a slightly larger disk once the agar is drawn on top.
+  for spot in inside {
+    (column, row) = position(spot)
+    @frame.put(column - 3, row, "░░░░░░░", Style { color: rim_color })
+    for edge in [row - 1, row + 1] {
+      @frame.put(column - 1, edge, "░░░", Style { color: rim_color })
+    }
+  }
+
+  for spot in inside { @put(spot, -1, " · ", faint) }
+}
+
+// A tube is drawn as starving as soon as it's off the shortest routes, so that the player can see
+// what a move will do before ending the turn.
+fn Painter.draw_tubes(edit self, dish: Dish, mold: Mold, fresh: [Spot]) {
+  look = look_of(mold)
+  body = dish.body(mold)
+  fed = dish.fed_region(mold)
+  for spot in 0..area {
+    :tube(owner, hunger) = dish.cells[spot] else continue
+    if owner != mold { continue }
+
+    (glyph, color) = if fed[spot] {
+      (look.joints[joint_index(fed, spot)], look.color)
+    } else {
+      (look.bead, starving_color(look, hunger))
+    }
+
+    @put(spot, 0, glyph, if fresh.has(spot) { bright } else { color })
+    if neighbor(spot, :right) is some(next) and body[next] {
+      if fed[spot] and fed[next] {
+        @put(spot, 1, look.line, look.color)
+      } else {
+        @put(spot, 1, "─", look.starving_color)
+      }
+    }
+  }
+}
+
+fn starving_color(look: Look, hunger: Hunger) -> Color {
+  if hunger == turns_to_wither - 1 { withering_color } else { look.starving_color }
+}
+
+fn joint_index(fed: routes.Region, spot: Spot) -> Int {
+  Direction.all.sum(direction => {
+    if neighbor(spot, direction) is some(next) and fed[next] { 1 << Int(direction) } else { 0 }
+  })
+}
+
+fn Painter.draw_flakes_and_salt(edit self, dish: Dish, fresh: [Spot]) {
+  for spot, cell in dish.cells {
+    match cell {
+      :salt => @put(spot, 0, "◆", if fresh.has(spot) { withering_color } else { bright })
+      :flake(food, none) => @put(spot, -1, "({food})", oat_color)
+      :flake(food, some(mold)) => {
+        look = look_of(mold)
+        (column, row) = position(spot)
+        style = Style { color: look.color, background: @agar, reverse: true, bold: true }
+        @frame.put(column - 1, row, "{look.flake_edge}{food}{look.flake_edge}", style)
+      }
+      :glass | :agar | :tube(_, _) => {}
+    }
+  }
+}

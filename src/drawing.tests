@@ -1,0 +1,36 @@
+import ./pictures { at, dish_of }
+
+// Returns the part of the drawing that shows the picture.
+fn drawn(picture: [Str], marks: Marks = Marks {}) -> List<Text> {
+  lines = draw(Game.new(dish_of(picture)), marks).text().lines().map(line => line.char_list())
+  (left, top) = position(at(0, 0))
+  lines[top..top + picture.size].map(line => {
+    line[left - 1..left + 2 * picture[0].size].map(char => "{char}").join("")
+  })
+}
+
+test "fed tubes join up, in each mold's own lines" {
+  expect drawn(["Ppp.Ccc", "..p...c", "Ppp..Cc"]) == [
+    " 1 ━━┓ ·═1═══╗ ",
+    " · · ┃ · · · ║ ",
+    " 1 ━━┛ · ·═1═╝ ",
+  ]
+}
+
+test "starving tubes are beads" {
+  expect drawn(["PpP.Cc", "ppp..c"]) == [" 1 ━ 1 ·═1═○ ", " ●─●─● · · ○ "]
+}
+
+test "it shows free flakes, salt, the trail and the cursor" {
+  marks = Marks { cursor: at(2, 0), trail: [at(1, 0), at(2, 0)] }
+  expect drawn(["P...*.3"], marks) == [" 1 +[+]· ◆ ·(3)"]
+}
+
+test "a tube turns red in its last turn" {
+  var game = Game.new(dish_of(["Pp"]))
+  for turn in 0..3 {
+    bead = draw(game, Marks {}).runs().flat_map(row => row.filter(run => run.text.contains("●")))
+    expect (bead[0].style.color == withering_color) == (turn == 2)
+    for _ in Mold.all { game.end_move() }
+  }
+}
