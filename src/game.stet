@@ -13,6 +13,12 @@ pub const last_salt_turn = turns_per_game - 3
 // A move is up to `steps_per_move` of `grow`, or one `salt`.
 pub type Action = grow(Spot) | salt(Spot)
 
+pub fn Action.spot(self) -> Spot {
+  match self {
+    :grow(spot) | :salt(spot) => spot
+  }
+}
+
 pub table Refusal | message: Str {
   game_over       | "The dish has dried out."
   move_used_up    | "Your move is used up."

@@ -15,6 +15,9 @@ const starting_bodies: [[Str; 7]; 4] = [
   ["..O##.", "....##", ".....#", ".O..##", ".#..#.", ".####.", "......"],
 ]
 
+// It's kept short, so that it's easy to pass to a friend.
+pub fn random_number() -> u32 { u32(Random.below(100_000)) }
+
 pub fn numbered_dish(number: u32) -> Dish {
   var rng = random.new(number), dish = Dish.new()
   add_molds(edit dish, starting_bodies[rng.below(starting_bodies.size)])
