@@ -120,6 +120,12 @@ pub fn Dish.flakes(self, mold: Mold) -> List<Spot> { @spots_where(cell => cell.i
 
 pub fn Dish.fed_region(self, mold: Mold) -> Region { routes.fed_region(@body(mold), @flakes(mold)) }
 
+// The mold's tubes that are on no shortest route at the moment.
+pub fn Dish.starving_tubes(self, mold: Mold) -> List<Spot> {
+  fed = @fed_region(mold)
+  @spots_where(cell => cell.is_tube_of(mold)).filter(spot => not fed[spot])
+}
+
 // Starves both molds at once. What's fed is settled for both before any tube withers.
 pub fn Dish.starve(edit self) {
   fed = [@fed_region(:player), @fed_region(:computer)]

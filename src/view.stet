@@ -4,6 +4,7 @@ import extra/tui { Key, Style }
 import ./app { App }
 import ./drawing { Marks }
 import ./grid { Direction }
+import ./sidebar
 
 const cursor_keys: [(Key, Key, Direction); 4] = [
   (:up, :char('k'), :up),
@@ -14,7 +15,12 @@ const cursor_keys: [(Key, Key, Direction); 4] = [
 
 // This runs again after every key, so it changes the state only inside a handler.
 pub fn show(edit app: App) {
-  ui.row(height: :fixed(drawing.rows), gap: 2, () => show_dish(app))
+  ui.row(height: :fixed(drawing.rows), gap: 2, () => {
+    show_dish(app)
+    ui.column(width: :fixed(sidebar.columns), () => sidebar.show(app))
+  })
+
+  ui.label(if app.game.is_over() { "" } else { sidebar.describe_cursor(app) })
   ui.label(app.complaint, style: Style { color: :red, bold: true })
   if not app.game.is_over() { handle_play_keys(edit app) }
   if ui.is_pressed(:char('q'), help: "quit") { ui.quit() }

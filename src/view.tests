@@ -27,3 +27,38 @@ test "a key that's refused says why, until the next key" {
   expect screen_after("s").contains("Salt only goes on")
   expect not screen_after("sj").contains("Salt only goes on")
 }
+
+test "the standings show what a shortcut will starve, before the turn ends" {
+  expect screen_after("").contains("13 fed, 0 starving, 11 in supply")
+
+  // These three tubes join the two starting flakes directly.
+  screen = screen_after("j j h ")
+  expect screen.contains("3 fed, 13 starving, 8 in supply")
+  expect screen.contains("You      2 food connected") and screen.contains("Press Enter")
+}
+
+test "starved tubes come back to the supply, after a warning" {
+  expect screen_after("j j h \rp").contains("13 of your tubes will wither")
+  expect screen_after("j j h \rpp").contains("3 fed, 0 starving, 21 in supply")
+}
+
+test "the spot under the cursor is described" {
+  (keys, description) = each(
+    ("", "Your flake, with 1 food."),
+    ("l", "Your tube. It's on a shortest route, so it's fed."),
+    ("lls", "Salt. Nothing will grow here."),
+    ("llsh", "Your tube. Unless it's fed, it withers in 3 turns."),
+    ("hh", "Bare agar, 2 steps and 2 tubes away."),
+    ("lllllljj", "Bare agar, 3 steps and 3 tubes away."),
+    ("llllllljj", "A free flake with 5 food, 4 steps and 3 tubes away."),
+  )
+  expect screen_after(keys).contains(description)
+}
+
+test "a mold that's cut in two is told so" { expect screen_after("lls").contains("in pieces") }
+
+test "the end of the game names the winner, and play stops" {
+  ending = "p".repeat(15)
+  expect screen_after(ending).contains("The computer wins")
+  expect screen_after("{ending}j sup\r") == screen_after(ending)
+}

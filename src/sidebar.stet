@@ -1,0 +1,120 @@
+// The text beside and below the dish: the standings, and what's under the cursor.
+import extra/term_ui as ui
+import extra/tui { Run, Style }
+import ./app { App }
+import ./dish { Hunger, Mold, tubes_per_mold, turns_to_wither }
+import ./drawing { look_of }
+import ./game { Game, grains_per_mold, last_salt_turn, steps_per_move, turns_per_game }
+import ./score { connected_food }
+
+pub const columns = 35
+
+const muted = Style { dim: true }
+
+pub fn show(app: App) {
+  ui.label("OATS FOR THE SLIME MOLD", style: Style { bold: true })
+  ui.label("Dish {app.dish_number}", style: muted)
+  ui.label("")
+  show_clock(app.game)
+  for mold in Mold.all {
+    ui.label("")
+    show_standing(app.game, mold)
+  }
+
+  ui.label("")
+  ui.text(headline(app.game), style: Style { bold: true })
+  if not app.game.is_over() { ui.text(advice(app)) }
+}
+
+fn show_clock(game: Game) {
+  turn = min(game.turns_played + 1, turns_per_game)
+  ui.styled_text([
+    Run { text: "Turn {turn} of {turns_per_game}".pad_end(15) },
+    Run { text: "▰".repeat(turns_per_game - game.turns_played), style: Style { color: :cyan } },
+    Run { text: "▱".repeat(game.turns_played), style: muted },
+  ])
+}
+
+fn show_standing(game: Game, mold: Mold) {
+  look = look_of(mold)
+  name = if mold is :player { "You" } else { "Computer" }
+  ui.label("{name.pad_end(9)}{connected_food(game.dish, mold)} food connected", style: Style {
+    color: look.color,
+    bold: true,
+  })
+
+  supply = game.dish.supply(mold)
+  starving = game.dish.starving_tubes(mold).size
+  fed = tubes_per_mold - supply - starving
+  ui.styled_text([
+    Run { text: look.line.repeat(fed), style: Style { color: look.color } },
+    Run { text: look.bead.repeat(starving), style: Style { color: look.starving_color } },
+    Run { text: "·".repeat(supply), style: muted },
+  ])
+  ui.label("{fed} fed, {starving} starving, {supply} in supply")
+
+  grains = game.grains_left(mold)
+  ui.label("Salt {"◆".repeat(grains)}{"◇".repeat(grains_per_mold - grains)}")
+}
+
+fn headline(game: Game) -> Text {
+  match game.outcome() {
+    some(:win(:player)) => "The dish has dried out.\nYou win!"
+    some(:win(:computer)) => "The dish has dried out.\nThe computer wins."
+    some(:draw) => "The dish has dried out.\nIt's a draw."
+    none if game.steps_left == 0 => "Press Enter to end your turn."
+    none => "Your move: {game.steps_left.with_noun("step", "steps")} left"
+  }
+}
+
+// The most pressing thing that the player may not have noticed.
+fn advice(app: App) -> Text {
+  dish = app.game.dish
+  if score.networks(dish, :player).size > 1 {
+    return "Your mold is in pieces, and only the richest one scores."
+  }
+
+  withering = dish.starving_tubes(:player)
+    .count(spot => { dish.cells[spot] == :tube(:player, turns_to_wither - 1) })
+  if withering > 0 {
+    return "{withering} of your tubes will wither at the end of this turn."
+  }
+
+  if app.game.turns_played + 1 == last_salt_turn { return "This is the last turn for salt." }
+  if dish.supply(:player) < steps_per_move and dish.starving_tubes(:player).is_empty() {
+    return "Tubes are short. A shortcut, or salt on a branch of yours, would starve some back."
+  }
+
+  if app.game.turns_played == 0 { "Point at an oat, such as (5), and press Space." } else { "" }
+}
+
+pub fn describe_cursor(app: App) -> Text {
+  dish = app.game.dish
+  match dish.cells[app.cursor] {
+    :glass => "Glass."
+    :salt => "Salt. Nothing will grow here."
+    :agar => "Bare agar, {distance(app)}."
+    :flake(food, none) => "A free flake with {food} food, {distance(app)}."
+    :flake(food, some(:computer)) if dish.is_flake_open_to(:player, app.cursor) =>
+      "The computer has let go of this flake with {food} food, {distance(app)}."
+    :flake(food, some(mold)) => "{whose(mold)} flake, with {food} food."
+    :tube(mold, _) if dish.fed_region(mold)[app.cursor] =>
+      "{whose(mold)} tube. It's on a shortest route, so it's fed."
+    :tube(mold, hunger) => "{whose(mold)} tube. Unless it's fed, it withers {deadline(hunger)}."
+  }
+}
+
+fn whose(mold: Mold) -> Str {
+  if mold is :player { "Your" } else { "The computer's" }
+}
+
+fn distance(app: App) -> Text {
+  trail = app.trail() else return "out of your reach"
+  tubes = trail.count(spot => app.game.dish.cells[spot] is :agar)
+  "{trail.size.with_noun("step", "steps")} and {tubes.with_noun("tube", "tubes")} away"
+}
+
+fn deadline(hunger: Hunger) -> Text {
+  turns = turns_to_wither - hunger
+  if turns == 1 { "at the end of this turn" } else { "in {turns} turns" }
+}
