@@ -32,6 +32,21 @@ pub fn App.move_cursor(edit self, direction: Direction) {
 // The spots that the player would have to grow on to reach the cursor.
 pub fn App.trail(self) -> List<Spot>? { Trails.from_body(@game.dish, :player).to(@cursor) }
 
+// Moves the cursor through the flakes that the player could grow to, from the nearest outward.
+pub fn App.point_at_next_flake(edit self) {
+  dish = @game.dish
+  trails = Trails.from_body(dish, :player)
+  flakes = dish.spots_where(cell => cell is :flake(_, _) and cell.owner() != :player)
+  by_distance = flakes.filter_map(spot => trails.to(spot).map(trail => (trail.size, spot))).sorted()
+  if by_distance.is_empty() {
+    return @complain("There are no flakes left that you can reach.")
+  }
+
+  next = if by_distance.find_where(((_, spot)) => spot == @cursor) is some(at) { at + 1 } else { 0 }
+  @cursor = by_distance[next % by_distance.size].1
+  @complaint.clear()
+}
+
 // Grows as far toward the cursor as this move and the supply allow.
 pub fn App.grow(edit self) {
   trail = @trail() else return @complain("You can't get there.")
@@ -60,6 +75,11 @@ fn App.complain(edit self, message: Str) { @complaint = message }
 pub fn App.undo(edit self) {
   @game = @history.pop() else return @complain("There's nothing to undo in this turn.")
   @complaint.clear()
+}
+
+// Whether leaving now would throw away any play.
+pub fn App.is_mid_game(self) -> Bool {
+  not @game.is_over() and (@game.turns_played > 0 or not @history.is_empty())
 }
 
 // Passing has a key of its own, so that pressing Enter twice doesn't throw a turn away.

@@ -6,9 +6,8 @@ import io
 import screen_io { ScreenIo }
 import terminal
 import extra/term_ui as ui
-import ./app { App }
 import ./setup
-import ./view
+import ./view { Screen }
 
 // Oats for the Slime Mold: a contest for food, in which only your shortest routes survive.
 data Options {
@@ -21,10 +20,10 @@ Options is cli.Cli { dish as "--dish NUMBER" }
 const time_to_stop = 5s
 
 // Takes over the terminal, runs the view until it ends, and then puts the terminal back.
-fn run_on_screen(edit app: App) -> ui.Ending {
+fn run_on_screen(edit state: Screen) -> ui.Ending {
   (ending, received) = terminal.full_screen(time_to_stop, screen => with ScreenIo = screen.io() {
     ui.run(
-      edit app,
+      edit state,
       ui.Options { uses_mouse: false },
       (edit draft, edit provider) => with ui.View = edit provider { view.show(edit draft) },
     )
@@ -37,8 +36,8 @@ fn run_on_screen(edit app: App) -> ui.Ending {
 
 fn main() -> u8 {
   options = cli.read<Options>("oats") catch e { return cli.report(e) }
-  var app = App.new(options.dish else setup.random_number())
-  ending = run_on_screen(edit app) catch e {
+  var state = Screen.new(options.dish else setup.random_number())
+  ending = run_on_screen(edit state) catch e {
     return io.report(1, "oats: can't use the terminal: {e}")
   }
 

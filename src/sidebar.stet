@@ -85,7 +85,11 @@ fn advice(app: App) -> Text {
     return "Tubes are short. A shortcut, or salt on a branch of yours, would starve some back."
   }
 
-  if app.game.turns_played == 0 { "Point at an oat, such as (5), and press Space." } else { "" }
+  if app.game.turns_played == 0 {
+    "Aim at an oat flake with Tab or the arrows, and press Space to grow."
+  } else {
+    ""
+  }
 }
 
 pub fn describe_cursor(app: App) -> Text {

@@ -4,6 +4,8 @@ import extra/tui { Key, Style }
 import ./app { App }
 import ./drawing { Marks }
 import ./grid { Direction }
+import ./help
+import ./setup
 import ./sidebar
 
 const cursor_keys: [(Key, Key, Direction); 4] = [
@@ -13,18 +15,97 @@ const cursor_keys: [(Key, Key, Direction); 4] = [
   (:right, :char('l'), :right),
 ]
 
+const min_columns = drawing.columns + 2 + sidebar.columns
+const min_rows = drawing.rows + 3
+
+type Exit = quit | new_dish | retry
+
+pub type Screen {
+  app: App,
+  is_showing_help: Bool = true,
+  // What the player is being asked to confirm.
+  pending_exit: Exit? = none,
+}
+
+pub fn Screen.new(dish_number: u32) -> Screen { Screen { app: App.new(dish_number) } }
+
 // This runs again after every key, so it changes the state only inside a handler.
-pub fn show(edit app: App) {
+pub fn show(edit screen: Screen) {
+  ui.with_size((columns, rows) => {
+    if columns < min_columns or rows < min_rows {
+      ui.text("The dish needs a window of {min_columns} by {min_rows}. Enlarge it, or press q.")
+      if ui.is_pressed(:char('q')) { ui.quit() }
+    } else if screen.is_showing_help {
+      show_help(edit screen)
+    } else {
+      show_game(edit screen)
+    }
+  })
+}
+
+fn show_help(edit screen: Screen) {
+  help.show()
+  ui.spacer()
+  if ui.is_pressed(:enter, help: "play") { screen.is_showing_help = false }
+  for key in [Key.escape, Key.char(' '), Key.char('?')] {
+    if ui.is_pressed(key) { screen.is_showing_help = false }
+  }
+
+  if ui.is_pressed(:char('q'), help: "quit") { ask_to_exit(edit screen, :quit) }
+  ui.key_help()
+  confirm_exit(edit screen)
+}
+
+fn show_game(edit screen: Screen) {
+  is_over = screen.app.game.is_over()
   ui.row(height: :fixed(drawing.rows), gap: 2, () => {
-    show_dish(app)
-    ui.column(width: :fixed(sidebar.columns), () => sidebar.show(app))
+    show_dish(screen.app)
+    ui.column(width: :fixed(sidebar.columns), () => sidebar.show(screen.app))
   })
 
-  ui.label(if app.game.is_over() { "" } else { sidebar.describe_cursor(app) })
-  ui.label(app.complaint, style: Style { color: :red, bold: true })
-  if not app.game.is_over() { handle_play_keys(edit app) }
-  if ui.is_pressed(:char('q'), help: "quit") { ui.quit() }
+  ui.label(if is_over { "" } else { sidebar.describe_cursor(screen.app) })
+  ui.label(screen.app.complaint, style: Style { color: :red, bold: true })
+
+  if not is_over { handle_play_keys(edit screen.app) }
+
+  // These two always work, but there's only room to list them once the game is over.
+  if ui.is_pressed(:char('n'), help: if is_over { "new dish" } else { "" }) {
+    ask_to_exit(edit screen, :new_dish)
+  }
+
+  if ui.is_pressed(:char('r'), help: if is_over { "retry this dish" } else { "" }) {
+    ask_to_exit(edit screen, :retry)
+  }
+
+  if ui.is_pressed(:char('?'), help: "help") { screen.is_showing_help = true }
+  if ui.is_pressed(:char('q'), help: "quit") { ask_to_exit(edit screen, :quit) }
   ui.key_help()
+  confirm_exit(edit screen)
+}
+
+fn ask_to_exit(edit screen: Screen, exit: Exit) {
+  if screen.app.is_mid_game() { screen.pending_exit = exit } else { leave_game(edit screen, exit) }
+}
+
+fn confirm_exit(edit screen: Screen) {
+  exit = screen.pending_exit else return
+  ui.dialog("exit", "Give up this game?", width: :fixed(34), () => {
+    if ui.is_pressed(:char('y'), help: "give up") { leave_game(edit screen, exit) }
+    if ui.is_pressed(:char('n'), help: "keep playing") or ui.is_pressed(:escape) {
+      screen.pending_exit = none
+    }
+
+    ui.key_help()
+  })
+}
+
+fn leave_game(edit screen: Screen, exit: Exit) {
+  screen.pending_exit = none
+  match exit {
+    :quit => ui.quit()
+    :new_dish => screen.app = App.new(setup.random_number())
+    :retry => screen.app = App.new(screen.app.dish_number)
+  }
 }
 
 fn show_dish(app: App) {
@@ -48,6 +129,7 @@ fn handle_play_keys(edit app: App) {
     if ui.is_pressed(arrow) or ui.is_pressed(letter) { app.move_cursor(direction) }
   }
 
+  if ui.is_pressed(:tab, help: "aim") { app.point_at_next_flake() }
   if ui.is_pressed(:char(' '), help: "grow") { app.grow() }
   if ui.is_pressed(:char('s'), help: "salt") { app.drop_salt() }
   if ui.is_pressed(:char('u'), help: "undo") or ui.is_pressed(:backspace) { app.undo() }

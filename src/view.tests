@@ -1,11 +1,15 @@
 // A Session runs the view with no terminal.
 
+fn render(edit session: ui.Session, edit screen: Screen) -> Text {
+  session.render((edit provider) => with ui.View = edit provider { show(edit screen) }).text()
+}
+
 // Returns the state and the text on the screen after these keys are typed on dish 1.
 fn after_typing(keys: Str) -> (App, Text) {
-  var app = App.new(1), session = ui.Session.new((80, 24))
-  session.send_keys(keys)
-  frame = session.render((edit provider) => with ui.View = edit provider { show(edit app) })
-  (app, frame.text())
+  var screen = Screen.new(1), session = ui.Session.new((80, 24))
+  session.send_keys("\r{keys}")
+  text = render(edit session, edit screen)
+  (screen.app, text)
 }
 
 fn screen_after(keys: Str) -> Text { after_typing(keys).1 }
@@ -61,4 +65,54 @@ test "the end of the game names the winner, and play stops" {
   ending = "p".repeat(15)
   expect screen_after(ending).contains("The computer wins")
   expect screen_after("{ending}j sup\r") == screen_after(ending)
+}
+
+test "the rules come first, fit the screen, and can be read again" {
+  var screen = Screen.new(1), session = ui.Session.new((80, 24))
+  rules = render(edit session, edit screen)
+  expect rules.contains("ties count") and rules.contains("this one.") and not rules.contains("…")
+  expect screen_after("?") == rules and screen_after("j ??") == screen_after("j ")
+}
+
+test "Tab goes through the free flakes from the nearest, and comes round again" {
+  expect screen_after("\t").contains("A free flake with 2 food, 2 steps and 1 tube away.")
+  expect Set.of(List.filled_by(19, tabs => after_typing("\t".repeat(tabs + 1)).0.cursor)).size == 19
+  expect screen_after("\t".repeat(20)) == screen_after("\t")
+}
+
+test "a game that's under way is only given up after a yes" {
+  key = each("q", "n", "r")
+  expect screen_after("p{key}").contains("Give up this game?")
+  expect screen_after("p{key}n") == screen_after("p")
+}
+
+test "r restarts the dish, and n draws a new one" {
+  expect screen_after("pry") == screen_after("")
+  expect screen_after("{"p".repeat(15)}r") == screen_after("")
+
+  Random.below.answer_next(77)
+  expect after_typing("pny").0 == App.new(77)
+}
+
+test "a window that's too small says so, and no move is made unseen" {
+  var screen = Screen.new(1), session = ui.Session.new(each((79, 24), (80, 23), (20, 5)))
+  session.send_keys("\rp")
+  expect render(edit session, edit screen).contains("needs a")
+  expect screen.app.game.turns_played == 0
+
+  session.send_keys("q")
+  _ = render(edit session, edit screen)
+  expect session.has_quit()
+}
+
+test "whatever keys are pressed, everything fits on the screen" (dish: u32, choices: [u8; 24]) {
+  var screen = Screen.new(dish), session = ui.Session.new((80, 24))
+  _ = render(edit session, edit screen)
+  for choice in choices {
+    events = session.active_events()
+    session.send_event(events[choice % events.size])
+    expect not render(edit session, edit screen).contains("…")
+    expect screen.app.game.mover == :player
+    if session.has_quit() { return }
+  }
 }

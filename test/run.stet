@@ -1,6 +1,5 @@
 // Types into the built program, PROGRAM, on a terminal of its own, and checks what it draws.
-//
-// Keep this to starting, a key or two and quitting. Test whole screens with a ui.Session.
+// It plays one whole game. Whole screens are tested in src/view.tests.
 import exec
 import net
 import settings
@@ -28,9 +27,13 @@ fn main() {
   :started(child) = exec.start(program, options) else panic("it didn't start")
   terminal = Exec.stream(child, :input) else panic("it has no terminal")
   var screen = tui.Pane.new(80, 24, 0)
-  wait_for(terminal, edit screen, "(5)")
-  terminal.add("s".bytes)
-  wait_for(terminal, edit screen, "Salt only goes on")
+  wait_for(terminal, edit screen, "ties count")
+  terminal.add("\r".bytes)
+  wait_for(terminal, edit screen, "Turn 1 of 15")
+  terminal.add("\t \r".bytes)
+  wait_for(terminal, edit screen, "Turn 2 of 15")
+  terminal.add("p".repeat(14).bytes)
+  wait_for(terminal, edit screen, "The dish has dried out.")
   terminal.add("q".bytes)
 
   // Read to the end, since it can't end while the terminal's buffer is full.
