@@ -28,6 +28,19 @@ pub fn neighbor(spot: Spot, direction: Direction) -> Spot? {
   }
 }
 
+// Whether two spots share a side.
+pub spec fn touches(a: Spot, b: Spot) -> Bool {
+  (a / width - b / width).abs() + (a % width - b % width).abs() == 1
+}
+
+pub proof fn touching_spots_are_neighbors(a: Spot, b: Spot) {
+  claim touches(a, b)
+    == (neighbor(a, :up) == b
+      or neighbor(a, :down) == b
+      or neighbor(a, :left) == b
+      or neighbor(a, :right) == b)
+}
+
 // The number of steps from one spot to another, if nothing is in the way.
 pub fn steps_between(a: Spot, b: Spot) -> Int {
   (column_of(a) - column_of(b)).abs() + (row_of(a) - row_of(b)).abs()
