@@ -1,5 +1,5 @@
 // What's in the dish, and what growing, salting and starving do to it. Turns are in game.stet.
-import ./grid { Direction, Spot, area, center, column_of, neighbor, row_of }
+import ./grid { Direction, Spot, area, center, column_of, neighbor, row_of, touches }
 import ./routes { Region }
 
 pub const tubes_per_mold = 24
@@ -59,10 +59,16 @@ fn is_inside_rim(spot: Spot) -> Bool {
 }
 
 // The number of tubes that the mold has left to lay.
-pub fn Dish.supply(self, mold: Mold) -> Size { @supplies[Int(mold)] }
+pub fn Dish.supply(self, mold: Mold) -> Size {
+  claim result + @cells.count(cell => cell.is_tube_of(mold)) == tubes_per_mold
+
+  @supplies[Int(mold)]
+}
 
 // Whether a tube or a flake of the mold is next to the spot.
 pub fn Dish.is_beside(self, mold: Mold, spot: Spot) -> Bool {
+  claim result == any next: Spot { touches(spot, next) and @cells[next].owner() == mold }
+
   Direction.all.any(way => neighbor(spot, way) is some(next) and @cells[next].owner() == mold)
 }
 
@@ -102,6 +108,10 @@ pub fn Dish.drop_salt(edit self, spot: Spot) {
 
 // The mold's tubes and flakes.
 pub fn Dish.body(self, mold: Mold) -> Region {
+  claim every spot: Spot {
+    result[spot] == (@cells[spot].is_tube_of(mold) or @cells[spot].is_flake_of(mold))
+  }
+
   var body: Region = [false; area]
   for spot in 0..area { body[spot] = @cells[spot].owner() == mold }
   body
@@ -116,9 +126,24 @@ pub fn Dish.spots_where(self, is_wanted: fn(Cell) -> Bool) -> List<Spot> {
   spots
 }
 
-pub fn Dish.flakes(self, mold: Mold) -> List<Spot> { @spots_where(cell => cell.is_flake_of(mold)) }
+pub fn Dish.flakes(self, mold: Mold) -> List<Spot> {
+  claim every spot: Spot { result.has(spot) == @cells[spot].is_flake_of(mold) }
+  claim every j in 0..result.size {
+    every i in 0..j { result[i] < result[j] }
+  }
 
-pub fn Dish.fed_region(self, mold: Mold) -> Region { routes.fed_region(@body(mold), @flakes(mold)) }
+  @spots_where(cell => cell.is_flake_of(mold))
+}
+
+pub spec fn Dish.feeds(self, mold: Mold, spot: Spot) -> Bool {
+  routes.is_fed(@body(mold), @flakes(mold), spot)
+}
+
+pub fn Dish.fed_region(self, mold: Mold) -> Region {
+  claim every spot: Spot { result[spot] == @feeds(mold, spot) }
+
+  routes.fed_region(@body(mold), @flakes(mold))
+}
 
 // The mold's tubes that are on no shortest route at the moment.
 pub fn Dish.starving_tubes(self, mold: Mold) -> List<Spot> {
@@ -126,8 +151,21 @@ pub fn Dish.starving_tubes(self, mold: Mold) -> List<Spot> {
   @spots_where(cell => cell.is_tube_of(mold)).filter(spot => not fed[spot])
 }
 
+// What one starving leaves on a spot. It's the same rule for both molds.
+pub spec fn Dish.cell_after_starving(self, spot: Spot) -> Cell {
+  match @cells[spot] {
+    :tube(mold, _) if @feeds(mold, spot) => :tube(mold, 0)
+    :tube(mold, 0) => :tube(mold, 1)
+    :tube(mold, 1) => :tube(mold, 2)
+    :tube(_, _) => :agar
+    else => @cells[spot]
+  }
+}
+
 // Starves both molds at once. What's fed is settled for both before any tube withers.
 pub fn Dish.starve(edit self) {
+  claim every spot: Spot { @cells[spot] == (old self).cell_after_starving(spot) }
+
   fed = [@fed_region(:player), @fed_region(:computer)]
   for spot in 0..area {
     :tube(mold, hunger) = @cells[spot] else continue
@@ -139,5 +177,38 @@ pub fn Dish.starve(edit self) {
       @cells[spot] = :agar
       @supplies[Int(mold)] += 1
     }
+  }
+}
+
+// However much a shortcut withers, flakes that were joined before a starving are joined after it.
+pub proof fn starving_never_parts_flakes(
+  dish: Dish,
+  starved: Dish,
+  mold: Mold,
+  start: Spot,
+  end: Spot,
+) {
+  require every spot: Spot { starved.cells[spot] == dish.cell_after_starving(spot) }
+  require dish.cells[start].is_flake_of(mold), dish.cells[end].is_flake_of(mold), start != end
+  require routes.are_joined(dish.body(mold), start, end)
+  claim routes.are_joined(starved.body(mold), start, end)
+
+  prove every spot: Spot {
+    if dish.feeds(mold, spot) { dish.body(mold)[spot] }
+  }
+
+  prove every route: routes.Route {
+    if routes.is_route(dish.body(mold), route.spots, start, end) {
+      routes.are_joined(starved.body(mold), start, end)
+    }
+  } by {
+    routes.fed_spots_keep_flakes_joined(
+      dish.body(mold),
+      starved.body(mold),
+      dish.flakes(mold),
+      route.spots,
+      start,
+      end,
+    )
   }
 }

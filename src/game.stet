@@ -41,6 +41,8 @@ pub type Game {
   pub readonly steps_left: Size = steps_per_move,
   grains: [Size; 2] = [grains_per_mold; 2],
 }
+  claim @turns_played <= turns_per_game and @steps_left <= steps_per_move
+  claim @grains[0] <= grains_per_mold and @grains[1] <= grains_per_mold
 
 pub fn Game.new(take dish: Dish) -> Game { Game { dish } }
 
@@ -78,7 +80,48 @@ fn Game.salt_refusal(self, spot: Spot) -> Refusal? {
   if @dish.can_salt(spot) { none } else { :cannot_salt }
 }
 
+// The rules for a move, for `act` to be checked against.
+spec fn Game.allows(self, action: Action) -> Bool {
+  mold = @mover
+  match action {
+    :grow(spot) => @turns_played < turns_per_game
+      and @steps_left > 0
+      and @dish.is_beside(mold, spot)
+      and match @dish.cells[spot] {
+        :agar => @dish.supply(mold) > 0
+        :flake(_, none) => true
+        :flake(_, some(owner)) => owner != mold and not @dish.is_beside(owner, spot)
+        else => false
+      }
+    :salt(spot) => @turns_played < last_salt_turn
+      and @steps_left == steps_per_move
+      and @grains_left(mold) > 0
+      and @dish.cells[spot] is :agar | :tube(_, _)
+  }
+}
+
 pub fn Game.act(edit self, action: Action) {
+  claim succeeds == (old self).allows(action)
+  claim if fails { self == old self }
+  claim @mover == old @mover and @turns_played == old @turns_played
+  claim every spot: Spot {
+    spot == action.spot() or @dish.cells[spot] == old @dish.cells[spot]
+  }
+
+  claim @grains_left(@mover.rival()) == (old self).grains_left(@mover.rival())
+  claim if succeeds and action is :grow(spot) {
+    @dish.cells[spot].owner() == @mover
+      and @dish.cells[spot].food() == (old @dish.cells[spot]).food()
+      and @steps_left == old @steps_left - 1
+      and @grains == old @grains
+  }
+
+  claim if succeeds and action is :salt(spot) {
+    @dish.cells[spot] is :salt
+      and @steps_left == 0
+      and @grains_left(@mover) == (old self).grains_left(@mover) - 1
+  }
+
   if @refusal(action) is some(reason) { fail reason }
 
   match action {
@@ -102,6 +145,12 @@ pub fn Game.act(edit self, action: Action) {
 // A mold may end its move early, or without doing anything.
 pub fn Game.end_move(edit self) {
   require not @is_over()
+  claim @mover != old @mover and @steps_left == steps_per_move and @grains == old @grains
+  claim if old @mover is :player { @dish == old @dish and @turns_played == old @turns_played }
+  claim if old @mover is :computer {
+    @turns_played == old @turns_played + 1
+      and every spot: Spot { @dish.cells[spot] == (old @dish).cell_after_starving(spot) }
+  }
 
   if @mover is :computer {
     @dish.starve()
@@ -114,6 +163,13 @@ pub fn Game.end_move(edit self) {
 
 // Returns none until the dish has dried out.
 pub fn Game.outcome(self) -> Outcome? {
+  claim (result is none) == (@turns_played < turns_per_game)
+  claim if result is some(ending) {
+    every mold: Mold {
+      (ending == :win(mold)) == (connected_food(@dish, mold) > connected_food(@dish, mold.rival()))
+    }
+  }
+
   if not @is_over() { return none }
 
   lead = connected_food(@dish, :player) - connected_food(@dish, :computer)

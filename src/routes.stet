@@ -42,6 +42,10 @@ pub spec fn is_fed(body: Region, flakes: [Spot], spot: Spot) -> Bool {
   }
 }
 
+pub spec fn are_joined(body: Region, start: Spot, end: Spot) -> Bool {
+  any route: Route { is_route(body, route.spots, start, end) }
+}
+
 // Searches outward from `start`, one ring of spots at a time.
 pub fn distances(body: Region, start: Spot) -> Distances {
   require body[start]

@@ -258,3 +258,36 @@ proof fn fed_means_between_flakes(
     as_far_either_way(from_flake[j], from_flake[i], body, flakes[j], flakes[i])
   }
 }
+
+// If there's a route, there's a shortest one, and all of that is fed.
+pub proof fn fed_spots_keep_flakes_joined(
+  body: Region,
+  remains: Region,
+  flakes: [Spot],
+  route: [Spot],
+  start: Spot,
+  end: Spot,
+) {
+  require flakes.has(start), flakes.has(end), start != end, is_route(body, route, start, end)
+  require every spot: Spot {
+    if is_fed(body, flakes, spot) { remains[spot] }
+  }
+
+  claim are_joined(remains, start, end)
+  decreases route.size
+
+  if is_shortest_route(body, route, start, end) {
+    shortest = Route { spots: route }
+    prove every i in 0..route.size { is_on_shortest_route(body, start, end, shortest.spots[i]) }
+    prove every i in 0..route.size { is_fed(body, flakes, route[i]) }
+    prove is_route(remains, shortest.spots, start, end)
+  } else {
+    prove every other: Route {
+      if is_route(body, other.spots, start, end) and other.spots.size < route.size {
+        are_joined(remains, start, end)
+      }
+    } by {
+      fed_spots_keep_flakes_joined(body, remains, flakes, other.spots, start, end)
+    }
+  }
+}
