@@ -193,10 +193,6 @@ pub proof fn starving_never_parts_flakes(
   require routes.are_joined(dish.body(mold), start, end)
   claim routes.are_joined(starved.body(mold), start, end)
 
-  prove every spot: Spot {
-    if dish.feeds(mold, spot) { dish.body(mold)[spot] }
-  }
-
   prove every route: routes.Route {
     if routes.is_route(dish.body(mold), route.spots, start, end) {
       routes.are_joined(starved.body(mold), start, end)

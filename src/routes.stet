@@ -60,6 +60,7 @@ pub fn distances(body: Region, start: Spot) -> Distances {
       if found[spot] is some(steps) { steps <= radius }
     }
 
+    // The ring is all that's `radius` steps away, and everything inside it has been explored.
     invariant every spot: Spot { ring.has(spot) == (found[spot] == radius) }
     invariant every spot: Spot {
       if found[spot] is some(steps) and steps < radius { is_explored(found, body, spot) }
@@ -67,11 +68,6 @@ pub fn distances(body: Region, start: Spot) -> Distances {
 
     var next_ring = List<Spot>()
     for at, spot in ring {
-      invariant leads_back(found, body, start)
-      invariant every s: Spot {
-        if found[s] is some(steps) { steps <= radius + 1 }
-      }
-
       invariant every s: Spot { ring.has(s) == (found[s] == radius) }
       invariant every s: Spot { next_ring.has(s) == (found[s] == radius + 1) }
       invariant every s: Spot {
@@ -133,8 +129,6 @@ pub fn fed_region(body: Region, flakes: [Spot]) -> Region {
   from_flake = flakes.map(flake => distances(body, flake))
   var fed: Region = [false; area]
   for spot in 0..area {
-    invariant every s: Spot { fed[s] == (s < spot and is_fed(body, flakes, s)) }
-
     proof fed_means_between_flakes(from_flake, body, flakes, spot)
     fed[spot] = body[spot] and is_between_flakes(from_flake, flakes, spot)
   }

@@ -1,3 +1,6 @@
+// Why the search's distances pick out exactly the spots on shortest routes. No route beats the
+// measured distance, and some route matches it. So a spot is on a shortest route just when its
+// distances from the two ends add up to the distance between them.
 part of routes
 
 // Each spot that was found is one step farther than a neighbor, all the way back to the start.
@@ -55,10 +58,7 @@ proof fn no_faster_from_end(
   claim found[route[at]] is some(steps) and steps <= route.size - 1 - at
   decreases route.size - at
 
-  if at < route.size - 1 {
-    no_faster_from_end(found, body, route, start, end, at + 1)
-    prove touches(route[at + 1], route[at])
-  }
+  if at < route.size - 1 { no_faster_from_end(found, body, route, start, end, at + 1) }
 }
 
 // Follows the distances back from `end`.
@@ -135,8 +135,6 @@ proof fn on_the_way_is_on_a_route(
     } by {
       no_faster_from_start(from_start, body, other.spots, start, end, other.spots.size - 1)
     }
-
-    prove is_shortest_route(body, route.spots, start, end) and route.spots.has(spot)
   }
 }
 
@@ -163,12 +161,8 @@ proof fn on_a_route_is_on_the_way(
       out = measured_route(from_start, spot, there)
       back = measured_route(from_end, spot, onward)
       routes_join(body, out, back, start, spot, end)
-      other = Route { spots: joined(out, back) }
-      prove route.size <= other.spots.size
       if from_start[end] is some(whole) {
         measured_route_is_a_route(from_start, body, start, end, whole)
-        best = Route { spots: measured_route(from_start, end, whole) }
-        prove route.size <= best.spots.size
       }
     }
   }
@@ -255,7 +249,6 @@ proof fn fed_means_between_flakes(
       spot,
     )
     as_far_either_way(from_flake[i], from_flake[j], body, flakes[i], flakes[j])
-    as_far_either_way(from_flake[j], from_flake[i], body, flakes[j], flakes[i])
   }
 }
 
@@ -279,8 +272,6 @@ pub proof fn fed_spots_keep_flakes_joined(
   if is_shortest_route(body, route, start, end) {
     shortest = Route { spots: route }
     prove every i in 0..route.size { is_on_shortest_route(body, start, end, shortest.spots[i]) }
-    prove every i in 0..route.size { is_fed(body, flakes, route[i]) }
-    prove is_route(remains, shortest.spots, start, end)
   } else {
     prove every other: Route {
       if is_route(body, other.spots, start, end) and other.spots.size < route.size {
