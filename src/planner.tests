@@ -1,3 +1,4 @@
+import random
 import ./dish { Mold }
 import ./pictures { at, dish_of }
 import ./setup
@@ -50,4 +51,22 @@ test "it salts a route that can't be repaired" {
 
 test "it passes when it's walled in, or has nothing left" {
   expect choose_move(Game.new(dish_of(each([".*.", "*P*", ".*."], ["...", "...", "..."])))) == []
+}
+
+test "it plays legally against a rival that grows and salts at random" {
+  number = u32(each(0..4))
+  var game = Game.new(setup.numbered_dish(number)), rng = random.new(number)
+  while not game.is_over() {
+    for _ in 0..60 {
+      spot = rng.below(area)
+      action = if rng.below(40) == 0 { Action.salt(spot) } else { Action.grow(spot) }
+      if game.refusal(action) is none { game.act(action) }
+    }
+
+    game.end_move()
+    for action in choose_move(game) { game.act(action) }
+    game.end_move()
+  }
+
+  expect game.outcome() == :win(:computer)
 }

@@ -1,3 +1,4 @@
+import ./grid { steps_between }
 import ./pictures { at, dish_of }
 
 test "a mold scores the food in the flakes that it has joined" {
@@ -31,5 +32,40 @@ test "starving never parts two flakes" (patch: [u8; 24]) {
   for _ in 0..4 {
     dish.starve()
     expect Mold.all.map(mold => networks(dish, mold)) == before
+  }
+}
+
+// Merges the labels of touching spots until nothing changes, and adds up each label's flakes.
+fn food_by_labeling(dish: Dish, mold: Mold) -> Int {
+  spots = dish.spots_where(cell => cell.owner() == mold)
+  var labels = copy spots
+  for _ in spots {
+    for i, a in spots {
+      for j, b in spots {
+        if steps_between(a, b) == 1 { labels[i] = min(labels[i], labels[j]) }
+      }
+    }
+  }
+
+  var best = 0
+  for label in labels {
+    var foods = List<Int>()
+    for i, spot in spots {
+      if labels[i] == label and dish.cells[spot] is :flake(food, _) { foods.push(food) }
+    }
+
+    if foods.size >= 2 { best = max(best, foods.sum()) }
+  }
+
+  best
+}
+
+test "the score agrees with a plain model" (patch: [u8; 24]) {
+  kinds = ["p", "p", "P", "4", ".", "c", "c", "C"]
+  rows = patch.chunks(6).map(row => row.map(kind => kinds[kind % 8]).join(""))
+  var dish = dish_of(rows.map(row => row[..]))
+  for spot in dish.spots_where(cell => cell is :flake(_, none)) { dish.take_flake(:player, spot) }
+  for mold in Mold.all {
+    expect connected_food(dish, mold) == food_by_labeling(dish, mold)
   }
 }
