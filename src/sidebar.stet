@@ -70,10 +70,6 @@ fn headline(game: Game) -> Text {
 // The most pressing thing that the player may not have noticed.
 fn advice(app: App) -> Text {
   dish = app.game.dish
-  if score.networks(dish, :player).size > 1 {
-    return "Your mold is in pieces, and only the richest one scores."
-  }
-
   withering = dish.starving_tubes(:player)
     .count(spot => { dish.cells[spot] == :tube(:player, turns_to_wither - 1) })
   if withering > 0 {
@@ -81,6 +77,10 @@ fn advice(app: App) -> Text {
   }
 
   if app.game.turns_played + 1 == last_salt_turn { return "This is the last turn for salt." }
+  if score.networks(dish, :player).size > 1 {
+    return "Your mold is in pieces, and only the richest one scores."
+  }
+
   if dish.supply(:player) < steps_per_move and dish.starving_tubes(:player).is_empty() {
     return "Tubes are short. A shortcut, or salt on a branch of yours, would starve some back."
   }

@@ -59,7 +59,11 @@ test "the spot under the cursor is described" {
   expect screen_after(keys).contains(description)
 }
 
-test "a mold that's cut in two is told so" { expect screen_after("lls").contains("in pieces") }
+test "a mold that's cut in two is told so, and is still warned of deadlines" {
+  expect screen_after("lls").contains("in pieces")
+  expect screen_after("lls\rp").contains("will wither")
+  expect screen_after("lls\r{"p".repeat(10)}").contains("last turn for salt")
+}
 
 test "the end of the game names the winner, and play stops" {
   ending = "p".repeat(15)
