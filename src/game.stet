@@ -1,4 +1,6 @@
 // Turns, and what a mold may do in one. The player moves, then the computer, and then both starve.
+part proofs/game
+
 import ./dish { Dish, Mold }
 import ./grid { Spot }
 import ./score { connected_food }
@@ -114,6 +116,14 @@ pub fn Game.act(edit self, action: Action) {
       and @dish.cells[spot].food() == (old @dish.cells[spot]).food()
       and @steps_left == old @steps_left - 1
       and @grains == old @grains
+  }
+
+  // A flake only changes hands, and a new tube starts with no hunger.
+  claim if succeeds and action is :grow(spot) {
+    match old @dish.cells[spot] {
+      :flake(food, _) => @dish.cells[spot] == :flake(food, @mover)
+      else => @dish.cells[spot] == :tube(@mover, 0)
+    }
   }
 
   claim if succeeds and action is :salt(spot) {

@@ -79,6 +79,20 @@ test "nothing starves until both molds have moved" {
   expect game.dish.cells[at(3, 0)] == :tube(:computer, 1)
 }
 
+test "either mold's new tube withers in its third unfed turn, counting the one it's laid in" {
+  (mold, spot) = each((Mold.player, at(1, 0)), (Mold.computer, at(3, 0)))
+  var game = game_of(["P...C"])
+  game.pass_turns(each(0..=12))
+  if mold is :computer { game.end_move() }
+  game.act(:grow(spot))
+  game.pass_turns(2)
+  expect game.dish.cells[spot] == :tube(mold, 2) and game.dish.supply(mold) == 23
+
+  game.end_move()
+  if mold is :player { game.end_move() }
+  expect game.dish.cells[spot] == :agar and game.dish.supply(mold) == 24
+}
+
 test "a mold can just reach a flake nine steps away" {
   var game = game_of(["P........1"])
   for column in 1..=9 {

@@ -1,0 +1,17 @@
+// What follows from the rules over several actions or moves.
+part of game
+
+// Whichever mold lays a tube, it's still there two turns later, unless it's salted. Nothing calls
+// this. It's a function since a claim can't make calls that change a game.
+pub fn new_tube_outlasts_two_turns(start: Game, spot: Spot) -> Bool {
+  require start.dish.cells[spot] is :agar and start.turns_played + 2 < turns_per_game
+  claim result
+
+  var game = copy start
+  game.act(:grow(spot)) catch Refusal(_) { return true }
+  game.end_move()
+  game.end_move()
+  game.end_move()
+  game.end_move()
+  game.dish.cells[spot].is_tube_of(start.mover)
+}
