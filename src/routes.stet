@@ -50,6 +50,9 @@ pub spec fn are_joined(body: Region, start: Spot, end: Spot) -> Bool {
 pub fn distances(body: Region, start: Spot) -> Distances {
   require body[start]
   claim measures(result, body, start)
+  claim every spot: Spot { (result[spot] is not none) == are_joined(body, start, spot) } by {
+    found_means_joined(result, body, start, spot)
+  }
 
   var found: Distances = [none; area]
   found[start] = 0

@@ -1,19 +1,62 @@
 // How much food a mold has connected.
+part proofs/score
+
 import ./dish { Dish, Mold }
 import ./grid { Spot }
-import ./routes
+import ./routes { are_joined }
 
 // Flakes of one mold that are joined to each other, and to no others. It may be just one flake.
 pub data Network { flakes: List<Spot>, food: Int }
 
+// The mold's flakes that a route through its body leads to from `start`, including `start`.
+pub spec fn flakes_joined_to(dish: Dish, mold: Mold, start: Spot) -> [Spot] {
+  dish.flakes(mold).filter(flake => are_joined(dish.body(mold), start, flake))
+}
+
+pub spec fn food_in(dish: Dish, flakes: [Spot]) -> Int {
+  flakes.sum(spot => if dish.cells[spot] is :flake(food, _) { food } else { 0 })
+}
+
+// What the mold would score if the network that has this flake were its only one.
+pub spec fn worth_of_network(dish: Dish, mold: Mold, flake: Spot) -> Int {
+  flakes = flakes_joined_to(dish, mold, flake)
+  if flakes.size >= 2 { food_in(dish, flakes) } else { 0 }
+}
+
+spec fn Network.is_around(self, dish: Dish, mold: Mold, flake: Spot) -> Bool {
+  @flakes == flakes_joined_to(dish, mold, flake)
+    and @food == food_in(dish, flakes_joined_to(dish, mold, flake))
+}
+
 pub fn networks(dish: Dish, mold: Mold) -> List<Network> {
+  claim every flake in dish.flakes(mold) {
+    any network in result { network.is_around(dish, mold, flake) }
+  }
+
+  claim every network in result {
+    any flake in dish.flakes(mold) { network.is_around(dish, mold, flake) }
+  }
+
   body = dish.body(mold)
   var found = List<Network>(), left = dish.flakes(mold)
+  spec var starts: [Spot] = []
   while left.first() is some(start) {
+    invariant identical(left, flakes_apart_from(dish, mold, starts))
+    invariant every flake in dish.flakes(mold) {
+      left.has(flake) or any network in found { network.is_around(dish, mold, flake) }
+    }
+
+    invariant every network in found {
+      any flake in dish.flakes(mold) { network.is_around(dish, mold, flake) }
+    }
+
     distances = routes.distances(body, start)
+    proof next_network_is_whole(dish, mold, starts, left, start, distances)
     flakes = left.filter(flake => distances[flake] is not none)
     left.retain(flake => distances[flake] is none)
     found.push(Network { flakes, food: flakes.sum(flake => dish.cells[flake].food()) })
+    prove found[found.size - 1].is_around(dish, mold, start)
+    spec starts = starts + [start]
   }
 
   found
@@ -24,4 +67,11 @@ pub fn richest_network(dish: Dish, mold: Mold) -> Network? {
   networks(dish, mold).filter(network => network.flakes.size >= 2).max_by(network => network.food)
 }
 
-pub fn connected_food(dish: Dish, mold: Mold) -> Int { richest_network(dish, mold)?.food else 0 }
+pub fn connected_food(dish: Dish, mold: Mold) -> Int {
+  // No network is worth more than the score, and no food is scored that isn't in one network.
+  claim every flake in dish.flakes(mold) { worth_of_network(dish, mold, flake) <= result }
+  claim result == 0
+    or any flake in dish.flakes(mold) { worth_of_network(dish, mold, flake) == result }
+
+  richest_network(dish, mold)?.food else 0
+}

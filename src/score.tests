@@ -1,5 +1,6 @@
 import ./grid { steps_between }
 import ./pictures { at, dish_of }
+import ./scrambles { scrambled_dish }
 
 test "a mold scores the food in the flakes that it has joined" {
   var dish = dish_of(["Pp3p2", ".....", "CcC.."])
@@ -68,4 +69,25 @@ test "the score agrees with a plain model" (patch: [u8; 24]) {
   for mold in Mold.all {
     expect connected_food(dish, mold) == food_by_labeling(dish, mold)
   }
+}
+
+test "the score agrees with the plain model on whole dishes" (seed: u32) {
+  dish = scrambled_dish(seed)
+  for mold in Mold.all {
+    expect connected_food(dish, mold) == food_by_labeling(dish, mold)
+  }
+}
+
+test "of those dishes, many have a mold with several networks that could score" {
+  dishes = List.filled_by(40, seed => scrambled_dish(u32(seed)))
+  mold = each(Mold.all)
+  expect dishes.count(dish => networks(dish, mold).count(network => network.flakes.size >= 2) >= 2)
+    >= 10
+}
+
+test "the richest network scores, and not the one with the most flakes" {
+  var dish = dish_of(["PPP.CCC", ".......", "P3..C4."])
+  dish.take_flake(:player, at(1, 2))
+  dish.take_flake(:computer, at(5, 2))
+  expect connected_food(dish, :player) == 4 and connected_food(dish, :computer) == 5
 }

@@ -282,3 +282,53 @@ pub proof fn fed_spots_keep_flakes_joined(
     }
   }
 }
+
+proof fn found_means_joined(found: Distances, body: Region, start: Spot, end: Spot) {
+  require measures(found, body, start)
+  claim (found[end] is not none) == are_joined(body, start, end)
+
+  if found[end] is some(steps) { measured_route_is_a_route(found, body, start, end, steps) }
+  prove every route: Route {
+    if is_route(body, route.spots, start, end) { found[end] is not none }
+  } by {
+    no_faster_from_start(found, body, route.spots, start, end, route.spots.size - 1)
+  }
+}
+
+proof fn joined_through(body: Region, start: Spot, middle: Spot, end: Spot) {
+  claim if are_joined(body, start, middle) and are_joined(body, end, middle) {
+    are_joined(body, start, end)
+  }
+
+  prove every out: Route {
+    every back: Route {
+      if is_route(body, out.spots, start, middle) and is_route(body, back.spots, end, middle) {
+        are_joined(body, start, end)
+      }
+    }
+  } by {
+    routes_join(body, out.spots, back.spots, start, middle, end)
+  }
+}
+
+proof fn joined_either_way(body: Region, start: Spot, end: Spot) {
+  claim if are_joined(body, start, end) { are_joined(body, end, start) }
+
+  stay = Route { spots: [end] }
+  prove if body[end] { is_route(body, stay.spots, end, end) }
+  joined_through(body, end, end, start)
+}
+
+// So a network is the same whichever of its flakes it's found from.
+pub proof fn joined_spots_reach_the_same(body: Region, first: Spot, second: Spot, other: Spot) {
+  claim if are_joined(body, first, second) {
+    are_joined(body, second, first)
+      and are_joined(body, first, other) == are_joined(body, second, other)
+  }
+
+  joined_either_way(body, first, second)
+  joined_either_way(body, first, other)
+  joined_either_way(body, second, other)
+  joined_through(body, first, second, other)
+  joined_through(body, second, first, other)
+}
