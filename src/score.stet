@@ -1,7 +1,7 @@
 // How much food a mold has connected.
 part proofs/score
 
-import ./dish { Dish, Mold }
+import ./dish { Dish, Mold, starving_never_parts_flakes }
 import ./grid { Spot }
 import ./routes { are_joined }
 
@@ -74,4 +74,20 @@ pub fn connected_food(dish: Dish, mold: Mold) -> Int {
     or any flake in dish.flakes(mold) { worth_of_network(dish, mold, flake) == result }
 
   richest_network(dish, mold)?.food else 0
+}
+
+// However much withers, a starving never costs a mold any of its score.
+pub proof fn starving_keeps_the_score(dish: Dish, starved: Dish, mold: Mold) {
+  require every spot: Spot { starved.cells[spot] == dish.cell_after_starving(spot) }
+  claim if connected_food(dish, mold) returns before
+      and connected_food(starved, mold) returns after {
+    after == before
+  }
+
+  sorted_spots_are_the_same(dish.flakes(mold), starved.flakes(mold))
+  prove every flake in dish.flakes(mold) {
+    worth_of_network(starved, mold, flake) == worth_of_network(dish, mold, flake)
+  } by {
+    starving_keeps_a_network(dish, starved, mold, flake)
+  }
 }

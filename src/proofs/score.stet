@@ -97,3 +97,55 @@ proof fn next_network_is_whole(
     flake => is_apart_from(body, starts + [start], flake),
   )
 }
+
+proof fn sorted_spots_are_the_same(a: [Spot], b: [Spot]) {
+  require every spot: Spot { a.has(spot) == b.has(spot) }
+  require every j in 0..a.size {
+    every i in 0..j { a[i] < a[j] }
+  }
+
+  require every j in 0..b.size {
+    every i in 0..j { b[i] < b[j] }
+  }
+
+  claim identical(a, b)
+  decreases a.size
+
+  prove if a.size > 0 { b.has(a[0]) }
+  prove if b.size > 0 { a.has(b[0]) }
+
+  if a.size > 0 {
+    prove a[0] == b[0]
+    prove every spot: Spot { a[1..].has(spot) == (a.has(spot) and spot != a[0]) }
+    prove every spot: Spot { b[1..].has(spot) == (b.has(spot) and spot != b[0]) }
+    sorted_spots_are_the_same(a[1..], b[1..])
+  }
+}
+
+proof fn starving_keeps_a_network(dish: Dish, starved: Dish, mold: Mold, start: Spot) {
+  require every spot: Spot { starved.cells[spot] == dish.cell_after_starving(spot) }
+  require identical(dish.flakes(mold), starved.flakes(mold)), dish.flakes(mold).has(start)
+  claim worth_of_network(starved, mold, start) == worth_of_network(dish, mold, start)
+
+  before = dish.body(mold)
+  after = starved.body(mold)
+  stay = routes.Route { spots: [start] }
+  prove routes.is_route(after, stay.spots, start, start)
+  prove every spot: Spot {
+    if after[spot] { before[spot] }
+  }
+
+  prove every flake in dish.flakes(mold) {
+    are_joined(after, start, flake) == are_joined(before, start, flake)
+  } by {
+    if flake != start and are_joined(before, start, flake) {
+      starving_never_parts_flakes(dish, starved, mold, start, flake)
+    }
+  }
+
+  filter_same(
+    dish.flakes(mold),
+    flake => are_joined(before, start, flake),
+    flake => are_joined(after, start, flake),
+  )
+}
