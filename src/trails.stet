@@ -1,52 +1,147 @@
 // The cheapest ways for a mold to grow to each spot.
+part proofs/trails
+
 import ./dish { Dish, Mold }
-import ./grid { Direction, Spot, area, neighbor }
+import ./grid { Direction, Spot, area, neighbor, touches }
+import ./routes { Route }
+
+// What a search is asked: where this mold can get to from these parts of itself.
+pub spec data Search { dish: Dish, mold: Mold, starts: List<Spot> }
+
+pub spec fn has_room(dish: Dish, mold: Mold, spot: Spot) -> Bool {
+  match dish.cells[spot] {
+    :agar | :flake(_, none) => true
+    :flake(_, some(owner)) => owner != mold and not dish.is_beside(owner, spot)
+    else => false
+  }
+}
+
+pub spec fn Search.can_cross(self, spot: Spot) -> Bool {
+  @dish.cells[spot].owner() == @mold or has_room(@dish, @mold, spot)
+}
+
+// A way runs from a start to the goal, over the mold's own body and the spots that it has room on.
+pub spec fn Search.is_way(self, way: [Spot], goal: Spot) -> Bool {
+  way.size > 0
+    and @starts.has(way[0])
+    and way[way.size - 1] == goal
+    and (every i in 0..way.size { @can_cross(way[i]) })
+    and every i in 1..way.size { touches(way[i - 1], way[i]) }
+}
+
+pub spec fn Search.spots_to_grow(self, way: [Spot]) -> [Spot] {
+  way.filter(spot => has_room(@dish, @mold, spot))
+}
 
 // `steps` counts the spots that have to be grown on the way, including this one.
 data Arrival { steps: Size, from: Spot? }
 
-pub type Trails { arrivals: [Arrival?; area] }
+type Arrivals = [Arrival?; area]
+
+pub type Trails { arrivals: Arrivals, pub readonly search: ProofOnly<Search> }
+  claim leads_back(@search, @arrivals) and is_finished(@search, @arrivals)
 
 // Searches outward from `starts`, which are part of the mold. Its own body is free to cross.
 pub fn Trails.new(dish: Dish, mold: Mold, starts: [Spot]) -> Trails {
-  var arrivals: [Arrival?; area] = [none; area], queue = Deque<(Spot, Size)>()
-  for start in starts {
+  proved require every start in starts { dish.cells[start].owner() == mold }
+  claim identical(result.search, Search { dish, mold, starts })
+
+  spec search = Search { dish, mold, starts }
+  var arrivals: Arrivals = [none; area], queue = Deque<(Spot, Size)>()
+  for at, start in starts {
+    invariant every s: Spot {
+      if starts[..at].has(s) {
+        arrivals[s] is some(a) and a.steps == 0 and a.from is none
+      } else {
+        arrivals[s] is none
+      }
+    }
+
+    invariant queue.items().size == at and every i in 0..at { queue.items()[i] == (starts[i], 0) }
+
     arrivals[start] = Arrival { steps: 0, from: none }
     queue.push_back((start, 0))
   }
 
   while queue.pop_front() is some((spot, steps)) {
-    for direction in Direction.all {
+    invariant leads_back(search, arrivals)
+    invariant is_queue_in_order(search, arrivals, queue.items())
+    invariant every s: Spot { is_explored_or_queued(search, arrivals, queue.items(), s) }
+
+    for at, direction in Direction.all {
+      invariant leads_back(search, arrivals)
+      invariant is_exploring(search, arrivals, queue.items(), spot, steps)
+      invariant every i in 0..at {
+        if neighbor(spot, Direction.all[i]) is some(s) and search.can_cross(s) {
+          arrivals[s] is not none
+        }
+      }
+
       next = neighbor(spot, direction) else continue
       if arrivals[next] is not none { continue }
 
+      prove touches(spot, next) by { grid.touching_spots_are_neighbors(spot, next) }
+      spec known = arrivals
+      spec waiting = queue.items()
       if dish.cells[next].owner() == mold {
         arrivals[next] = Arrival { steps, from: spot }
         queue.push_front((next, steps))
+        proof arrives(search, known, waiting, arrivals, queue.items(), spot, steps, next)
       } else if dish.cells[next] is :agar or dish.is_flake_open_to(mold, next) {
         arrivals[next] = Arrival { steps: steps + 1, from: spot }
         queue.push_back((next, steps + 1))
+        proof arrives(search, known, waiting, arrivals, queue.items(), spot, steps, next)
       }
     }
+
+    proof explored(search, arrivals, queue.items(), spot, steps)
   }
 
-  Trails { arrivals }
+  Trails { arrivals, search: proof_only(search) }
 }
 
 // Trails from whichever part of the mold is nearest.
 pub fn Trails.from_body(dish: Dish, mold: Mold) -> Trails {
+  claim identical(result.search.dish, dish) and result.search.mold == mold
+  claim every spot: Spot { result.search.starts.has(spot) == dish.body(mold)[spot] }
+
   Trails.new(dish, mold, dish.spots_where(cell => cell.owner() == mold))
 }
 
 // Returns the spots to grow on to reach the goal, in order, or none if it's walled off.
 pub fn Trails.to(self, goal: Spot) -> List<Spot>? {
+  // If there's any way to the goal, there's a trail, and it takes no more steps.
+  claim every way: Route {
+    if @search.is_way(way.spots, goal) {
+      result is some(trail) and trail.size <= @search.spots_to_grow(way.spots).size
+    }
+  } by {
+    no_way_is_cheaper(@search, @arrivals, way.spots, goal)
+  }
+
+  // A trail does lead there.
+  claim if result is some(trail) {
+    any way: Route {
+      @search.is_way(way.spots, goal) and trail == @search.spots_to_grow(way.spots)
+    }
+  }
+
   var trail = List<Spot>(), spot = goal, arrival = try @arrivals[goal]
+  spec total = arrival.steps
+  spec var rest: [Spot] = []
   while arrival.from is some(previous) {
+    invariant @arrivals[spot] == arrival and trail.size + arrival.steps == total
+    invariant leads_on(@search, [spot] + rest, goal)
+    invariant identical(trail.reversed(), @search.spots_to_grow(rest))
+
     earlier = @arrivals[previous] else panic("a trail only comes from a spot that was reached")
     if earlier.steps < arrival.steps { trail.push(spot) }
+    spec rest = [spot] + rest
     (spot, arrival) = (previous, earlier)
   }
 
   trail.reverse()
+  spec whole = Route { spots: [spot] + rest }
+  prove @search.is_way(whole.spots, goal) and trail == @search.spots_to_grow(whole.spots)
   trail
 }
