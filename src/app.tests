@@ -1,4 +1,5 @@
 import ./pictures { at, dish_of, picture_of }
+import ./scrambles { scrambled_dish }
 
 fn app_of(picture: [Str], cursor: Spot) -> App {
   App { dish_number: 0, game: Game.new(dish_of(picture)), cursor }
@@ -15,6 +16,34 @@ test "growing goes as far toward the cursor as the move allows" {
   app.end_turn()
   app.grow()
   expect picture_of(app.game.dish, 6, 1) == ["PppppP"] and app.game.steps_left == 1
+}
+
+test "growing stops when the tubes run out, and says why at the next try" {
+  var app = app_of(["Ppppppppp.2..", "pppppppp", "ppppppp"], at(12, 0))
+  app.grow()
+  expect picture_of(app.game.dish, 13, 1) == ["PpppppppppP.."]
+  expect app.game.steps_left == 1 and app.complaint == ""
+
+  app.grow()
+  expect app.complaint.starts_with("You're out of tubes.")
+}
+
+test "growing only stops short when the move or the supply runs out" (seed: u32) {
+  start = Game.new(scrambled_dish(seed))
+  for cursor in 0..grid.area {
+    var app = App { dish_number: 0, game: start, cursor }
+    trail = app.trail() else []
+    app.grow()
+
+    steps = 3 - app.game.steps_left
+    for step, spot in trail {
+      expect (app.game.dish.cells[spot].owner() == :player) == (step < steps)
+    }
+
+    if steps < min(trail.size, 3) {
+      expect app.game.refusal(:grow(trail[steps])) == :out_of_tubes
+    }
+  }
 }
 
 test "growing at a spot that can't be grown on changes nothing" {

@@ -152,6 +152,27 @@ pub fn Game.act(edit self, action: Action) {
   }
 }
 
+// This is `act` for claims, which can't change a game. It returns none if the action is refused.
+pub fn Game.after_action(self, action: Action) -> Game? {
+  claim never panics
+  claim terminates
+
+  var next = copy self
+  next.act(action) catch Refusal(_) { return none }
+  next
+}
+
+// The game once `act` has taken each action in turn, or none if it refuses any.
+pub spec fn Game.after_actions(self, actions: [Action]) -> Game? {
+  decreases actions.size
+
+  first = actions.first() else return self
+  next = @after_action(first) else return none
+  next.after_actions(actions[1..])
+}
+
+pub spec fn Game.accepts(self, actions: [Action]) -> Bool { @after_actions(actions) is not none }
+
 // A mold may end its move early, or without doing anything.
 pub fn Game.end_move(edit self) {
   require not @is_over()

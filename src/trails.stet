@@ -2,6 +2,7 @@
 part proofs/trails
 
 import ./dish { Dish, Mold }
+import ./game { Action, Game }
 import ./grid { Direction, Spot, area, neighbor, touches }
 import ./routes { Route }
 
@@ -31,6 +32,15 @@ pub spec fn Search.is_way(self, way: [Spot], goal: Spot) -> Bool {
 
 pub spec fn Search.spots_to_grow(self, way: [Spot]) -> [Spot] {
   way.filter(spot => has_room(@dish, @mold, spot))
+}
+
+// Each spot is new, has room, and is beside the mold or the spot before it.
+pub spec fn can_grow_along(dish: Dish, mold: Mold, trail: [Spot]) -> Bool {
+  every j in 0..trail.size {
+    has_room(dish, mold, trail[j])
+      and (dish.is_beside(mold, trail[j]) or (j > 0 and touches(trail[j - 1], trail[j])))
+      and every i in 0..j { trail[i] != trail[j] }
+  }
 }
 
 // `steps` counts the spots that have to be grown on the way, including this one.
@@ -126,6 +136,8 @@ pub fn Trails.to(self, goal: Spot) -> List<Spot>? {
     }
   }
 
+  claim if result is some(trail) { can_grow_along(@search.dish, @search.mold, trail) }
+
   var trail = List<Spot>(), spot = goal, arrival = try @arrivals[goal]
   spec total = arrival.steps
   spec var rest: [Spot] = []
@@ -133,9 +145,11 @@ pub fn Trails.to(self, goal: Spot) -> List<Spot>? {
     invariant @arrivals[spot] == arrival and trail.size + arrival.steps == total
     invariant leads_on(@search, [spot] + rest, goal)
     invariant identical(trail.reversed(), @search.spots_to_grow(rest))
+    invariant can_grow_from(@search, @arrivals, spot, @search.spots_to_grow(rest))
 
     earlier = @arrivals[previous] else panic("a trail only comes from a spot that was reached")
     if earlier.steps < arrival.steps { trail.push(spot) }
+    proof can_grow_from_source(@search, @arrivals, previous, spot, rest)
     spec rest = [spot] + rest
     (spot, arrival) = (previous, earlier)
   }
@@ -144,4 +158,15 @@ pub fn Trails.to(self, goal: Spot) -> List<Spot>? {
   spec whole = Route { spots: [spot] + rest }
   prove @search.is_way(whole.spots, goal) and trail == @search.spots_to_grow(whole.spots)
   trail
+}
+
+// The rules refuse no step of a trail, until the move or the mold's supply runs out.
+pub proof fn steps_are_accepted(game: Game, trail: [Spot], steps: Size) {
+  require not game.is_over(), can_grow_along(game.dish, game.mover, trail), steps <= trail.size
+  claim game.accepts(trail[..steps].map(spot => Action.grow(spot)))
+    == (steps <= game.steps_left
+      and trail[..steps].count(spot => game.dish.cells[spot] is :agar)
+        <= game.dish.supply(game.mover))
+
+  whole_trail_is_accepted(game, trail[..steps])
 }

@@ -166,3 +166,104 @@ spec fn leads_on(search: Search, spots: [Spot], goal: Spot) -> Bool {
     and (every i in 0..spots.size { search.can_cross(spots[i]) })
     and every i in 1..spots.size { touches(spots[i - 1], spots[i]) }
 }
+
+// Once the mold is on `spot`, it can grow along `trail`. Its steps count up, so no spot comes
+// twice.
+spec fn can_grow_from(search: Search, arrivals: Arrivals, spot: Spot, trail: [Spot]) -> Bool {
+  every i in 0..trail.size {
+    has_room(search.dish, search.mold, trail[i])
+      and (search.dish.is_beside(search.mold, trail[i])
+        or touches(if i == 0 { spot } else { trail[i - 1] }, trail[i]))
+      and arrivals[spot] is some(here)
+      and arrivals[trail[i]] is some(there)
+      and there.steps == here.steps + i + 1
+  }
+}
+
+proof fn can_grow_from_source(
+  search: Search,
+  arrivals: Arrivals,
+  previous: Spot,
+  spot: Spot,
+  rest: [Spot],
+) {
+  require has_a_source(search, arrivals, spot),
+    arrivals[spot] is some(arrival) and arrival.from == previous
+  require can_grow_from(search, arrivals, spot, search.spots_to_grow(rest))
+  claim can_grow_from(search, arrivals, previous, search.spots_to_grow([spot] + rest))
+
+  trail = search.spots_to_grow(rest)
+  if has_room(search.dish, search.mold, spot) {
+    prove identical(search.spots_to_grow([spot] + rest), [spot] + trail)
+    prove can_grow_from(search, arrivals, previous, [spot] + trail)
+  } else {
+    prove identical(search.spots_to_grow([spot] + rest), trail)
+    prove if trail.size > 0 and touches(spot, trail[0]) {
+      touches(trail[0], spot) and search.dish.is_beside(search.mold, trail[0])
+    }
+
+    prove can_grow_from(search, arrivals, previous, trail)
+  }
+}
+
+proof fn whole_trail_is_accepted(game: Game, trail: [Spot]) {
+  require not game.is_over(), can_grow_along(game.dish, game.mover, trail)
+  claim game.accepts(trail.map(spot => Action.grow(spot)))
+    == (trail.size <= game.steps_left
+      and trail.count(spot => game.dish.cells[spot] is :agar) <= game.dish.supply(game.mover))
+  decreases trail.size
+
+  if trail.size > 0 {
+    first_step_is_accepted(game, trail[0])
+    prove identical(
+      trail.map(spot => Action.grow(spot))[1..],
+      trail[1..].map(spot => Action.grow(spot)),
+    )
+    prove identical(trail, [trail[0]] + trail[1..])
+    if game.after_action(:grow(trail[0])) is some(next) {
+      rest_of_trail_is_unchanged(game.dish, next.dish, game.mover, trail)
+      whole_trail_is_accepted(next, trail[1..])
+    }
+  }
+}
+
+proof fn first_step_is_accepted(game: Game, spot: Spot) {
+  require not game.is_over(),
+    has_room(game.dish, game.mover, spot),
+    game.dish.is_beside(game.mover, spot)
+
+  spec tubes = if game.dish.cells[spot] is :agar { 1 } else { 0 }
+  claim (game.after_action(:grow(spot)) is not none)
+    == (game.steps_left > 0 and tubes <= game.dish.supply(game.mover))
+  claim if game.after_action(:grow(spot)) is some(next) {
+    not next.is_over()
+      and next.mover == game.mover
+      and next.steps_left == game.steps_left - 1
+      and next.dish.supply(game.mover) == game.dish.supply(game.mover) - tubes
+      and has_grown_on(game.dish, next.dish, game.mover, spot)
+  }
+}
+
+spec fn has_grown_on(dish: Dish, grown: Dish, mold: Mold, spot: Spot) -> Bool {
+  grown.cells[spot].owner() == mold
+    and every other: Spot { other == spot or grown.cells[other] == dish.cells[other] }
+}
+
+proof fn rest_of_trail_is_unchanged(dish: Dish, grown: Dish, mold: Mold, trail: [Spot]) {
+  require trail.size > 0,
+    can_grow_along(dish, mold, trail),
+    has_grown_on(dish, grown, mold, trail[0])
+  claim can_grow_along(grown, mold, trail[1..])
+  claim trail[1..].count(spot => grown.cells[spot] is :agar)
+    == trail[1..].count(spot => dish.cells[spot] is :agar)
+
+  prove every i in 1..trail.size { grown.cells[trail[i]] == dish.cells[trail[i]] }
+  prove every i in 1..trail.size { has_room(grown, mold, trail[i]) }
+  prove every spot: Spot {
+    if dish.is_beside(mold, spot) { grown.is_beside(mold, spot) }
+  }
+
+  prove if trail.size > 1 and touches(trail[0], trail[1]) {
+    touches(trail[1], trail[0]) and grown.is_beside(mold, trail[1])
+  }
+}
