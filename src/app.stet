@@ -104,10 +104,7 @@ fn App.finish_turn(edit self) {
 
   @game.end_move()
   @last_reply = planner.choose_move(@game)
-  for action in @last_reply {
-    @game.act(action) catch reason { panic("the computer's move was refused: {reason}") }
-  }
-
+  @game.play(@last_reply)
   @game.end_move()
   @history.clear()
   @complaint.clear()

@@ -173,6 +173,21 @@ pub spec fn Game.after_actions(self, actions: [Action]) -> Game? {
 
 pub spec fn Game.accepts(self, actions: [Action]) -> Bool { @after_actions(actions) is not none }
 
+// Takes actions that the caller has proved to be allowed.
+pub fn Game.play(edit self, actions: [Action]) {
+  proved require @accepts(actions)
+  claim never panics
+  claim (old self).after_actions(actions) is some(after) and identical(self, after)
+
+  for at, action in actions {
+    invariant identical(@after_actions(actions[at..]), (old self).after_actions(actions))
+
+    prove identical(actions[at..][1..], actions[at + 1..])
+    prove @after_action(action) is not none
+    @act(action) catch reason { panic("a planned action was refused: {reason}") }
+  }
+}
+
 // A mold may end its move early, or without doing anything.
 pub fn Game.end_move(edit self) {
   require not @is_over()

@@ -1,15 +1,31 @@
 // A quick, greedy way to play: always grow toward the most food for each step.
 import ./dish { turns_to_wither }
-import ./game { Action, Game, steps_per_move, turns_per_game }
+import ./game { Action, Game, actions_follow_on, steps_per_move, turns_per_game }
 import ./grid { Spot }
 import ./score
-import ./trails { Trails }
+import ./trails { Trails, can_grow_along, steps_are_accepted }
 
 pub data Goal { trail: List<Spot>, food: Int }
+
+pub spec fn Goal.is_within_reach(self, game: Game) -> Bool {
+  can_grow_along(game.dish, game.mover, @trail)
+    and @trail.count(spot => game.dish.cells[spot] is :agar) <= game.dish.supply(game.mover)
+}
+
+// The steps toward the goal that fit in what's left of the move.
+pub fn Goal.first_steps(self, game: Game) -> List<Action> {
+  proved require not game.is_over() and @is_within_reach(game)
+  claim game.accepts(result)
+
+  proof steps_are_accepted(game, @trail, min(game.steps_left, @trail.size))
+  @trail.first_items(game.steps_left).map(spot => Action.grow(spot))
+}
 
 // The food that the mover could add to its richest network: open flakes, and parts of itself that
 // have been cut off.
 pub fn goals(game: Game) -> List<Goal> {
+  claim every goal in result { goal.is_within_reach(game) }
+
   networks = score.networks(game.dish, game.mover)
   richest = networks.max_by(network => network.food) else return []
   trails = Trails.new(game.dish, game.mover, richest.flakes)
@@ -37,14 +53,20 @@ fn can_finish(game: Game, trail: [Spot]) -> Bool {
 
 // Spends what's left of the move, and returns what it did.
 pub fn use_up_move(edit game: Game) -> List<Action> {
+  proved require not game.is_over()
+  claim (old game).after_actions(result) is some(after) and identical(game, after)
+
   var actions = List<Action>()
   while game.steps_left > 0 {
+    invariant not game.is_over()
+    invariant (old game).after_actions(actions) is some(after) and identical(game, after)
+
     options = goals(game)
     best = options.max_by(goal => F64(goal.food) / F64(goal.trail.size)) else break
-    for spot in best.trail.first_items(game.steps_left) {
-      game.act(:grow(spot)) catch reason { panic("a goal's trail was refused: {reason}") }
-      actions.push(:grow(spot))
-    }
+    steps = best.first_steps(game)
+    proof actions_follow_on(old game, actions, steps)
+    game.play(steps)
+    actions.append(steps)
   }
 
   actions

@@ -1,6 +1,6 @@
 // The computer's play. It tries each promising way to begin a move, plays the rest of the game by
 // instinct for both molds, and keeps the move that ends best.
-import ./game { Action, Game, last_salt_turn }
+import ./game { Action, Game, actions_follow_on, last_salt_turn }
 import ./grid { Direction, Spot, area, neighbor }
 import ./instinct
 import ./score { connected_food }
@@ -10,6 +10,7 @@ const shortcuts_to_try = 6
 // Returns a whole move for the mold whose move it is, which may be to do nothing.
 pub fn choose_move(game: Game) -> List<Action> {
   require not game.is_over()
+  claim game.accepts(result)
 
   plans = openings(game).map(opening => plan_from(game, opening))
   best = plans.max_by(plan => plan.value) else panic("there's always the empty opening")
@@ -19,9 +20,14 @@ pub fn choose_move(game: Game) -> List<Action> {
 data Plan { actions: List<Action>, value: Int }
 
 fn plan_from(game: Game, opening: List<Action>) -> Plan {
+  proved require not game.is_over() and game.accepts(opening)
+  claim game.accepts(result.actions)
+
   mold = game.mover
   var future = after(game, opening)
-  actions = opening + instinct.use_up_move(edit future)
+  rest = instinct.use_up_move(edit future)
+  proof actions_follow_on(game, opening, rest)
+  actions = opening + rest
   future.end_move()
   while not future.is_over() {
     _ = instinct.use_up_move(edit future)
@@ -37,19 +43,20 @@ fn plan_from(game: Game, opening: List<Action>) -> Plan {
 fn worth_of_a_grain(game: Game) -> Int { max(last_salt_turn - game.turns_played, 0) }
 
 fn after(take game: Game, actions: [Action]) -> Game {
-  for action in actions {
-    game.act(action) catch reason { panic("a planned action was refused: {reason}") }
-  }
+  proved require game.accepts(actions)
+  claim (old game).after_actions(actions) is some(next) and identical(result, next)
 
+  game.play(actions)
   game
 }
 
 // Of plans that end equally well, the earlier one is chosen.
 fn openings(game: Game) -> List<List<Action>> {
+  proved require not game.is_over()
+  claim every opening in result { game.accepts(opening) }
+
   var found: List<List<Action>> = [[]]
-  for goal in instinct.goals(game) {
-    found.push_unique(goal.trail.first_items(game.steps_left).map(spot => Action.grow(spot)))
-  }
+  for goal in instinct.goals(game) { found.push_unique(goal.first_steps(game)) }
 
   found.append(shortcuts(game))
   for spot in game.dish.spots_where(cell => cell.is_tube_of(game.mover.rival())) {
@@ -61,8 +68,10 @@ fn openings(game: Game) -> List<List<Action>> {
 
 // The runs of new tubes that would leave the fewest tubes fed, and so free the most.
 fn shortcuts(game: Game) -> List<List<Action>> {
+  claim every run in result { game.accepts(run) }
+
   var runs = List<List<Action>>()
-  for spot in 0..area { add_runs(game, [], spot, edit runs) }
+  for spot in 0..area { add_runs(proof_only(game), game, [], spot, edit runs) }
 
   fed_now = fed_count(game)
   var savers =
@@ -71,15 +80,26 @@ fn shortcuts(game: Game) -> List<List<Action>> {
   savers.first_items(shortcuts_to_try).map(((_, run)) => run)
 }
 
-// Adds each run of tubes that continues `so_far` at `spot`. `so_far` is already laid in `game`.
-fn add_runs(game: Game, so_far: List<Action>, spot: Spot, edit runs: List<List<Action>>) {
+// Adds each run of tubes that continues `so_far` at `spot`. Laying `so_far` took `start` to `game`.
+fn add_runs(
+  start: ProofOnly<Game>,
+  game: Game,
+  so_far: List<Action>,
+  spot: Spot,
+  edit runs: List<List<Action>>,
+) {
+  proved require start.after_actions(so_far) is some(reached) and identical(game, reached)
+  proved require every earlier in runs { start.accepts(earlier) }
+  claim every found in runs { start.accepts(found) }
+
   if game.dish.cells[spot] is not :agar or game.refusal(:grow(spot)) is not none { return }
 
+  proof actions_follow_on(start, so_far, [:grow(spot)])
   run = so_far + [:grow(spot)]
   runs.push(run)
   grown = after(game, [:grow(spot)])
   for direction in Direction.all {
-    if neighbor(spot, direction) is some(next) { add_runs(grown, run, next, edit runs) }
+    if neighbor(spot, direction) is some(next) { add_runs(start, grown, run, next, edit runs) }
   }
 }
 

@@ -1,7 +1,9 @@
 import random
 import ./dish { Mold }
 import ./pictures { at, dish_of }
+import ./scrambles { scrambled_dish }
 import ./setup
+import ./trails { Trails }
 
 // The mold that isn't `planning` plays by instinct. `act` fails if either makes an illegal move.
 fn play_out(take game: Game, planning: [Mold]) -> Game {
@@ -69,4 +71,52 @@ test "it plays legally against a rival that grows and salts at random" {
   }
 
   expect game.outcome() == :win(:computer)
+}
+
+// Salts one of the rival's tubes, heads for any flake or any spot, or passes.
+fn make_erratic_move(edit game: Game, edit rng: random.Rng) {
+  dish = game.dish
+  rival_tubes = dish.spots_where(cell => cell.is_tube_of(game.mover.rival()))
+  if rng.below(4) == 0 and rng.choice(rival_tubes) is some(spot) {
+    if game.refusal(:salt(spot)) is none { game.act(:salt(spot)) }
+    return
+  }
+
+  trails = Trails.from_body(dish, game.mover)
+  goals = dish.spots_where(cell => cell is :flake(_, _)) + [rng.below(area)]
+  near = goals.filter_map(goal => trails.to(goal)).filter(trail => 1 <= trail.size <= 6)
+  trail = rng.choice(near) else return
+  for spot in trail.first_items(3) {
+    game.act(:grow(spot)) catch :out_of_tubes { return }
+  }
+}
+
+// `act` fails if either mold makes an illegal move.
+fn play_erratic_rival(take game: Game, planning: Mold, seed: u32) -> Game {
+  var rng = random.new(seed)
+  while not game.is_over() {
+    if game.mover == planning {
+      for action in choose_move(game) { game.act(action) }
+    } else {
+      make_erratic_move(edit game, edit rng)
+    }
+
+    game.end_move()
+  }
+
+  game
+}
+
+test "it finishes a game on any dish, against a rival that cuts and steals" (
+  number: u32,
+  seed: u32,
+) {
+  set_time_limit(120s)
+  expect play_erratic_rival(Game.new(setup.numbered_dish(number)), :computer, seed).outcome()
+    is not none
+}
+
+test "it finishes a game from any mess, on either side" (seed: u32, mold: Mold) {
+  set_time_limit(120s)
+  expect play_erratic_rival(Game.new(scrambled_dish(seed)), mold, seed).outcome() is not none
 }

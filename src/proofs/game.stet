@@ -15,3 +15,16 @@ pub fn new_tube_outlasts_two_turns(start: Game, spot: Spot) -> Bool {
   game.end_move()
   game.dish.cells[spot].is_tube_of(start.mover)
 }
+
+pub proof fn actions_follow_on(game: Game, first: [Action], second: [Action]) {
+  claim if game.after_actions(first) is some(middle) {
+    identical(game.after_actions(first + second), middle.after_actions(second))
+  }
+
+  decreases first.size
+
+  if first.size > 0 and game.after_action(first[0]) is some(next) {
+    prove identical((first + second)[1..], first[1..] + second)
+    actions_follow_on(next, first[1..], second)
+  }
+}
