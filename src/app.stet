@@ -5,7 +5,6 @@ import ./planner
 import ./setup
 import ./trails { Trails }
 
-// The computer replies within `end_turn`, so between calls it's always the player's move.
 pub type App {
   pub readonly dish_number: u32,
   pub readonly game: Game,
@@ -16,6 +15,13 @@ pub type App {
   // Why the player's last key did nothing.
   pub readonly complaint: Text = "",
 }
+  // The computer replies within `end_turn`, so between calls it's always the player's move.
+  claim @game.mover is :player
+
+  // Undo can't go back past a reply of the computer's.
+  claim every earlier in @history {
+    earlier.mover is :player and earlier.turns_played == @game.turns_played
+  }
 
 pub fn App.new(dish_number: u32) -> App {
   dish = setup.numbered_dish(dish_number)
@@ -49,6 +55,8 @@ pub fn App.point_at_next_flake(edit self) {
 
 // Grows as far toward the cursor as this move and the supply allow.
 pub fn App.grow(edit self) {
+  claim @can_go_back_to(old self)
+
   trail = @trail() else return @complain("You can't get there.")
   if trail.is_empty() {
     return @complain("You're already there. Point somewhere else to grow.")
@@ -57,22 +65,42 @@ pub fn App.grow(edit self) {
   @act(trail.map(spot => Action.grow(spot)))
 }
 
-pub fn App.drop_salt(edit self) { @act([:salt(@cursor)]) }
+pub fn App.drop_salt(edit self) {
+  claim @can_go_back_to(old self)
+
+  @act([:salt(@cursor)])
+}
 
 // Does the actions until one is refused. It only complains if that's the first.
 fn App.act(edit self, actions: [Action]) {
+  claim @can_go_back_to(old self)
+
   if @game.refusal(actions[0]) is some(reason) { return @complain(reason.message) }
 
   @complaint.clear()
   @history.push(@game)
-  for action in actions {
+  for done, action in actions {
+    invariant @game.steps_left <= old @game.steps_left - done
+    invariant if done == 0 { identical(@game, old @game) }
+
     @game.act(action) catch Refusal(_) { return }
   }
 }
 
 fn App.complain(edit self, message: Str) { @complaint = message }
 
+// Either nothing was done to `before`, or one more thing, which `undo` would take back.
+spec fn App.can_go_back_to(self, before: App) -> Bool {
+  @history == if @game == before.game { before.history } else { before.history + [before.game] }
+}
+
 pub fn App.undo(edit self) {
+  claim if (old @history).is_empty() {
+    @game == old @game and @history.is_empty()
+  } else {
+    @history + [@game] == old @history
+  }
+
   @game = @history.pop() else return @complain("There's nothing to undo in this turn.")
   @complaint.clear()
 }

@@ -1,3 +1,4 @@
+import ./dish { Mold }
 import ./pictures { at, dish_of, picture_of }
 import ./scrambles { scrambled_dish }
 
@@ -65,6 +66,98 @@ test "undo takes back this turn's actions, and no others" {
   next_turn = app.game
   app.undo()
   expect app.game == next_turn and app.complaint == "There's nothing to undo in this turn."
+}
+
+test "undo takes back a tube, a taken flake and a stolen one, one at a time" {
+  var app = app_of(["P.4C"], at(0, 0))
+  var earlier = List<Game>()
+  for _ in 0..3 {
+    earlier.push(app.game)
+    app.move_cursor(:right)
+    app.grow()
+  }
+
+  expect picture_of(app.game.dish, 4, 1) == ["PpPP"]
+  for picture in ["PpPC", "Pp4C", "P.4C"] {
+    app.undo()
+    expect picture_of(app.game.dish, 4, 1) == [picture] and earlier.pop() == app.game
+  }
+
+  expect not app.is_mid_game()
+}
+
+test "one undo takes back all the steps of one growing" {
+  var app = app_of(["P.4C"], at(3, 0))
+  start = app
+  app.grow()
+  expect picture_of(app.game.dish, 4, 1) == ["PpPP"]
+
+  app.undo()
+  expect app == start
+}
+
+test "undoing salt gives back the grain, and either mold's tube with the hunger that it had" {
+  (mold, spot) = each((Mold.player, at(1, 0)), (Mold.computer, at(3, 0)))
+  var app = app_of(["Pp*cC"], spot)
+  app.pass()
+  app.pass()
+  start = app
+  app.drop_salt()
+  expect app.game.dish.supply(mold) == 24 and app.game.grains_left(:player) == 2
+
+  app.undo()
+  expect app == start and app.game.dish.cells[spot] == :tube(mold, 2)
+  expect app.game.dish.supply(mold) == 23 and app.game.grains_left(:player) == 3
+}
+
+test "a key that's refused leaves nothing to undo" {
+  var app = app_of(["P."], at(1, 0))
+  start = app
+  app.grow()
+  app.drop_salt()
+  app.grow()
+  app.undo()
+  expect app == start
+}
+
+test "once a move is all undone, it's as if it hadn't been made" {
+  var app = app_of(["P."], at(1, 0))
+  app.grow()
+  app.undo()
+  app.end_turn()
+  expect app.game.turns_played == 0
+
+  app.pass()
+  expect app.game.turns_played == 1
+}
+
+type Place = Int where 0 <= it < 4
+type Input = grow(Place, Place) | salt(Place, Place) | undo | end_turn
+
+test "whatever is tried, undo agrees with a plain stack of this turn's games" (
+  inputs: [Input; 40],
+) {
+  var app = app_of(["Pp.2", "pC.c", "3.cC", "Cpc."], at(0, 0)), earlier = List<Game>()
+  for input in inputs {
+    before = app.game
+    match input {
+      :grow(column, row) | :salt(column, row) => {
+        app.cursor = at(column, row)
+        if input is :grow(_, _) { app.grow() } else { app.drop_salt() }
+        expect (app.game == before) == (app.complaint != "")
+        if app.game != before { earlier.push(before) }
+      }
+      :undo => {
+        app.undo()
+        expect app.game == (earlier.pop() else before)
+      }
+      :end_turn => {
+        app.end_turn()
+        expect (app.game == before) == earlier.is_empty()
+        earlier.clear()
+      }
+    }
+  }
 }
 
 test "the computer replies, and then both molds starve" {

@@ -132,7 +132,12 @@ fn handle_play_keys(edit app: App) {
   if ui.is_pressed(:tab, help: "aim") { app.point_at_next_flake() }
   if ui.is_pressed(:char(' '), help: "grow") { app.grow() }
   if ui.is_pressed(:char('s'), help: "salt") { app.drop_salt() }
-  if ui.is_pressed(:char('u'), help: "undo") or ui.is_pressed(:backspace) { app.undo() }
+  if ui.is_pressed(:char('u'), help: "undo") or is_backspace_pressed() { app.undo() }
   if ui.is_pressed(:enter, help: "end turn") { app.end_turn() }
   if ui.is_pressed(:char('p'), help: "pass") { app.pass() }
+}
+
+// Some terminals send Ctrl-H for Backspace.
+fn is_backspace_pressed() -> Bool {
+  ui.is_pressed(:backspace) or ui.is_pressed(:char('h'), :ctrl)
 }

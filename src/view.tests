@@ -25,6 +25,14 @@ test "Space grows, s salts and u undoes" {
   expect screen_after("j u") == screen_after("j")
 }
 
+test "u and Backspace undo one action at each press" {
+  undo = each("u", "\x7f", "\x08")
+  expect screen_after("j j h {undo}") == screen_after("j j h")
+  expect screen_after("j j h {undo.repeat(2)}") == screen_after("j jh")
+  expect screen_after("j j h {undo.repeat(3)}") == screen_after("jjh")
+  expect screen_after("j j h {undo.repeat(4)}").contains("There's nothing to undo")
+}
+
 test "Enter and p end the turn" { expect after_typing("j \rpp").0.game.turns_played == 3 }
 
 test "a key that's refused says why, until the next key" {
