@@ -1,4 +1,5 @@
 // A game in progress, and what the player can do to it. This knows nothing about the screen.
+import ./dish { Dish }
 import ./game { Action, Game, Refusal }
 import ./grid { Direction, Spot, neighbor }
 import ./planner
@@ -24,7 +25,11 @@ pub type App {
   }
 
 pub fn App.new(dish_number: u32) -> App {
-  dish = setup.numbered_dish(dish_number)
+  App.on_dish(dish_number, setup.numbered_dish(dish_number))
+}
+
+// The cursor starts on the player's first flake, so there has to be one.
+pub fn App.on_dish(dish_number: u32, dish: Dish) -> App {
   App { dish_number, game: Game.new(dish), cursor: dish.flakes(:player)[0] }
 }
 

@@ -2,7 +2,7 @@
 // the dish look round and leaves room for a tube to join up sideways.
 import extra/tui { Color, Frame, Style }
 import ./dish { Dish, Hunger, Mold, turns_to_wither }
-import ./game { Game, turns_per_game }
+import ./game { Action, Game, turns_per_game }
 import ./grid { Direction, Spot, area, column_of, neighbor, row_of }
 import ./routes
 
@@ -51,8 +51,8 @@ pub data Marks {
   cursor: Spot? = none,
   // Where the player would grow to reach the cursor.
   trail: List<Spot> = [],
-  // Where the computer has just acted.
-  fresh: List<Spot> = [],
+  // What the computer has just done.
+  fresh: List<Action> = [],
 }
 
 type Painter { frame: Frame, agar: Color }
@@ -105,7 +105,7 @@ fn Painter.draw_agar(edit self, dish: Dish) {
 
 // A tube is drawn as starving as soon as it's off the shortest routes, so that the player can see
 // what a move will do before ending the turn.
-fn Painter.draw_tubes(edit self, dish: Dish, mold: Mold, fresh: [Spot]) {
+fn Painter.draw_tubes(edit self, dish: Dish, mold: Mold, fresh: [Action]) {
   look = look_of(mold)
   body = dish.body(mold)
   fed = dish.fed_region(mold)
@@ -119,7 +119,7 @@ fn Painter.draw_tubes(edit self, dish: Dish, mold: Mold, fresh: [Spot]) {
       (look.bead, starving_color(look, hunger))
     }
 
-    @put(spot, 0, glyph, if fresh.has(spot) { bright } else { color })
+    @put(spot, 0, glyph, if fresh.has(:grow(spot)) { bright } else { color })
     if neighbor(spot, :right) is some(next) and body[next] {
       if fed[spot] and fed[next] {
         @put(spot, 1, look.line, look.color)
@@ -140,10 +140,10 @@ fn joint_index(fed: routes.Region, spot: Spot) -> Int {
   })
 }
 
-fn Painter.draw_flakes_and_salt(edit self, dish: Dish, fresh: [Spot]) {
+fn Painter.draw_flakes_and_salt(edit self, dish: Dish, fresh: [Action]) {
   for spot, cell in dish.cells {
     match cell {
-      :salt => @put(spot, 0, "◆", if fresh.has(spot) { withering_color } else { bright })
+      :salt => @put(spot, 0, "◆", if fresh.has(:salt(spot)) { withering_color } else { bright })
       :flake(food, none) => @put(spot, -1, "({food})", oat_color)
       :flake(food, some(mold)) => {
         look = look_of(mold)

@@ -112,11 +112,7 @@ fn show_dish(app: App) {
   marks = if app.game.is_over() {
     Marks {}
   } else {
-    Marks {
-      cursor: app.cursor,
-      trail: app.trail() else [],
-      fresh: app.last_reply.map(action => action.spot()),
-    }
+    Marks { cursor: app.cursor, trail: app.trail() else [], fresh: app.last_reply }
   }
 
   ui.canvas(width: :fixed(drawing.columns), (edit frame) => {

@@ -1,4 +1,7 @@
 // A Session runs the view with no terminal.
+import extra/tui { Color, Frame }
+import ./grid { Spot, column_of, row_of }
+import ./pictures { at, dish_of }
 
 fn render(edit session: ui.Session, edit screen: Screen) -> Text {
   session.render((edit provider) => with ui.View = edit provider { show(edit screen) }).text()
@@ -13,6 +16,29 @@ fn after_typing(keys: Str) -> (App, Text) {
 }
 
 fn screen_after(keys: Str) -> Text { after_typing(keys).1 }
+
+// Returns the screen after these keys are typed on the dish in the picture.
+fn frame_after(picture: [Str], keys: Str) -> Frame {
+  var screen = Screen { app: App.on_dish(0, dish_of(picture)) }, session = ui.Session.new((80, 24))
+  session.send_keys("\r{keys}")
+  session.render((edit provider) => with ui.View = edit provider { show(edit screen) })
+}
+
+const white: Color = :numbered(231)
+const red: Color = :numbered(196)
+
+// The spots of the dish that are drawn in this color, each with its character.
+fn spots_in(frame: Frame, color: Color) -> List<(Spot, Char)> {
+  rows = frame.runs()
+    .map(runs => runs.flat_map(run => run.text.char_list().map(char => (char, run.style.color))))
+  var found = List<(Spot, Char)>()
+  for spot in dish_of([]).spots_where(cell => cell is not :glass) {
+    (char, shown) = rows[row_of(spot) + 1][2 * column_of(spot) + 3]
+    if shown == color { found.push((spot, char)) }
+  }
+
+  found
+}
 
 test "the arrows and h, j, k and l move the cursor" {
   start = App.new(1).cursor
@@ -77,6 +103,91 @@ test "the end of the game names the winner, and play stops" {
   ending = "p".repeat(15)
   expect screen_after(ending).contains("The computer wins")
   expect screen_after("{ending}j sup\r") == screen_after(ending)
+}
+
+test "each ending is announced with both scores, and not a turn early" {
+  endings = ["You win!", "The computer wins.", "It's a draw."]
+  (picture, yours, computers, ending) =
+    each(("PPP.CC", 3, 2, 0), ("PP.CCC", 2, 3, 1), ("PP.CC", 2, 2, 2), ("P", 0, 0, 2))
+  early = frame_after([picture], "p".repeat(14)).text()
+  last = frame_after([picture], "p".repeat(15)).text()
+  for which, words in endings {
+    expect not early.contains(words) and last.contains(words) == (which == ending)
+  }
+
+  expect last.contains("You      {yours} food connected")
+  expect last.contains("Computer {computers} food connected")
+}
+
+// The sidebar's four lines about a mold.
+fn standing(frame: Frame, name: Str) -> List<Text> {
+  lines = frame.text().lines().map(line => {
+    chars = line.char_list()
+    copy chars[min(drawing.columns, chars.size)..].map(char => "{char}").join("").trim()
+  })
+
+  first = lines.find_where(line => line.starts_with("{name} ")) else panic("there's no such mold")
+  copy lines[first..first + 4]
+}
+
+test "the computer's standing follows its own food, tubes and salt" {
+  picture = ["PP..C.5"]
+  expect standing(frame_after(picture, ""), "Computer")[0] == "Computer 0 food connected"
+  expect standing(frame_after(picture, "p"), "Computer") == [
+    "Computer 6 food connected",
+    "═{"·".repeat(23)}",
+    "1 fed, 0 starving, 23 in supply",
+    "Salt ◆◆◆",
+  ]
+
+  cut = frame_after(picture, "pllllls")
+  expect standing(cut, "Computer")
+    == ["Computer 0 food connected", "·".repeat(24), "0 fed, 0 starving, 24 in supply", "Salt ◆◆◆"]
+  expect standing(cut, "You")
+    == ["You      2 food connected", "·".repeat(24), "0 fed, 0 starving, 24 in supply", "Salt ◆◆◇"]
+}
+
+// The computer can only grow along the second row.
+const corridor: [Str; 4] = [".******.", "*C....5*", ".******.", "PP......"]
+
+// Salt is white too, so it's left out.
+fn white_tubes_after(keys: Str) -> List<(Spot, Char)> {
+  spots_in(frame_after(corridor, keys), white).filter(((_, char)) => char != '◆')
+}
+
+test "the computer's latest tubes are white, and no others are" {
+  expect white_tubes_after("") == []
+  expect white_tubes_after(each("p", "pj ", "pj u"))
+    == [(at(2, 1), '○'), (at(3, 1), '○'), (at(4, 1), '○')]
+  expect white_tubes_after("pp") == [(at(5, 1), '═')]
+  expect white_tubes_after("ppp") == []
+}
+
+test "the computer's latest salt is red, for one turn" {
+  // The computer saves its salt until a cut is worth more than a grain, which here is in turn 12.
+  picture = [".*.", "*P*", "*p*", "*P*", ".*.", "CC."]
+  expect spots_in(frame_after(picture, "p".repeat(11)), red) == []
+  expect spots_in(frame_after(picture, "p".repeat(12)), red) == [(at(1, 2), '◆')]
+  expect spots_in(frame_after(picture, "p".repeat(13)), red) == []
+}
+
+test "the player's salt on one of the computer's latest tubes isn't shown as the computer's" {
+  frame = frame_after(corridor, "pkklls")
+  expect spots_in(frame, red) == [] and spots_in(frame, white).has((at(2, 1), '◆'))
+}
+
+test "it says when a flake can be stolen, nothing can be reached, or tubes are short" {
+  expect frame_after(["P.C"], "\t")
+    .text()
+    .contains("The computer has let go of this flake with 1 food, 2 steps and 1 tube away.")
+  expect frame_after(corridor, "\t").text().contains("There are no flakes left that you can reach.")
+  expect frame_after(corridor, "kkll").text().contains("Bare agar, out of your reach.")
+  expect frame_after(["Ppppppppppp", "..........p", "Ppppppppppp"], "")
+    .text()
+    .contains("Aim at an oat")
+  expect frame_after(["Pppppppppppp", "...........p", ".Ppppppppppp"], "")
+    .text()
+    .contains("Tubes are short.")
 }
 
 test "the rules come first, fit the screen, and can be read again" {
