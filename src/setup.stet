@@ -18,7 +18,17 @@ const starting_bodies: [[Str; 7]; 4] = [
 // It's kept short, so that it's easy to pass to a friend.
 pub fn random_number() -> u32 { u32(Random.below(100_000)) }
 
+// A free flake has 5 food in the center, 2 to 4 in the middle seven columns, and otherwise 1 to 3.
+spec fn has_the_right_food(dish: Dish, spot: Spot) -> Bool {
+  if spot == center { return dish.cells[spot] is :flake(5, none) }
+
+  :flake(food, none) = dish.cells[spot] else return true
+  if 6 <= spot % 19 <= 12 { 2 <= food <= 4 } else { 1 <= food <= 3 }
+}
+
 pub fn numbered_dish(number: u32) -> Dish {
+  claim every spot: Spot { has_the_right_food(result, spot) }
+
   var rng = random.new(number), dish = Dish.new()
   add_molds(edit dish, starting_bodies[rng.below(starting_bodies.size)])
   dish.add_flake(center, 5)
@@ -29,6 +39,9 @@ pub fn numbered_dish(number: u32) -> Dish {
 fn opposite(spot: Spot) -> Spot { area - 1 - spot }
 
 fn add_molds(edit dish: Dish, body: [Str]) {
+  proved require every cell in dish.cells { cell is not :flake(_, none) }
+  claim every cell in dish.cells { cell is not :flake(_, none) }
+
   for row, line in body {
     for column, mark in line.bytes {
       spot = spot_at(column, row + 6) else panic("a starting body fits in the grid")
@@ -47,6 +60,9 @@ fn add_part(edit dish: Dish, mold: Mold, spot: Spot, mark: u8) {
 }
 
 fn scatter_flakes(edit dish: Dish, edit rng: Rng) {
+  proved require every spot: Spot { has_the_right_food(dish, spot) }
+  claim every spot: Spot { has_the_right_food(dish, spot) }
+
   var spots: List<Spot> = List.filled_by(center, spot => spot), pairs = 0
   rng.shuffle(edit spots)
   for spot in spots {

@@ -25,3 +25,18 @@ test "each mold starts joined up and fully fed, with 19 flakes to go for" (numbe
 test "a dish's number decides its layout" {
   expect numbered_dish(7) == numbered_dish(7) and numbered_dish(7) != numbered_dish(8)
 }
+
+test "over many dishes, the center has 5 food, the middle 2 to 4 and the sides 1 to 3" {
+  var foods_by_column = List.filled(19, Set<Int>())
+  for number in 0..500 {
+    dish = numbered_dish(u32(number))
+    expect dish.cells[center] == :flake(5, none)
+    for spot, cell in dish.cells {
+      if spot != center and cell is :flake(food, none) { foods_by_column[spot % 19].add(food) }
+    }
+  }
+
+  for column, foods in foods_by_column {
+    expect foods.keys().sorted() == if 6 <= column <= 12 { [2, 3, 4] } else { [1, 2, 3] }
+  }
+}
