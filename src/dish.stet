@@ -147,6 +147,10 @@ pub fn Dish.fed_region(self, mold: Mold) -> Region {
 
 // The mold's tubes that are on no shortest route at the moment.
 pub fn Dish.starving_tubes(self, mold: Mold) -> List<Spot> {
+  claim every spot: Spot {
+    result.has(spot) == (@cells[spot].is_tube_of(mold) and not @feeds(mold, spot))
+  }
+
   fed = @fed_region(mold)
   @spots_where(cell => cell.is_tube_of(mold)).filter(spot => not fed[spot])
 }

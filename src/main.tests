@@ -19,6 +19,19 @@ test "q quits, and the terminal is put back" {
   expect Stdout.out.contains("(5)")
 }
 
+test "--dish chooses the dish" {
+  run_as_written()
+  Env.arguments = ["--dish", "4294967295"]
+  Stdin.after(1s, "\r")
+  Stdin.after(2s, "q")
+  expect main() == 0 and Stdout.out.contains("4294967295")
+}
+
+test "a dish's number that's out of range, or isn't a number, is refused" {
+  Env.arguments = ["--dish", each("-1", "4294967296", "oats")]
+  expect main() == 2
+}
+
 test "Ctrl-C isn't a success" {
   run_as_written()
   Stdin.after(1s, "\x03")

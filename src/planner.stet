@@ -7,8 +7,9 @@ import ./score { connected_food }
 
 const shortcuts_to_try = 6
 
-// Returns a whole move for the mold whose move it is, which may be to do nothing.
-pub fn choose_move(game: Game) -> List<Action> {
+// Returns a whole move for the mold whose move it is, which may be to do nothing. It can't use
+// chance or a clock, so the same game always gets the same move.
+pub fn choose_move(game: Game) -> List<Action> uses nothing {
   require not game.is_over()
   claim game.accepts(result)
 
