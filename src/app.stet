@@ -86,7 +86,6 @@ fn App.act(edit self, actions: [Action]) {
   @history.push(@game)
   for done, action in actions {
     invariant @game.steps_left <= old @game.steps_left - done
-    invariant if done == 0 { identical(@game, old @game) }
 
     @game.act(action) catch Refusal(_) { return }
   }

@@ -182,8 +182,6 @@ pub fn Game.play(edit self, actions: [Action]) {
   for at, action in actions {
     invariant identical(@after_actions(actions[at..]), (old self).after_actions(actions))
 
-    prove identical(actions[at..][1..], actions[at + 1..])
-    prove @after_action(action) is not none
     @act(action) catch reason { panic("a planned action was refused: {reason}") }
   }
 }

@@ -58,7 +58,6 @@ pub fn use_up_move(edit game: Game) -> List<Action> {
 
   var actions = List<Action>()
   while game.steps_left > 0 {
-    invariant not game.is_over()
     invariant (old game).after_actions(actions) is some(after) and identical(game, after)
 
     options = goals(game)

@@ -9,6 +9,7 @@ import ./routes { Route }
 // What a search is asked: where this mold can get to from these parts of itself.
 pub spec data Search { dish: Dish, mold: Mold, starts: List<Spot> }
 
+// Whether the mold could grow on the spot, if it were beside it.
 pub spec fn has_room(dish: Dish, mold: Mold, spot: Spot) -> Bool {
   match dish.cells[spot] {
     :agar | :flake(_, none) => true
@@ -90,7 +91,7 @@ pub fn Trails.new(dish: Dish, mold: Mold, starts: [Spot]) -> Trails {
       next = neighbor(spot, direction) else continue
       if arrivals[next] is not none { continue }
 
-      prove touches(spot, next) by { grid.touching_spots_are_neighbors(spot, next) }
+      prove touches(spot, next)
       spec known = arrivals
       spec waiting = queue.items()
       if dish.cells[next].owner() == mold {
@@ -100,6 +101,8 @@ pub fn Trails.new(dish: Dish, mold: Mold, starts: [Spot]) -> Trails {
       } else if dish.cells[next] is :agar or dish.is_flake_open_to(mold, next) {
         arrivals[next] = Arrival { steps: steps + 1, from: spot }
         queue.push_back((next, steps + 1))
+
+        // Nothing in the queue is more than one step farther, so it stays in order.
         proof arrives(search, known, waiting, arrivals, queue.items(), spot, steps, next)
       }
     }
@@ -143,8 +146,9 @@ pub fn Trails.to(self, goal: Spot) -> List<Spot>? {
   spec var rest: [Spot] = []
   while arrival.from is some(previous) {
     invariant @arrivals[spot] == arrival and trail.size + arrival.steps == total
-    invariant leads_on(@search, [spot] + rest, goal)
     invariant identical(trail.reversed(), @search.spots_to_grow(rest))
+
+    // What has been traced so far could be grown by a mold that had got to `spot`.
     invariant can_grow_from(@search, @arrivals, spot, @search.spots_to_grow(rest))
 
     earlier = @arrivals[previous] else panic("a trail only comes from a spot that was reached")

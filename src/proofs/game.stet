@@ -24,7 +24,6 @@ pub proof fn actions_follow_on(game: Game, first: [Action], second: [Action]) {
   decreases first.size
 
   if first.size > 0 and game.after_action(first[0]) is some(next) {
-    prove identical((first + second)[1..], first[1..] + second)
     actions_follow_on(next, first[1..], second)
   }
 }

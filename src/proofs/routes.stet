@@ -288,6 +288,8 @@ proof fn found_means_joined(found: Distances, body: Region, start: Spot, end: Sp
   claim (found[end] is not none) == are_joined(body, start, end)
 
   if found[end] is some(steps) { measured_route_is_a_route(found, body, start, end, steps) }
+
+  // The other way round, the search keeps up with any route.
   prove every route: Route {
     if is_route(body, route.spots, start, end) { found[end] is not none }
   } by {
@@ -327,8 +329,5 @@ pub proof fn joined_spots_reach_the_same(body: Region, first: Spot, second: Spot
   }
 
   joined_either_way(body, first, second)
-  joined_either_way(body, first, other)
-  joined_either_way(body, second, other)
   joined_through(body, first, second, other)
-  joined_through(body, second, first, other)
 }

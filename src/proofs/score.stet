@@ -25,9 +25,6 @@ proof fn joined_spots_stay_apart(body: routes.Region, starts: [Spot], spot: Spot
   claim is_apart_from(body, starts, other)
 
   routes.joined_spots_reach_the_same(body, spot, other, spot)
-  prove every start in starts { not are_joined(body, start, other) } by {
-    routes.joined_spots_reach_the_same(body, start, other, spot)
-  }
 }
 
 proof fn joined_flakes_share_a_network(dish: Dish, mold: Mold, first: Spot, second: Spot) {
@@ -111,15 +108,7 @@ proof fn sorted_spots_are_the_same(a: [Spot], b: [Spot]) {
   claim identical(a, b)
   decreases a.size
 
-  prove if a.size > 0 { b.has(a[0]) }
-  prove if b.size > 0 { a.has(b[0]) }
-
-  if a.size > 0 {
-    prove a[0] == b[0]
-    prove every spot: Spot { a[1..].has(spot) == (a.has(spot) and spot != a[0]) }
-    prove every spot: Spot { b[1..].has(spot) == (b.has(spot) and spot != b[0]) }
-    sorted_spots_are_the_same(a[1..], b[1..])
-  }
+  if a.size > 0 { sorted_spots_are_the_same(a[1..], b[1..]) }
 }
 
 proof fn starving_keeps_a_network(dish: Dish, starved: Dish, mold: Mold, start: Spot) {

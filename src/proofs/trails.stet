@@ -108,17 +108,6 @@ proof fn arrives(
       },
     )
   claim leads_back(search, arrivals), is_exploring(search, arrivals, queue, spot, steps)
-
-  prove every other: Spot { has_a_source(search, arrivals, other) } by {
-    prove has_a_source(search, known, other)
-  }
-
-  prove has_got_to(search, arrivals, queue, steps)
-  prove every other: Spot {
-    other == spot or is_explored_or_queued(search, arrivals, queue, other)
-  } by {
-    prove other == spot or is_explored_or_queued(search, known, waiting, other)
-  }
 }
 
 proof fn explored(
@@ -137,14 +126,6 @@ proof fn explored(
 
   claim is_queue_in_order(search, arrivals, queue)
   claim every other: Spot { is_explored_or_queued(search, arrivals, queue, other) }
-
-  prove every next: Spot {
-    if touches(spot, next) and search.can_cross(next) { arrivals[next] is not none }
-  } by {
-    grid.touching_spots_are_neighbors(spot, next)
-  }
-
-  prove is_explored(search, arrivals, spot)
 }
 
 proof fn no_way_is_cheaper(search: Search, arrivals: Arrivals, way: [Spot], goal: Spot) {
@@ -154,17 +135,7 @@ proof fn no_way_is_cheaper(search: Search, arrivals: Arrivals, way: [Spot], goal
 
   if way.size > 1 {
     no_way_is_cheaper(search, arrivals, way[..way.size - 1], way[way.size - 2])
-    prove is_explored(search, arrivals, way[way.size - 2])
-    prove identical(way, way[..way.size - 1] + [goal])
   }
-}
-
-// The end of a way, from wherever it has been traced back to.
-spec fn leads_on(search: Search, spots: [Spot], goal: Spot) -> Bool {
-  spots.size > 0
-    and spots[spots.size - 1] == goal
-    and (every i in 0..spots.size { search.can_cross(spots[i]) })
-    and every i in 1..spots.size { touches(spots[i - 1], spots[i]) }
 }
 
 // Once the mold is on `spot`, it can grow along `trail`. Its steps count up, so no spot comes
@@ -191,19 +162,6 @@ proof fn can_grow_from_source(
     arrivals[spot] is some(arrival) and arrival.from == previous
   require can_grow_from(search, arrivals, spot, search.spots_to_grow(rest))
   claim can_grow_from(search, arrivals, previous, search.spots_to_grow([spot] + rest))
-
-  trail = search.spots_to_grow(rest)
-  if has_room(search.dish, search.mold, spot) {
-    prove identical(search.spots_to_grow([spot] + rest), [spot] + trail)
-    prove can_grow_from(search, arrivals, previous, [spot] + trail)
-  } else {
-    prove identical(search.spots_to_grow([spot] + rest), trail)
-    prove if trail.size > 0 and touches(spot, trail[0]) {
-      touches(trail[0], spot) and search.dish.is_beside(search.mold, trail[0])
-    }
-
-    prove can_grow_from(search, arrivals, previous, trail)
-  }
 }
 
 proof fn whole_trail_is_accepted(game: Game, trail: [Spot]) {
@@ -215,11 +173,6 @@ proof fn whole_trail_is_accepted(game: Game, trail: [Spot]) {
 
   if trail.size > 0 {
     first_step_is_accepted(game, trail[0])
-    prove identical(
-      trail.map(spot => Action.grow(spot))[1..],
-      trail[1..].map(spot => Action.grow(spot)),
-    )
-    prove identical(trail, [trail[0]] + trail[1..])
     if game.after_action(:grow(trail[0])) is some(next) {
       rest_of_trail_is_unchanged(game.dish, next.dish, game.mover, trail)
       whole_trail_is_accepted(next, trail[1..])
@@ -258,12 +211,4 @@ proof fn rest_of_trail_is_unchanged(dish: Dish, grown: Dish, mold: Mold, trail: 
     == trail[1..].count(spot => dish.cells[spot] is :agar)
 
   prove every i in 1..trail.size { grown.cells[trail[i]] == dish.cells[trail[i]] }
-  prove every i in 1..trail.size { has_room(grown, mold, trail[i]) }
-  prove every spot: Spot {
-    if dish.is_beside(mold, spot) { grown.is_beside(mold, spot) }
-  }
-
-  prove if trail.size > 1 and touches(trail[0], trail[1]) {
-    touches(trail[1], trail[0]) and grown.is_beside(mold, trail[1])
-  }
 }
