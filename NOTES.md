@@ -19,12 +19,14 @@ The spec is a short brief. Each of these was decided here, and the owner may wan
 6. The dish dries out after a fixed number of turns, and then the mold with more food connected wins.
 
 ## Other rules
-- The computer's half of a dish is the player's, turned around. There are 19 free flakes: one with 5 food in the center, and the others with 2 to 4 down the middle and 1 to 3 at the sides.
+- The computer's half of a dish is the player's, turned around. There are 19 free flakes: one with 5 food in the center, and the others with 2 to 4 in the middle seven columns and 1 to 3 at the sides.
 - Tubes join up, down, left and right, but not diagonally. A route runs through its owner's tubes and flakes only, and a flake counts as one step like a tube.
 - A tube's hunger is forgotten as soon as it's fed at the end of a turn. A new tube's first unfed turn is the one that it's laid in.
 - A mold may grow from any part of itself, even one that's starving or cut off, and may salt its own tubes.
 - A mold that has lost everything can't grow again, but may still use its salt.
 - Equal scores are a draw.
+- Space follows a trail with the fewest steps, which may not use the fewest tubes. It goes as far as the move and the supply allow, and only complains if it can't take a step at all.
+- One undo takes back one press of Space or s, however many steps that took.
 - The screen shows what would starve as soon as you act, before you end the turn. The computer's latest tubes are white, and its latest salt is red.
 - Enter does nothing until you've moved, so that a double press can't waste a turn.
 - Leaving a game that's under way asks first, except by Ctrl-C or from a window that's too small. Nothing is saved.

@@ -34,13 +34,26 @@ Keep a few tubes in supply, or one grain of salt may cut you in two for longer t
 You're the yellow `━` and the computer is the pink `═`. Starving tubes are beads, `●` or `○`, which turn red in their last turn. `(3)` is a free flake with 3 food, and `◆` is salt.
 
 ## What's proved
-These are about the rules' code, and hold for every call that returns.
-- A tube is fed exactly when it lies on a shortest route between two different flakes of its owner, including ties.
-- Each mold's tubes in the dish and in supply always add up to 24.
-- Both molds starve once, after the computer's move, judged on the same dish by the same rule. A fed tube stays, an unfed one withers in its third turn, and nothing else changes.
-- Starving never parts two flakes that were joined.
-- A step or a grain of salt is accepted exactly when the rules above allow it, whichever mold is moving. It changes only its own spot, and one that's refused changes nothing.
-- The game ends after 15 turns, and the higher score wins. Adding up the score is only tested.
+These hold for every call that returns. It isn't proved that the searches finish, or that the program as a whole never crashes. The numbers 24, 15 and 12, and the 3 steps and 3 grains, are constants that the claims share with the code, so tests check their values.
+
+- **Feeding.** A tube is fed exactly when it lies on a shortest route between two different flakes of its owner, including ties.
+- **Tubes.** Each mold's tubes in the dish and in supply always add up to 24.
+- **Starving.** Both molds starve once, after the computer's move, judged on the same dish by the same rule. A new tube starts with no hunger, a fed one stays, an unfed one withers in its third turn, and nothing else changes. Starving never parts two flakes that were joined, and never changes a score.
+- **Moves.** A step or a grain of salt is accepted exactly when the rules above allow it, whichever mold is moving. It changes only its own spot, and one that's refused changes nothing.
+- **The score.** It's exactly the food in the mold's richest network of two or more flakes, or 0 if there's none. The game ends after 15 turns, and the higher score wins.
+- **Trails.** There's a trail to a spot exactly when a way leads there over bare agar, flakes that can be taken and the mold's own body. No such way takes fewer steps. The rules accept a trail's steps in order until the move or the tubes run out. That Space and the `+` marks follow the trail to the cursor is only tested.
+- **The computer.** The rules accept every action in the move that it chooses, and in the games that it plays out to choose it. It uses no chance. That it plays well, or does anything but pass, is only tested.
+- **Undo.** Each undo puts the game back exactly as it was before the latest growing or salting that changed it and hasn't been undone. It never reaches an earlier turn.
+- **Food.** On every numbered dish, the center is a free flake with 5 food. Any other free flake has 2 to 4 in the middle seven columns, and 1 to 3 at the sides. That there are 19 of them in all is only tested.
 
 ## What's only tested
-The score (against a plain model), the layout of dishes and its fairness, the computer's choice of move, the trail to the cursor, the keys, undo and the screen. The computer's moves go through the same check as yours while the game runs.
+- That a dish is the same for both molds, and that each starts joined up and fed.
+- The computer's play, in about 400 whole games on numbered dishes and scrambled ones. Most only check that it gets to the end by legal moves, and ten check that it wins.
+- Which key does what, and that ending a turn plays the computer's reply.
+- The screen, including each ending, both standings and the marks on the computer's latest move.
+- The command line, and putting the terminal back.
+
+The tests also compare feeding, the score, trails and undo with plain models.
+
+## What's checked as it runs
+Every action goes through the same check of the rules, whichever mold makes it. Any index or arithmetic that isn't proved safe is checked too.
