@@ -25,6 +25,7 @@ fn frame_after(picture: [Str], keys: Str) -> Frame {
 }
 
 const white: Color = :numbered(231)
+const yellow: Color = :numbered(220)
 const red: Color = :numbered(196)
 
 // The spots of the dish that are drawn in this color, each with its character.
@@ -174,6 +175,15 @@ test "the computer's latest salt is red, for one turn" {
 test "the player's salt on one of the computer's latest tubes isn't shown as the computer's" {
   frame = frame_after(corridor, "pkklls")
   expect spots_in(frame, red) == [] and spots_in(frame, white).has((at(2, 1), '◆'))
+}
+
+fn yellow_marks(frame: Frame) -> List<Spot> {
+  spots_in(frame, yellow).filter(((_, char)) => char == '+').map(((spot, _)) => spot)
+}
+
+test "with one tube left, only one mark is yellow" {
+  frame = frame_after(["P...2", "p****", "ppppppppppp", "ppppppppppp"], "kkklll")
+  expect frame.text().contains("1 in supply") and yellow_marks(frame).size == 1
 }
 
 test "it says when a flake can be stolen, nothing can be reached, or tubes are short" {
