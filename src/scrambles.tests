@@ -28,6 +28,12 @@ pub fn scrambled_dish(seed: u32) -> Dish {
   dish
 }
 
+// A scrambled dish in which the player has a flake for the cursor to start on.
+pub fn playable_dish(seed: u32) -> Dish {
+  dish = scrambled_dish(seed)
+  if dish.flakes(:player).is_empty() { playable_dish(seed +% 1) } else { dish }
+}
+
 fn add_part(edit dish: Dish, edit rng: Rng, mold: Mold, spot: Spot) {
   if rng.below(5) == 0 {
     dish.add_flake(spot, rng.between(1, 5))

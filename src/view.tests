@@ -2,6 +2,7 @@
 import extra/tui { Color, Frame }
 import ./grid { Spot, column_of, row_of }
 import ./pictures { at, dish_of }
+import ./scrambles { playable_dish }
 
 fn render(edit session: ui.Session, edit screen: Screen) -> Text {
   session.render((edit provider) => with ui.View = edit provider { show(edit screen) }).text()
@@ -19,7 +20,11 @@ fn screen_after(keys: Str) -> Text { after_typing(keys).1 }
 
 // Returns the screen after these keys are typed on the dish in the picture.
 fn frame_after(picture: [Str], keys: Str) -> Frame {
-  var screen = Screen { app: App.on_dish(0, dish_of(picture)) }, session = ui.Session.new((80, 24))
+  frame_of(App.on_dish(0, dish_of(picture)), keys)
+}
+
+fn frame_of(app: App, keys: Str = "") -> Frame {
+  var screen = Screen { app }, session = ui.Session.new((80, 24))
   session.send_keys("\r{keys}")
   session.render((edit provider) => with ui.View = edit provider { show(edit screen) })
 }
@@ -184,6 +189,21 @@ fn yellow_marks(frame: Frame) -> List<Spot> {
 test "with one tube left, only one mark is yellow" {
   frame = frame_after(["P...2", "p****", "ppppppppppp", "ppppppppppp"], "kkklll")
   expect frame.text().contains("1 in supply") and yellow_marks(frame).size == 1
+}
+
+test "the yellow marks are exactly where Space then lays tubes" (
+  seed: u32,
+  walks: [[Direction; 6]; 3],
+) {
+  var app = App.on_dish(0, playable_dish(seed))
+  for walk in walks {
+    app.point_at_next_flake()
+    for direction in walk { app.move_cursor(direction) }
+    promised = yellow_marks(frame_of(app))
+    bare = app.game.dish.spots_where(cell => cell is :agar)
+    app.grow()
+    expect promised == bare.filter(spot => app.game.dish.cells[spot] is not :agar)
+  }
 }
 
 test "it says when a flake can be stolen, nothing can be reached, or tubes are short" {
