@@ -25,7 +25,7 @@ The spec is a short brief. Each of these was decided here, and the owner may wan
 - A mold may grow from any part of itself, even one that's starving or cut off, and may salt its own tubes.
 - A mold that has lost everything can't grow again, but may still use its salt.
 - Equal scores are a draw.
-- Space follows a trail with the fewest steps, which may not use the fewest tubes. It goes as far as the move and the supply allow, and only complains if it can't take a step at all.
+- Space follows a trail with the fewest steps, which may not use the fewest tubes. It goes as far as the move and the supply allow, and only complains if it can't take a step at all. The `+` marks are yellow just where the next press would lay a tube.
 - One undo takes back one press of Space or s, however many steps that took.
 - The screen shows what would starve as soon as you act, before you end the turn. The computer's latest tubes are white, and its latest salt is red.
 - Enter does nothing until you've moved, so that a double press can't waste a turn.

@@ -60,8 +60,9 @@ type Painter { frame: Frame, agar: Color }
 pub fn draw(game: Game, marks: Marks) -> Frame {
   var painter = Painter { frame: Frame.new((columns, rows)), agar: agar_color(game.turns_played) }
   painter.draw_agar(game.dish)
+  steps_now = game.steps_along(marks.trail)
   for step, spot in marks.trail {
-    painter.put(spot, 0, "+", if step < game.steps_left { look_of(:player).color } else { faint })
+    painter.put(spot, 0, "+", if step < steps_now { look_of(:player).color } else { faint })
   }
 
   for mold in Mold.all { painter.draw_tubes(game.dish, mold, marks.fresh) }

@@ -152,6 +152,16 @@ pub fn Game.act(edit self, action: Action) {
   }
 }
 
+// How many of the trail's steps the mover could take now, before one is refused.
+pub fn Game.steps_along(self, trail: [Spot]) -> Size {
+  var trial = copy self
+  for steps, spot in trail {
+    trial.act(:grow(spot)) catch Refusal(_) { return steps }
+  }
+
+  trail.size
+}
+
 // This is `act` for claims, which can't change a game. It returns none if the action is refused.
 pub fn Game.after_action(self, action: Action) -> Game? {
   claim never panics
