@@ -1,3 +1,4 @@
+import colors { ColorSupport }
 import ./pictures { at, dish_of }
 
 // Returns the part of the drawing that shows the picture.
@@ -33,4 +34,18 @@ test "a tube turns red in its last turn" {
     expect (bead[0].style.color == withering_color) == (turn == 2)
     for _ in Mold.all { game.end_move() }
   }
+}
+
+// The text as a terminal with this palette shows it, in the nearest colors that it has.
+fn as_shown(run: tui.Run, palette: ColorSupport) -> tui.Run {
+  var terminal = tui.Pane.new(columns, 1, 0)
+  _ = terminal.push(tui.format_runs([run], palette))
+  terminal.frame(0).runs()[0][0]
+}
+
+test "with 16 colors, the yellow mold isn't on yellow agar in the last turn" {
+  var game = Game.new(dish_of(["PpP"]))
+  while game.turns_played < 14 { game.end_move() }
+  tubes = draw(game, Marks {}).runs().flat_map(row => row.filter(run => run.text.contains("━")))
+  expect as_shown(tubes[0], :ansi16).style.background is not :yellow | :numbered(3)
 }
