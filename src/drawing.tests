@@ -49,3 +49,29 @@ test "with 16 colors, the yellow mold isn't on yellow agar in the last turn" {
   tubes = draw(game, Marks {}).runs().flat_map(row => row.filter(run => run.text.contains("━")))
   expect as_shown(tubes[0], :ansi16).style.background is not :yellow | :numbered(3)
 }
+
+fn is_dark(color: Color) -> Bool {
+  match color {
+    :black | :numbered(0) | :numbered(16) => true
+    :numbered(number) => 232 <= number <= 237  // the darkest grays
+    :rgb(red, green, blue) => red < 64 and green < 64 and blue < 64
+    else => false
+  }
+}
+
+test "in every turn and with every palette, the dish is light marks on dark agar" {
+  palette = each(ColorSupport.ansi16, :ansi256, :true_color)
+  var game = Game.new(dish_of(["PpPp.CcCc", "*.3......"]))
+  marks = Marks { cursor: at(0, 2), trail: [at(1, 1)], fresh: [:grow(at(6, 0))] }
+  loop {
+    for row in draw(game, marks).runs() {
+      for run in row.filter(part => part.style.background is not :usual) {
+        style = as_shown(run, palette).style
+        expect is_dark(style.background) and not is_dark(style.color)
+      }
+    }
+
+    if game.is_over() { break }
+    game.end_move()
+  }
+}
