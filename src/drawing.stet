@@ -75,10 +75,11 @@ pub fn draw(game: Game, marks: Marks) -> Frame {
   painter.frame
 }
 
-// The agar fades from a wet green to a dry brown.
+// The agar fades from a wet green to a dry brown. Both are grayish, since a terminal with 16 colors
+// rounds a stronger tint to a bright color, and not to black.
 fn agar_color(turns_played: Size) -> Color {
   dryness = 100 * turns_played / turns_per_game
-  :rgb(u8(10 + dryness * 44 / 100), 38, u8(40 - dryness * 18 / 100))
+  :rgb(u8(18 + dryness * 30 / 100), 38, u8(38 - dryness * 12 / 100))
 }
 
 fn position(spot: Spot) -> (Int, Int) { (2 * column_of(spot) + 3, row_of(spot) + 1) }
