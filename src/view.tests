@@ -169,6 +169,18 @@ test "the computer's latest tubes are white, and no others are" {
   expect white_tubes_after("ppp") == []
 }
 
+// The player lays a tube beside a lone flake in each of the first turns, and then passes. Three
+// turns later the last tube has withered, and the computer lays one to steal the flake.
+fn frame_after_theft(turn: Size) -> Frame {
+  guarding = List.filled_by(turn - 3, earlier => ["k \rj", "h \rl", "j \rk"][earlier % 3])
+  frame_after(["P.C"], "{guarding.join("")}ppp")
+}
+
+test "the move that ends the game is marked like any other" {
+  frame = frame_after_theft(15)
+  expect frame.text().contains("The computer wins") and spots_in(frame, white) == [(at(1, 0), '═')]
+}
+
 test "the computer's latest salt is red, for one turn" {
   // The computer saves its salt until a cut is worth more than a grain, which here is in turn 12.
   picture = [".*.", "*P*", "*p*", "*P*", ".*.", "CC."]
