@@ -176,9 +176,11 @@ fn frame_after_theft(turn: Size) -> Frame {
   frame_after(["P.C"], "{guarding.join("")}ppp")
 }
 
-test "the move that ends the game is marked like any other" {
-  frame = frame_after_theft(15)
-  expect frame.text().contains("The computer wins") and spots_in(frame, white) == [(at(1, 0), '═')]
+test "the computer's move is marked in any turn, including the one that ends the game" {
+  turn = each(4..=15)
+  frame = frame_after_theft(turn)
+  expect frame.text().contains("The computer wins") == (turn == 15)
+  expect spots_in(frame, white) == [(at(1, 0), '═')]
 }
 
 test "the computer's latest salt is red, for one turn" {
