@@ -110,7 +110,7 @@ fn leave_game(edit screen: Screen, exit: Exit) {
 
 fn show_dish(app: App) {
   marks = if app.game.is_over() {
-    Marks {}
+    Marks { fresh: app.last_reply }
   } else {
     Marks { cursor: app.cursor, trail: app.trail() else [], fresh: app.last_reply }
   }
