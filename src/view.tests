@@ -234,6 +234,18 @@ test "it says when a flake can be stolen, nothing can be reached, or tubes are s
     .contains("Tubes are short.")
 }
 
+const all_tubes_fed: [Str; 3] = ["Ppppppppppppp", "............p", ".Pppppppppppp"]
+
+test "a player with no tubes isn't told to lay a shortcut" {
+  screen = frame_after(all_tubes_fed, "j ").text()
+  expect screen.contains("You're out of tubes.") and not screen.contains("shortcut")
+}
+
+test "a player isn't told to use salt once the dish is too dry for it" {
+  screen = frame_after(all_tubes_fed, "{"p".repeat(12)}ls").text()
+  expect screen.contains("too dry for salt") and not screen.contains("a branch")
+}
+
 test "the rules come first, fit the screen, and can be read again" {
   var screen = Screen.new(1), session = ui.Session.new((80, 24))
   rules = render(edit session, edit screen)
