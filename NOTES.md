@@ -28,6 +28,7 @@ The spec is a short brief. Each of these was decided here, and the owner may wan
 - Space follows a trail with the fewest steps, which may not use the fewest tubes. It goes as far as the move and the supply allow, and only complains if it can't take a step at all. The `+` marks are yellow just where the next press would lay a tube.
 - One undo takes back one press of Space or s, however many steps that took.
 - The screen shows what would starve as soon as you act, before you end the turn. The computer's latest tubes are white, and its latest salt is red.
+- Advice only names a shortcut while you have a tube to lay, and salt while you can still use it. After turn 12 it doesn't suggest starving tubes, which would come back too late.
 - Enter does nothing until you've moved, so that a double press can't waste a turn.
 - Leaving a game that's under way asks first, except by Ctrl-C or from a window that's too small. Nothing is saved.
 - The computer uses no chance, so the same moves on the same dish get the same replies.

@@ -27,7 +27,7 @@ pub table Refusal | message: Str {
   occupied        | "There's no room to grow there."
   flake_held      | "That flake is already held."
   out_of_reach    | "That isn't beside your mold."
-  out_of_tubes    | "You're out of tubes. A shortcut would starve some back to you."
+  out_of_tubes    | "You're out of tubes."
   already_growing | "Salt takes a whole move."
   out_of_salt     | "You're out of salt."
   too_dry         | "The dish is too dry for salt."

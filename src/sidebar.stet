@@ -76,20 +76,39 @@ fn advice(app: App) -> Text {
     return "{withering} of your tubes will wither at the end of this turn."
   }
 
-  if app.game.turns_played + 1 == last_salt_turn { return "This is the last turn for salt." }
+  has_salt = app.game.grains_left(:player) > 0 and not app.game.is_too_dry_for_salt()
+  if has_salt and app.game.turns_played + 1 == last_salt_turn {
+    return "This is the last turn for salt."
+  }
+
   if score.networks(dish, :player).size > 1 {
     return "Your mold is in pieces, and only the richest one scores."
   }
 
-  if dish.supply(:player) < steps_per_move and dish.starving_tubes(:player).is_empty() {
-    return "Tubes are short. A shortcut, or salt on a branch of yours, would starve some back."
+  if should_free_tubes(app.game)
+      and way_to_free_tubes(dish.supply(:player) > 0, has_salt) is some(way) {
+    return "Tubes are short. {way} would starve some back."
   }
 
-  if app.game.turns_played == 0 {
+  if app.game.turns_played == 0 and app.game.steps_left > 0 {
     "Aim at an oat flake with Tab or the arrows, and press Space to grow."
   } else {
     ""
   }
+}
+
+// Tubes are short and none are on their way back, but any that starved now could still be used.
+fn should_free_tubes(game: Game) -> Bool {
+  game.dish.supply(:player) < steps_per_move
+    and game.dish.starving_tubes(:player).is_empty()
+    and game.turns_played + turns_to_wither < turns_per_game
+}
+
+table way_to_free_tubes(has_tubes: Bool, has_salt: Bool) -> Str? {
+  true  | true  => "A shortcut, or salt on a branch of yours,"
+  true  | false => "A shortcut"
+  false | true  => "Salt on a branch of yours"
+  false | false => none
 }
 
 pub fn describe_cursor(app: App) -> Text {
