@@ -55,6 +55,12 @@ test "it passes when it's walled in, or has nothing left" {
   expect choose_move(Game.new(dish_of(each([".*.", "*P*", ".*."], ["...", "...", "..."])))) == []
 }
 
+test "it plays on with another piece when its richest is walled in" {
+  var dish = dish_of([".*....", "*5*...", ".*....", "PpP.4."])
+  dish.take_flake(:player, at(1, 1))
+  expect connected_food(play_out(Game.new(dish), [:player]).dish, :player) == 6
+}
+
 test "it plays legally against a rival that grows and salts at random" {
   number = u32(each(0..4))
   var game = Game.new(setup.numbered_dish(number)), rng = random.new(number)
