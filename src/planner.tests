@@ -1,5 +1,5 @@
 import random
-import ./dish { Mold }
+import ./dish { Dish, Food, Mold }
 import ./pictures { at, dish_of }
 import ./scrambles { scrambled_dish }
 import ./setup
@@ -59,6 +59,37 @@ test "it plays on with another piece when its richest is walled in" {
   var dish = dish_of([".*....", "*5*...", ".*....", "PpP.4."])
   dish.take_flake(:player, at(1, 1))
   expect connected_food(play_out(Game.new(dish), [:player]).dish, :player) == 6
+}
+
+// One or two flakes of a mold in a pen of salt, perhaps with a free flake two steps away.
+data Pen { first: Food, second: Food?, free: Food? }
+
+fn dish_of_pens(pens: [Pen]) -> Dish {
+  var picture: List<Text> = ["******"]
+  for pen in pens {
+    second = pen.second.map(food => "{food}") else "*"
+    free = pen.free.map(food => "{food}") else "*"
+    picture.append(["*{second}{pen.first}.{free}*", "******"])
+  }
+
+  var dish = dish_of(picture.map(row => row[..]))
+  for number, pen in pens {
+    dish.take_flake(:player, at(2, 2 * number + 1))
+    if pen.second is not none { dish.take_flake(:player, at(1, 2 * number + 1)) }
+  }
+
+  dish
+}
+
+test "however it's been cut up, it adds to its score if any piece can" (pens: [Pen; 3]) {
+  var game = Game.new(dish_of_pens(pens))
+  before = connected_food(game.dish, :player)
+  can_gain =
+    pens.any(pen => pen.free is some(food) and pen.first + (pen.second else 0) + food > before)
+  move = choose_move(game)
+  for action in move { game.act(action) }
+  expect (connected_food(game.dish, :player) > before) == can_gain
+  expect move.is_empty() == not can_gain
 }
 
 test "it plays legally against a rival that grows and salts at random" {
