@@ -31,4 +31,5 @@ The spec is a short brief. Each of these was decided here, and the owner may wan
 - Advice only names a shortcut while you have a tube to lay, and salt while you can still use it. After turn 12 it doesn't suggest starving tubes, which would come back too late.
 - Enter does nothing until you've moved, so that a double press can't waste a turn.
 - Leaving a game that's under way asks first, except by Ctrl-C or from a window that's too small. Nothing is saved.
+- When the computer's richest piece has no food within reach, it grows from another, if that would raise its score.
 - The computer uses no chance, so the same moves on the same dish get the same replies.

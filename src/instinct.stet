@@ -21,15 +21,34 @@ pub fn Goal.first_steps(self, game: Game) -> List<Action> {
   @trail.first_items(game.steps_left).map(spot => Action.grow(spot))
 }
 
-// The food that the mover could add to its richest network: open flakes, and parts of itself that
-// have been cut off.
+// The food that the mover could add to its richest network. If that has nothing within reach, as
+// when it's walled in, the next richest takes its place, but only for food that would raise the
+// score.
 pub fn goals(game: Game) -> List<Goal> {
   claim every goal in result { goal.is_within_reach(game) }
 
   networks = score.networks(game.dish, game.mover)
-  richest = networks.max_by(network => network.food) else return []
-  trails = Trails.new(game.dish, game.mover, richest.flakes)
+  prizes = prizes_for(game, networks)
+  to_beat = score.connected_food(game.dish, game.mover)
+  for network in networks.sorted_by(candidate => -candidate.food) {
+    trails = Trails.new(game.dish, game.mover, network.flakes)
+    found = prizes.filter_map(((spot, food)) => {
+      trail = try trails.to(spot)
+      if network.food + food > to_beat and can_finish(game, trail) {
+        Goal { trail, food }
+      } else {
+        none
+      }
+    })
 
+    if not found.is_empty() { return found }
+  }
+
+  []
+}
+
+// Where there's food to be joined, and how much: the mover's own networks, and open flakes.
+fn prizes_for(game: Game, networks: [score.Network]) -> List<(Spot, Int)> {
   var prizes = networks.map(network => (network.flakes[0], network.food))
   for spot in game.dish.spots_where(cell => cell is :flake(_, _)) {
     if game.dish.is_flake_open_to(game.mover, spot) {
@@ -37,10 +56,7 @@ pub fn goals(game: Game) -> List<Goal> {
     }
   }
 
-  prizes.filter_map(((spot, food)) => {
-    trail = try trails.to(spot)
-    if can_finish(game, trail) { Goal { trail, food } } else { none }
-  })
+  prizes
 }
 
 // Whether there are enough tubes, and enough time before the trail withers or the dish dries out.

@@ -82,7 +82,7 @@ fn advice(app: App) -> Text {
   }
 
   if score.networks(dish, :player).size > 1 {
-    return "Your mold is in pieces, and only the richest one scores."
+    return "Your mold is in pieces. Only the richest with two or more flakes scores."
   }
 
   if should_free_tubes(app.game)
