@@ -24,6 +24,10 @@ pub type App {
     earlier.mover is :player and earlier.turns_played == @game.turns_played
   }
 
+  // No key skips a turn, loses an undo, or changes the game within a turn in a way that can't be
+  // undone.
+  claim every method except [undo] { @can_go_back_to(old self) or @is_a_turn_after(old self) }
+
 pub fn App.new(dish_number: u32) -> App {
   App.on_dish(dish_number, setup.numbered_dish(dish_number))
 }
@@ -72,6 +76,7 @@ pub fn App.grow(edit self) {
 
 pub fn App.drop_salt(edit self) {
   claim @can_go_back_to(old self)
+  claim @game == ((old @game).after_action(:salt(old @cursor)) else old @game)
 
   @act([:salt(@cursor)])
 }
@@ -96,6 +101,10 @@ fn App.complain(edit self, message: Str) { @complaint = message }
 // Either nothing was done to `before`, or one more thing, which `undo` would take back.
 spec fn App.can_go_back_to(self, before: App) -> Bool {
   @history == if @game == before.game { before.history } else { before.history + [before.game] }
+}
+
+spec fn App.is_a_turn_after(self, before: App) -> Bool {
+  @game.turns_played == before.game.turns_played + 1 and @history.is_empty()
 }
 
 pub fn App.undo(edit self) {
