@@ -34,7 +34,7 @@ Keep a few tubes in supply, or one grain of salt may cut you in two for longer t
 You're the yellow `━` and the computer is the pink `═`. Starving tubes are beads, `●` or `○`, which turn red in their last turn. `(3)` is a free flake with 3 food, and `◆` is salt.
 
 ## What's proved
-These hold for every call that returns. It isn't proved that the searches finish, or that the program as a whole never crashes. The numbers 24, 15 and 12, and the 3 steps and 3 grains, are constants that the claims share with the code, so tests check their values.
+These hold for every call that returns. It isn't proved that the program as a whole never crashes. The numbers 24, 15 and 12, and the 3 steps and 3 grains, are constants that the claims share with the code, so tests check their values.
 
 - **Feeding.** A tube is fed exactly when it lies on a shortest route between two different flakes of its owner, including ties.
 - **Tubes.** Each mold's tubes in the dish and in supply always add up to 24.
@@ -43,6 +43,7 @@ These hold for every call that returns. It isn't proved that the searches finish
 - **The score.** It's exactly the food in the mold's richest network of two or more flakes, or 0 if there's none. The game ends after 15 turns, and the higher score wins.
 - **Trails.** There's a trail to a spot exactly when a way leads there over bare agar, flakes that can be taken and the mold's own body. No such way takes fewer steps. The rules accept a trail's steps in order until the move or the tubes run out. That Space and the `+` marks follow the trail to the cursor is only tested.
 - **The computer.** The rules accept every action in the move that it chooses, and in the games that it plays out to choose it. It uses no chance. That it plays well, or does anything but pass, is only tested.
+- **Searches.** The searches for routes, networks, trails and the computer's move always come to an end. How long they take isn't proved.
 - **Undo.** Each undo puts the game back exactly as it was before the latest growing or salting that changed it and hasn't been undone. It never reaches an earlier turn, and nothing else in a turn loses an undo.
 - **Food.** On every numbered dish, the center is a free flake with 5 food. Any other free flake has 2 to 4 in the middle seven columns, and 1 to 3 at the sides. That there are 19 of them in all is only tested.
 

@@ -174,6 +174,12 @@ pub fn Game.after_action(self, action: Action) -> Game? {
 
 // The game once `act` has taken each action in turn, or none if it refuses any.
 pub spec fn Game.after_actions(self, actions: [Action]) -> Game? {
+  claim if result is some(after) {
+    after.mover == @mover
+      and after.turns_played == @turns_played
+      and after.steps_left <= @steps_left - actions.size
+  }
+
   decreases actions.size
 
   first = actions.first() else return self

@@ -8,7 +8,8 @@ import ./trails { Trails, can_grow_along, steps_are_accepted }
 pub data Goal { trail: List<Spot>, food: Int }
 
 pub spec fn Goal.is_within_reach(self, game: Game) -> Bool {
-  can_grow_along(game.dish, game.mover, @trail)
+  @trail.size > 0
+    and can_grow_along(game.dish, game.mover, @trail)
     and @trail.count(spot => game.dish.cells[spot] is :agar) <= game.dish.supply(game.mover)
 }
 
@@ -74,6 +75,7 @@ pub fn use_up_move(edit game: Game) -> List<Action> {
 
   var actions = List<Action>()
   while game.steps_left > 0 {
+    decreases game.steps_left
     invariant (old game).after_actions(actions) is some(after) and identical(game, after)
 
     options = goals(game)

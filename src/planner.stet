@@ -1,6 +1,6 @@
 // The computer's play. It tries each promising way to begin a move, plays the rest of the game by
 // instinct for both molds, and keeps the move that ends best.
-import ./game { Action, Game, actions_follow_on, last_salt_turn }
+import ./game { Action, Game, actions_follow_on, last_salt_turn, turns_per_game }
 import ./grid { Direction, Spot, area, neighbor }
 import ./instinct
 import ./score { connected_food }
@@ -12,6 +12,7 @@ const shortcuts_to_try = 6
 pub fn choose_move(game: Game) -> List<Action> uses nothing {
   require not game.is_over()
   claim game.accepts(result)
+  claim terminates
 
   plans = openings(game).map(opening => plan_from(game, opening))
   best = plans.max_by(plan => plan.value) else panic("there's always the empty opening")
@@ -31,6 +32,8 @@ fn plan_from(game: Game, opening: List<Action>) -> Plan {
   actions = opening + rest
   future.end_move()
   while not future.is_over() {
+    decreases (turns_per_game - future.turns_played, if future.mover is :player { 1 } else { 0 })
+
     _ = instinct.use_up_move(edit future)
     future.end_move()
   }
@@ -92,6 +95,7 @@ fn add_runs(
   proved require start.after_actions(so_far) is some(reached) and identical(game, reached)
   proved require every earlier in runs { start.accepts(earlier) }
   claim every found in runs { start.accepts(found) }
+  decreases game.steps_left
 
   if game.dish.cells[spot] is not :agar or game.refusal(:grow(spot)) is not none { return }
 

@@ -49,6 +49,7 @@ pub spec fn are_joined(body: Region, start: Spot, end: Spot) -> Bool {
 // Searches outward from `start`, one ring of spots at a time.
 pub fn distances(body: Region, start: Spot) -> Distances {
   require body[start]
+  claim terminates
   claim measures(result, body, start)
   claim every spot: Spot { (result[spot] is not none) == are_joined(body, start, spot) } by {
     found_means_joined(result, body, start, spot)
@@ -58,6 +59,7 @@ pub fn distances(body: Region, start: Spot) -> Distances {
   found[start] = 0
   var ring: List<Spot> = [start], radius: Size = 0
   while not ring.is_empty() {
+    decreases unfound_count(found) + ring.size
     invariant leads_back(found, body, start)
     invariant every spot: Spot {
       if found[spot] is some(steps) { steps <= radius }
@@ -70,7 +72,9 @@ pub fn distances(body: Region, start: Spot) -> Distances {
     }
 
     var next_ring = List<Spot>()
+    spec unfound = unfound_count(found)
     for at, spot in ring {
+      invariant unfound_count(found) + next_ring.size == unfound
       invariant every s: Spot { ring.has(s) == (found[s] == radius) }
       invariant every s: Spot { next_ring.has(s) == (found[s] == radius + 1) }
       invariant every s: Spot {
@@ -97,6 +101,7 @@ fn spread(
   edit found: Distances,
   edit next_ring: List<Spot>,
 ) {
+  claim unfound_count(found) + next_ring.size == unfound_count(old found) + (old next_ring).size
   claim every s: Spot {
     if touches(spot, s) and body[s] and old found[s] is none {
       found[s] == radius + 1 and next_ring.has(s)

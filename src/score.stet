@@ -29,6 +29,7 @@ spec fn Network.is_around(self, dish: Dish, mold: Mold, flake: Spot) -> Bool {
 }
 
 pub fn networks(dish: Dish, mold: Mold) -> List<Network> {
+  claim terminates
   claim every flake in dish.flakes(mold) {
     any network in result { network.is_around(dish, mold, flake) }
   }
@@ -41,6 +42,7 @@ pub fn networks(dish: Dish, mold: Mold) -> List<Network> {
   var found = List<Network>(), left = dish.flakes(mold)
   spec var starts: [Spot] = []
   while left.first() is some(start) {
+    decreases left.size
     invariant identical(left, flakes_apart_from(dish, mold, starts))
     invariant every flake in dish.flakes(mold) {
       left.has(flake) or any network in found { network.is_around(dish, mold, flake) }

@@ -45,7 +45,11 @@ pub spec fn can_grow_along(dish: Dish, mold: Mold, trail: [Spot]) -> Bool {
 }
 
 // `steps` counts the spots that have to be grown on the way, including this one.
-data Arrival { steps: Size, from: Spot? }
+data Arrival { steps: Size, from: Spot?, length: ProofOnly<Length> }
+
+// How far an arrival is from its start, counting the mold's own body too. It shows that tracing a
+// trail back can't go round in a circle.
+spec data Length { spots: Int }
 
 type Arrivals = [Arrival?; area]
 
@@ -55,6 +59,7 @@ pub type Trails { arrivals: Arrivals, pub readonly search: ProofOnly<Search> }
 // Searches outward from `starts`, which are part of the mold. Its own body is free to cross.
 pub fn Trails.new(dish: Dish, mold: Mold, starts: [Spot]) -> Trails {
   proved require every start in starts { dish.cells[start].owner() == mold }
+  claim terminates
   claim identical(result.search, Search { dish, mold, starts })
 
   spec search = Search { dish, mold, starts }
@@ -70,16 +75,19 @@ pub fn Trails.new(dish: Dish, mold: Mold, starts: [Spot]) -> Trails {
 
     invariant queue.items().size == at and every i in 0..at { queue.items()[i] == (starts[i], 0) }
 
-    arrivals[start] = Arrival { steps: 0, from: none }
+    arrivals[start] = Arrival { steps: 0, from: none, length: proof_only(Length { spots: 0 }) }
     queue.push_back((start, 0))
   }
 
   while queue.pop_front() is some((spot, steps)) {
+    decreases work_left(arrivals, queue.items())
     invariant leads_back(search, arrivals)
     invariant is_queue_in_order(search, arrivals, queue.items())
     invariant every s: Spot { is_explored_or_queued(search, arrivals, queue.items(), s) }
 
+    spec work = work_left(arrivals, queue.items())
     for at, direction in Direction.all {
+      invariant work_left(arrivals, queue.items()) == work
       invariant leads_back(search, arrivals)
       invariant is_exploring(search, arrivals, queue.items(), spot, steps)
       invariant every i in 0..at {
@@ -94,12 +102,13 @@ pub fn Trails.new(dish: Dish, mold: Mold, starts: [Spot]) -> Trails {
       prove touches(spot, next)
       spec known = arrivals
       spec waiting = queue.items()
+      length: ProofOnly<Length> = proof_only(length_beyond(arrivals, spot))
       if dish.cells[next].owner() == mold {
-        arrivals[next] = Arrival { steps, from: spot }
+        arrivals[next] = Arrival { steps, from: spot, length }
         queue.push_front((next, steps))
         proof arrives(search, known, waiting, arrivals, queue.items(), spot, steps, next)
       } else if dish.cells[next] is :agar or dish.is_flake_open_to(mold, next) {
-        arrivals[next] = Arrival { steps: steps + 1, from: spot }
+        arrivals[next] = Arrival { steps: steps + 1, from: spot, length }
         queue.push_back((next, steps + 1))
 
         // Nothing in the queue is more than one step farther, so it stays in order.
@@ -123,6 +132,8 @@ pub fn Trails.from_body(dish: Dish, mold: Mold) -> Trails {
 
 // Returns the spots to grow on to reach the goal, in order, or none if it's walled off.
 pub fn Trails.to(self, goal: Spot) -> List<Spot>? {
+  claim terminates
+
   // If there's any way to the goal, there's a trail, and it takes no more steps.
   claim every way: Route {
     if @search.is_way(way.spots, goal) {
@@ -145,7 +156,11 @@ pub fn Trails.to(self, goal: Spot) -> List<Spot>? {
   spec total = arrival.steps
   spec var rest: [Spot] = []
   while arrival.from is some(previous) {
-    invariant @arrivals[spot] == arrival and trail.size + arrival.steps == total
+    spec left = arrival.length.spots
+
+    decreases left
+    invariant @arrivals[spot] is some(here) and identical(here, arrival)
+    invariant trail.size + arrival.steps == total
     invariant identical(trail.reversed(), @search.spots_to_grow(rest))
 
     // What has been traced so far could be grown by a mold that had got to `spot`.

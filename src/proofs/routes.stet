@@ -24,6 +24,8 @@ spec fn is_explored(found: Distances, body: Region, spot: Spot) -> Bool {
   }
 }
 
+spec fn unfound_count(found: Distances) -> Int { found.count(steps => steps is none) }
+
 spec fn measures(found: Distances, body: Region, start: Spot) -> Bool {
   leads_back(found, body, start) and every spot: Spot {
     if found[spot] is not none { is_explored(found, body, spot) }

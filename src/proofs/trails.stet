@@ -17,11 +17,18 @@ spec fn leads_back(search: Search, arrivals: Arrivals) -> Bool {
 
 spec fn has_a_source(search: Search, arrivals: Arrivals, spot: Spot) -> Bool {
   arrival = arrivals[spot] else return true
+  if arrival.length.spots < 0 { return false }
+
   previous = arrival.from else return search.starts.has(spot)
   search.can_cross(spot)
     and touches(previous, spot)
     and arrivals[previous] is some(earlier)
     and arrival.steps == earlier.steps + search.cost_of(spot)
+    and arrival.length.spots > earlier.length.spots
+}
+
+spec fn length_beyond(arrivals: Arrivals, spot: Spot) -> Length {
+  Length { spots: if arrivals[spot] is some(arrival) { arrival.length.spots + 1 } else { 0 } }
 }
 
 // The spot's neighbors have all been reached, as cheaply as they could be from it.
@@ -35,6 +42,11 @@ spec fn is_explored(search: Search, arrivals: Arrivals, spot: Spot) -> Bool {
 
 spec fn is_finished(search: Search, arrivals: Arrivals) -> Bool {
   every spot: Spot { is_explored(search, arrivals, spot) }
+}
+
+// Each spot joins the queue at most once, when it's first reached.
+spec fn work_left(arrivals: Arrivals, queue: [(Spot, Size)]) -> Int {
+  arrivals.count(arrival => arrival is none) + queue.size
 }
 
 spec fn is_explored_or_queued(
@@ -95,9 +107,10 @@ proof fn arrives(
 ) {
   require leads_back(search, known), is_exploring(search, known, waiting, spot, steps)
   require touches(spot, next), search.can_cross(next), known[next] is none
-  require every other: Spot { other == next or arrivals[other] == known[other] }
+  require every other: Spot { other == next or identical(arrivals[other], known[other]) }
   require arrivals[next] is some(arrival)
     and arrival.from == spot
+    and arrival.length.spots == length_beyond(known, spot).spots
     and arrival.steps == steps + search.cost_of(next)
     and identical(
       queue,
