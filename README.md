@@ -45,7 +45,7 @@ These hold for every call that returns. It isn't proved that the program as a wh
 - **The computer.** The rules accept every action in the move that it chooses, and in the games that it plays out to choose it. It uses no chance. That it plays well, or does anything but pass, is only tested.
 - **Searches.** The searches for routes, networks, trails and the computer's move always come to an end. How long they take isn't proved.
 - **Undo.** Each undo puts the game back exactly as it was before the latest growing or salting that changed it and hasn't been undone. It never reaches an earlier turn, and nothing else in a turn loses an undo.
-- **Food.** On every numbered dish, the center is a free flake with 5 food. Any other free flake has 2 to 4 in the middle seven columns, and 1 to 3 at the sides. That there are 19 of them in all is only tested.
+- **Food.** On every numbered dish, the center is a free flake with 5 food. Any other free flake has 2 to 4 in the middle seven columns, and 1 to 3 at the sides. That there are 19 of them in all is only tested, by sampling dishes and by searching for any way to run out of room.
 
 ## What's only tested
 - That a dish is the same for both molds, and that each starts joined up and fed.

@@ -22,6 +22,37 @@ test "each mold starts joined up and fully fed, with 19 flakes to go for" (numbe
   expect dish.cells.count(cell => cell is :flake(_, none)) == 19
 }
 
+// Whether some choice of this many more pairs of flakes would leave no room for another.
+fn can_be_filled(dish: Dish, pairs: Int) -> Bool {
+  half: List<Spot> = List.filled_by(center, spot => spot)
+  room = half.filter(spot => has_room_for_flake(dish, spot))
+  first = room.first() else return true
+
+  // A pair takes no more room from half of the dish than one flake takes from all of it.
+  room_per_pair =
+    List.filled_by(area, spot => steps_between(spot, center)).count(steps => steps < flake_spacing)
+  if room.size > pairs * room_per_pair { return false }
+
+  // One of the pairs has to be near the first spot that has room.
+  room.any(spot => {
+    if min(steps_between(spot, first), steps_between(opposite(spot), first)) >= flake_spacing {
+      return false
+    }
+
+    var fuller = copy dish
+    fuller.add_flake(spot, 1)
+    fuller.add_flake(opposite(spot), 1)
+    can_be_filled(fuller, pairs - 1)
+  })
+}
+
+test "wherever eight pairs of flakes fall, there's room for the ninth" {
+  var dish = Dish.new()
+  add_molds(edit dish, starting_bodies[each(0..starting_bodies.size)])
+  dish.add_flake(center, 5)
+  expect not can_be_filled(dish, 8) and can_be_filled(dish, 40)
+}
+
 test "a dish's number decides its layout" {
   expect numbered_dish(7) == numbered_dish(7) and numbered_dish(7) != numbered_dish(8)
 }
