@@ -9,6 +9,10 @@ The spec is a short brief. Each of these was decided here, and the owner may wan
 - **How long does starving take?** A tube withers when it has gone unfed for three turns in a row. If it withered at once, no mold could reach a flake that's more than one move away.
 - **Whose is a flake?** It belongs to the mold that grew onto it. It can only be taken while no part of that mold is beside it.
 - **"Always total the same":** the same as at the start, or the same as the other player's? Both hold.
+- **Should the computer always move second?** It does, so it has the last move. After a cut, it has three moves before its unfed tubes wither, and you have two. The molds could take turns to go first.
+- **Which trail should Space take?** One with the fewest steps from any part of your mold, even a stray tube whose new flake won't score. Of equal trails, it doesn't prefer the one with fewer tubes. It could start from the network that scores, which would also let you mend a cut by aiming at the other piece.
+- **Should Space say why it stopped partway?** It doesn't, until the next press. The yellow marks show beforehand how far it will go, but only on a terminal with colors.
+- **Should q ask first in a window that's too small?** It quits at once, and the game is lost. It could ask, but the question may not fit.
 
 ## Rules that must always hold
 1. My tube is fed exactly when it lies on a shortest route between two of my flakes, and ties count.
@@ -25,7 +29,7 @@ The spec is a short brief. Each of these was decided here, and the owner may wan
 - A mold may grow from any part of itself, even one that's starving or cut off, and may salt its own tubes.
 - A mold that has lost everything can't grow again, but may still use its salt.
 - Equal scores are a draw.
-- Space follows a trail with the fewest steps, which may not use the fewest tubes. It goes as far as the move and the supply allow, and only complains if it can't take a step at all. The `+` marks are yellow just where the next press would lay a tube.
+- Space goes as far as the move and the supply allow. The `+` marks are yellow just where the next press would lay a tube.
 - One undo takes back one press of Space or s, however many steps that took.
 - The screen shows what would starve as soon as you act, before you end the turn. The computer's latest tubes are white, and its latest salt is red.
 - Advice only names a shortcut while you have a tube to lay, and salt while you can still use it. After turn 12 it doesn't suggest starving tubes, which would come back too late.

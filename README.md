@@ -23,7 +23,7 @@ Keep a few tubes in supply, or one grain of salt may cut you in two for longer t
 |-|-|
 | Arrows, or h j k l | Move the cursor |
 | Tab | Aim at the next flake, from the nearest outward |
-| Space | Grow toward the cursor, along the `+` marks |
+| Space | Grow toward the cursor, along the yellow `+` marks |
 | s | Drop salt at the cursor |
 | u or Backspace | Undo, within this turn |
 | Enter | End your turn |
@@ -49,9 +49,9 @@ These hold for every call that returns. It isn't proved that the program as a wh
 
 ## What's only tested
 - That a dish is the same for both molds, and that each starts joined up and fed.
-- The computer's play, in about 400 whole games on numbered dishes and scrambled ones. Most only check that it gets to the end by legal moves, and ten check that it wins.
+- The computer's play, in about 400 whole games on numbered dishes and scrambled ones. Most only check that it gets to the end by legal moves, and ten check that it wins. Others check that it plays on once it's been cut up.
 - Which key does what, and that ending a turn plays the computer's reply.
-- The screen, including each ending, both standings and the marks on the computer's latest move.
+- The screen, including each ending, both standings, the advice, the marks on the computer's latest move, and the dish on a terminal with few colors.
 - The command line, and putting the terminal back.
 
 The tests also compare feeding, the score, trails and undo with plain models.
