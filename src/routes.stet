@@ -65,8 +65,10 @@ pub fn distances(body: Region, start: Spot) -> Distances {
       if found[spot] is some(steps) { steps <= radius }
     }
 
-    // The ring is all that's `radius` steps away, and everything inside it has been explored.
+    // The ring is all that's `radius` steps away.
     invariant every spot: Spot { ring.has(spot) == (found[spot] == radius) }
+
+    // Everything inside it has been explored.
     invariant every spot: Spot {
       if found[spot] is some(steps) and steps < radius { is_explored(found, body, spot) }
     }
@@ -76,7 +78,6 @@ pub fn distances(body: Region, start: Spot) -> Distances {
     for at, spot in ring {
       invariant unfound_count(found) + next_ring.size == unfound
       invariant every s: Spot { ring.has(s) == (found[s] == radius) }
-      invariant every s: Spot { next_ring.has(s) == (found[s] == radius + 1) }
       invariant every s: Spot {
         if found[s] is some(steps) and steps < radius { is_explored(found, body, s) }
       }

@@ -106,7 +106,6 @@ pub fn Trails.new(dish: Dish, mold: Mold, starts: [Spot]) -> Trails {
       if dish.cells[next].owner() == mold {
         arrivals[next] = Arrival { steps, from: spot, length }
         queue.push_front((next, steps))
-        proof arrives(search, known, waiting, arrivals, queue.items(), spot, steps, next)
       } else if dish.cells[next] is :agar or dish.is_flake_open_to(mold, next) {
         arrivals[next] = Arrival { steps: steps + 1, from: spot, length }
         queue.push_back((next, steps + 1))

@@ -295,6 +295,7 @@ proof fn found_means_joined(found: Distances, body: Region, start: Spot, end: Sp
   prove every route: Route {
     if is_route(body, route.spots, start, end) { found[end] is not none }
   } by {
+    // It has found each spot of the route, and so the last.
     no_faster_from_start(found, body, route.spots, start, end, route.spots.size - 1)
   }
 }
