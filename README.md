@@ -39,7 +39,7 @@ These hold for every call that returns. It isn't proved that the program as a wh
 - **Feeding.** A tube is fed exactly when it lies on a shortest route between two different flakes of its owner, including ties.
 - **Tubes.** Each mold's tubes in the dish and in supply always add up to 24.
 - **Starving.** Both molds starve once, after the computer's move, judged on the same dish by the same rule. A new tube starts with no hunger, a fed one stays, an unfed one withers in its third turn, and nothing else changes. Starving never parts two flakes that were joined, and never changes a score.
-- **Moves.** A step or a grain of salt is accepted exactly when the rules above allow it, whichever mold is moving. It changes only its own spot, and one that's refused changes nothing. Your salt lands at the cursor, and no key skips a turn.
+- **Moves.** A step or a grain of salt is accepted exactly when the rules above allow it, whichever mold is moving. It changes only its own spot, and one that's refused changes nothing. Your salt lands at the cursor, and ending a turn never skips the next one.
 - **The score.** It's exactly the food in the mold's richest network of two or more flakes, or 0 if there's none. The game ends after 15 turns, and the higher score wins.
 - **Trails.** There's a trail to a spot exactly when a way leads there over bare agar, flakes that can be taken and the mold's own body. No such way takes fewer steps. The rules accept a trail's steps in order until the move or the tubes run out. That Space and the `+` marks follow the trail to the cursor is only tested.
 - **The computer.** The rules accept every action in the move that it chooses, and in the games that it plays out to choose it. It uses no chance. That it plays well, or does anything but pass, is only tested.

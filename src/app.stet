@@ -24,7 +24,7 @@ pub type App {
     earlier.mover is :player and earlier.turns_played == @game.turns_played
   }
 
-  // No key skips a turn, loses an undo, or changes the game within a turn in a way that can't be
+  // No call skips a turn, loses an undo, or changes the game within a turn in a way that can't be
   // undone.
   claim every method except [undo] { @can_go_back_to(old self) or @is_a_turn_after(old self) }
 
