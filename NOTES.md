@@ -1,18 +1,7 @@
 # Notes
 
 ## Open questions about the spec
-The spec is a short brief. Each of these was decided here, and the owner may want another answer.
-
-- **Which food counts as connected?** The food in a mold's richest single network of two or more flakes. So cutting a mold in two costs it the poorer part.
-- **What does salt do?** It blocks a spot for good, and destroys a tube that's there, which goes back to its owner's supply.
-- **When is "the same moment"?** A turn is your move, then the computer's, and then one starving of both molds.
-- **How long does starving take?** A tube withers when it has gone unfed for three turns in a row. If it withered at once, no mold could reach a flake that's more than one move away.
-- **Whose is a flake?** It belongs to the mold that grew onto it. It can only be taken while no part of that mold is beside it.
-- **"Always total the same":** the same as at the start, or the same as the other player's? Both hold.
-- **Should the computer always move second?** It does, so it has the last move. After a cut, it has three moves before its unfed tubes wither, and you have two. The molds could take turns to go first.
-- **Which trail should Space take?** One with the fewest steps from any part of your mold, even a stray tube whose new flake won't score. Of equal trails, it doesn't prefer the one with fewer tubes. It could start from the network that scores, which would also let you mend a cut by aiming at the other piece.
-- **Should Space say why it stopped partway?** It doesn't, until the next press. The yellow marks show beforehand how far it will go, but only on a terminal with colors.
-- **Should q ask first in a window that's too small?** It quits at once, and the game is lost. It could ask, but the question may not fit.
+None.
 
 ## Rules that must always hold
 1. My tube is fed exactly when it lies on a shortest route between two of my flakes, and ties count.
@@ -21,6 +10,8 @@ The spec is a short brief. Each of these was decided here, and the owner may wan
 4. A fed tube never withers, so a shortcut never costs me food that I had connected.
 5. Nobody cheats. A move is a few steps from the mold's own body or one grain of salt, for the computer as for me, and a move that's refused changes nothing.
 6. The dish dries out after a fixed number of turns, and then the mold with more food connected wins.
+7. If there's any way to rejoin a piece, pointing at it gives a trail, no way takes fewer steps, and growing all of that trail joins the two.
+8. No key but Ctrl-C throws away a game that's under way without asking, whatever the window's size.
 
 ## Other rules
 - The computer's half of a dish is the player's, turned around. There are 19 free flakes: one with 5 food in the center, and the others with 2 to 4 in the middle seven columns and 1 to 3 at the sides.
@@ -29,11 +20,16 @@ The spec is a short brief. Each of these was decided here, and the owner may wan
 - A mold may grow from any part of itself, even one that's starving or cut off, and may salt its own tubes.
 - A mold that has lost everything can't grow again, but may still use its salt.
 - Equal scores are a draw.
-- Space goes as far as the move and the supply allow. The `+` marks are yellow just where the next press would lay a tube.
+- A piece is a set of your tubes and flakes that are joined to each other and to no others. Your main piece is the network that scores, or if none does, the piece with the richest flake. Of equals, it's the one whose top flake is highest, and then farthest left.
+- A trail to another piece is laid from the main piece outward, and crosses your other pieces at no cost. The screen gives its steps and tubes, or says that the piece is out of reach. Space on your own body is refused on the main piece, or if you have no flake.
+- A trail to agar or an open flake starts from any part of your mold. Of trails with equally few steps, none is preferred for taking fewer tubes.
+- A flake that isn't yours and has a trail says "It wouldn't raise your score." if growing all of that trail at once wouldn't. That's judged on the dish as it stands, whatever steps and tubes are left, and Space still grows there.
+- Space goes as far as the move and the supply allow, and says why at once if it stops partway. The `+` marks are yellow just where the next press would lay a tube.
 - One undo takes back one press of Space or s, however many steps that took.
 - The screen shows what would starve as soon as you act, before you end the turn. The computer's latest tubes are white, and its latest salt is red.
 - Advice only names a shortcut while you have a tube to lay, and salt while you can still use it. After turn 12 it doesn't suggest starving tubes, which would come back too late.
 - Enter does nothing until you've moved, so that a double press can't waste a turn.
-- Leaving a game that's under way asks first, except by Ctrl-C or from a window that's too small. Nothing is saved.
+- In a window that's too small, q asks its question in 20 columns by 2 rows. y quits, and n or Escape goes on, even if the question is cut off.
+- Nothing is saved.
 - When the computer's richest piece has no food within reach, it grows from another, if that would raise its score.
 - The computer uses no chance, so the same moves on the same dish get the same replies.
