@@ -183,6 +183,17 @@ test "the computer's move is marked in any turn, including the one that ends the
   expect spots_in(frame, white) == [(at(1, 0), '═')]
 }
 
+// A spot of a numbered dish, counted from the top left of the grid.
+fn place(column: Int, row: Int) -> Spot {
+  grid.spot_at(column, row) else panic("that's outside the grid")
+}
+
+test "a flake that the computer has just taken is white, and its older ones aren't" {
+  marked = spots_in(frame_of(App.new(1), "pp"), white).map(((spot, _)) => spot)
+  expect marked == [place(7, 7), place(8, 7), place(9, 7)]
+  expect spots_in(frame_of(App.new(1), "ppp"), white).all(((spot, _)) => not marked.has(spot))
+}
+
 test "the computer's latest salt is red, for one turn" {
   // The computer saves its salt until a cut is worth more than a grain, which here is in turn 12.
   picture = [".*.", "*P*", "*p*", "*P*", ".*.", "CC."]
