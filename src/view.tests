@@ -194,6 +194,23 @@ test "a flake that the computer has just taken is white, and its older ones aren
   expect spots_in(frame_of(App.new(1), "ppp"), white).all(((spot, _)) => not marked.has(spot))
 }
 
+test "all that the computer has just gained is white while it's the computer's, and no more" (
+  seed: u32,
+) {
+  var app = App.on_dish(0, playable_dish(seed))
+  before = app.game.dish.body(:computer)
+  app.pass()
+  for _ in 0..3 {
+    gained =
+      app.game.dish.spots_where(cell => cell.owner() == :computer).filter(spot => not before[spot])
+    marked = spots_in(frame_of(app), white).filter(((_, char)) => char != '◆')
+    expect marked.map(((spot, _)) => spot) == gained
+
+    app.point_at_next_flake()
+    app.grow()
+  }
+}
+
 test "the computer's latest salt is red, for one turn" {
   // The computer saves its salt until a cut is worth more than a grain, which here is in turn 12.
   picture = [".*.", "*P*", "*p*", "*P*", ".*.", "CC."]
