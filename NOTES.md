@@ -26,7 +26,7 @@ None.
 - A flake that isn't yours and has a trail says "It wouldn't raise your score." if growing all of that trail at once wouldn't. That's judged on the dish as it stands, whatever steps and tubes are left, and Space still grows there.
 - Space goes as far as the move and the supply allow, and says why at once if it stops partway. The `+` marks are yellow just where the next press would lay a tube.
 - One undo takes back one press of Space or s, however many steps that took.
-- The screen shows what would starve as soon as you act, before you end the turn. The computer's latest tubes are white, and its latest salt is red.
+- The screen shows what would starve as soon as you act, before you end the turn. The computer's latest tubes are white, as is the number on a flake that it has just taken and still holds, and its latest salt is red.
 - Advice only names a shortcut while you have a tube to lay, and salt while you can still use it. After turn 12 it doesn't suggest starving tubes, which would come back too late.
 - Enter does nothing until you've moved, so that a double press can't waste a turn.
 - In a window that's too small, q asks its question in 20 columns by 2 rows. y quits, and n or Escape goes on, even if the question is cut off.

@@ -152,6 +152,11 @@ fn Painter.draw_flakes_and_salt(edit self, dish: Dish, fresh: [Action]) {
         (column, row) = position(spot)
         style = Style { color: look.color, background: @agar, reverse: true, bold: true }
         @frame.put(column - 1, row, "{look.flake_edge}{food}{look.flake_edge}", style)
+
+        // The edges keep the owner's color. The player may have stolen the flake since.
+        if mold is :computer and fresh.has(:grow(spot)) {
+          @frame.put(column, row, "{food}", Style { ..style, color: bright })
+        }
       }
       :glass | :agar | :tube(_, _) => {}
     }

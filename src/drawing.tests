@@ -36,6 +36,21 @@ test "a tube turns red in its last turn" {
   }
 }
 
+// The parts of the molds' flakes, which are all that's drawn in reverse, each with its color.
+fn held_flakes(picture: [Str], fresh: List<Action>) -> List<(Text, Color)> {
+  runs = draw(Game.new(dish_of(picture)), Marks { fresh }).runs()
+  runs.flat_map(row => row.filter(run => run.style.reverse)).map(run => (run.text, run.style.color))
+}
+
+test "a flake that's marked as just taken still shows its food and its owner" {
+  pink = look_of(:computer).color
+  expect held_flakes(["C"], [:grow(at(0, 0))]) == [("═", pink), ("1", bright), ("═", pink)]
+}
+
+test "a flake that the player has stolen back isn't marked as the computer's move" {
+  expect held_flakes(["P"], [:grow(at(0, 0))]) == [(" 1 ", look_of(:player).color)]
+}
+
 // The text as a terminal with this palette shows it, in the nearest colors that it has.
 fn as_shown(run: tui.Run, palette: ColorSupport) -> tui.Run {
   var terminal = tui.Pane.new(columns, 1, 0)
@@ -62,7 +77,7 @@ fn is_dark(color: Color) -> Bool {
 test "in every turn and with every palette, the dish is light marks on dark agar" {
   palette = each(ColorSupport.ansi16, :ansi256, :true_color)
   var game = Game.new(dish_of(["PpPp.CcCc", "*.3......"]))
-  marks = Marks { cursor: at(0, 2), trail: [at(1, 1)], fresh: [:grow(at(6, 0))] }
+  marks = Marks { cursor: at(0, 2), trail: [at(1, 1)], fresh: [:grow(at(6, 0)), :grow(at(7, 0))] }
   loop {
     for row in draw(game, marks).runs() {
       for run in row.filter(part => part.style.background is not :usual) {

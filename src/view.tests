@@ -157,16 +157,16 @@ test "the computer's standing follows its own food, tubes and salt" {
 const corridor: [Str; 4] = [".******.", "*C....5*", ".******.", "PP......"]
 
 // Salt is white too, so it's left out.
-fn white_tubes_after(keys: Str) -> List<(Spot, Char)> {
+fn white_marks_after(keys: Str) -> List<(Spot, Char)> {
   spots_in(frame_after(corridor, keys), white).filter(((_, char)) => char != '◆')
 }
 
-test "the computer's latest tubes are white, and no others are" {
-  expect white_tubes_after("") == []
-  expect white_tubes_after(each("p", "pj ", "pj u"))
+test "the computer's latest tubes and flakes are white, and no others are" {
+  expect white_marks_after("") == []
+  expect white_marks_after(each("p", "pj ", "pj u"))
     == [(at(2, 1), '○'), (at(3, 1), '○'), (at(4, 1), '○')]
-  expect white_tubes_after("pp") == [(at(5, 1), '═')]
-  expect white_tubes_after("ppp") == []
+  expect white_marks_after("pp") == [(at(5, 1), '═'), (at(6, 1), '5')]
+  expect white_marks_after("ppp") == []
 }
 
 // The player lays a tube beside a lone flake in each of the first turns, and then passes. Three
@@ -180,7 +180,7 @@ test "the computer's move is marked in any turn, including the one that ends the
   turn = each(4..=15)
   frame = frame_after_theft(turn)
   expect frame.text().contains("The computer wins") == (turn == 15)
-  expect spots_in(frame, white) == [(at(1, 0), '═')]
+  expect spots_in(frame, white) == [(at(0, 0), '1'), (at(1, 0), '═')]
 }
 
 // A spot of a numbered dish, counted from the top left of the grid.
