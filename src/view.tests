@@ -67,6 +67,15 @@ test "u and Backspace undo one action at each press" {
 
 test "Enter and p end the turn" { expect after_typing("j \rpp").0.game.turns_played == 3 }
 
+test "Ctrl-J leaves the opening help page, and ends a turn" {
+  var screen = Screen.new(1), session = ui.Session.new((80, 24))
+  session.send_keys("\n")
+  expect render(edit session, edit screen).contains("Turn 1 of 15")
+
+  session.send_keys("\t \n")
+  expect render(edit session, edit screen).contains("Turn 2 of 15")
+}
+
 test "a key that's refused says why, until the next key" {
   expect screen_after("s").contains("Salt only goes on")
   expect not screen_after("sj").contains("Salt only goes on")
