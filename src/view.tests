@@ -76,6 +76,18 @@ test "Ctrl-J leaves the opening help page, and ends a turn" {
   expect render(edit session, edit screen).contains("Turn 2 of 15")
 }
 
+test "wherever the keys have led, Ctrl-J does just what Enter does" (choices: [u8; 8]) {
+  keys = ["\t ", "js", "u", "\r", "?", "r", "q"]
+  var screens = List.filled_by(2, _ => Screen.new(1))
+  var sessions = List.filled_by(2, _ => ui.Session.new((80, 24)))
+  for choice in choices {
+    sessions[0].send_keys("{keys[choice % keys.size]}\r")
+    sessions[1].send_keys("{keys[choice % keys.size]}\n")
+    expect render(edit sessions[0], edit screens[0]) == render(edit sessions[1], edit screens[1])
+    expect screens[0] == screens[1]
+  }
+}
+
 test "a key that's refused says why, until the next key" {
   expect screen_after("s").contains("Salt only goes on")
   expect not screen_after("sj").contains("Salt only goes on")
