@@ -26,7 +26,7 @@ Keep a few tubes in supply, or one grain of salt may cut you in two for longer t
 | Space | Grow toward the cursor, along the yellow `+` marks |
 | s | Drop salt at the cursor |
 | u or Backspace | Undo, within this turn |
-| Enter | End your turn |
+| Enter or Ctrl-J | End your turn |
 | p | Pass |
 | n, r | Start a new dish, or retry this one |
 | ?, q | Show the rules, or quit |

@@ -46,7 +46,7 @@ pub fn show(edit screen: Screen) {
 fn show_help(edit screen: Screen) {
   help.show()
   ui.spacer()
-  if ui.is_pressed(:enter, help: "play") { screen.is_showing_help = false }
+  if is_enter_pressed("play") { screen.is_showing_help = false }
   for key in [Key.escape, Key.char(' '), Key.char('?')] {
     if ui.is_pressed(key) { screen.is_showing_help = false }
   }
@@ -129,8 +129,13 @@ fn handle_play_keys(edit app: App) {
   if ui.is_pressed(:char(' '), help: "grow") { app.grow() }
   if ui.is_pressed(:char('s'), help: "salt") { app.drop_salt() }
   if ui.is_pressed(:char('u'), help: "undo") or is_backspace_pressed() { app.undo() }
-  if ui.is_pressed(:enter, help: "end turn") { app.end_turn() }
+  if is_enter_pressed("end turn") { app.end_turn() }
   if ui.is_pressed(:char('p'), help: "pass") { app.pass() }
+}
+
+// Some terminals send Ctrl-J for Enter.
+fn is_enter_pressed(purpose: Str) -> Bool {
+  ui.is_pressed(:enter, help: purpose) or ui.is_pressed(:char('j'), :ctrl)
 }
 
 // Some terminals send Ctrl-H for Backspace.
