@@ -13,7 +13,7 @@ pub type App {
   // The game before each thing that the player has done in this turn.
   history: List<Game> = [],
   pub readonly last_reply: List<Action> = [],
-  // Why the player's last key did nothing.
+  // Why the player's last key did nothing, or only part of its job.
   pub readonly complaint: Text = "",
 }
   // The computer replies within `end_turn`, so between calls it's always the player's move.
@@ -81,7 +81,7 @@ pub fn App.drop_salt(edit self) {
   @act([:salt(@cursor)])
 }
 
-// Does the actions until one is refused. It only complains if that's the first.
+// Does the actions until one is refused, and says why it was.
 fn App.act(edit self, actions: [Action]) {
   claim @can_go_back_to(old self)
 
@@ -92,7 +92,7 @@ fn App.act(edit self, actions: [Action]) {
   for done, action in actions {
     invariant @game.steps_left <= old @game.steps_left - done
 
-    @game.act(action) catch Refusal(_) { return }
+    @game.act(action) catch Refusal(reason) { return @complain(reason.message) }
   }
 }
 

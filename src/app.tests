@@ -9,7 +9,7 @@ fn app_of(picture: [Str], cursor: Spot) -> App {
 test "growing goes as far toward the cursor as the move allows" {
   var app = app_of(["P....2"], at(5, 0))
   app.grow()
-  expect picture_of(app.game.dish, 6, 1) == ["Pppp.2"] and app.complaint == ""
+  expect picture_of(app.game.dish, 6, 1) == ["Pppp.2"] and app.complaint == "Your move is used up."
 
   app.grow()
   expect app.complaint == "Your move is used up."
@@ -17,19 +17,20 @@ test "growing goes as far toward the cursor as the move allows" {
   app.end_turn()
   app.grow()
   expect picture_of(app.game.dish, 6, 1) == ["PppppP"] and app.game.steps_left == 1
+  expect app.complaint == ""
 }
 
-test "growing stops when the tubes run out, and says why at the next try" {
+test "growing stops when the tubes run out, and says why at once and at the next try" {
   var app = app_of(["Ppppppppp.2..", "pppppppp", "ppppppp"], at(12, 0))
   app.grow()
   expect picture_of(app.game.dish, 13, 1) == ["PpppppppppP.."]
-  expect app.game.steps_left == 1 and app.complaint == ""
+  expect app.game.steps_left == 1 and app.complaint == "You're out of tubes."
 
   app.grow()
   expect app.complaint.starts_with("You're out of tubes.")
 }
 
-test "growing only stops short when the move or the supply runs out" (seed: u32) {
+test "growing only stops short when the move or the supply runs out, and says so" (seed: u32) {
   start = Game.new(scrambled_dish(seed))
   for cursor in 0..grid.area {
     var app = App { dish_number: 0, game: start, cursor }
@@ -43,6 +44,14 @@ test "growing only stops short when the move or the supply runs out" (seed: u32)
 
     if steps < min(trail.size, 3) {
       expect app.game.refusal(:grow(trail[steps])) == :out_of_tubes
+    }
+
+    complaint = app.complaint
+    if steps < trail.size {
+      app.grow()
+      expect complaint != "" and app.complaint == complaint
+    } else if steps > 0 {
+      expect complaint == ""
     }
   }
 }
@@ -144,7 +153,8 @@ test "whatever is tried, undo agrees with a plain stack of this turn's games" (
       :grow(column, row) | :salt(column, row) => {
         app.cursor = at(column, row)
         if input is :grow(_, _) { app.grow() } else { app.drop_salt() }
-        expect (app.game == before) == (app.complaint != "")
+        is_partway = input is :grow(_, _) and app.trail() is some([_, ..])
+        expect (app.game == before or is_partway) == (app.complaint != "")
         if app.game != before { earlier.push(before) }
       }
       :undo => {

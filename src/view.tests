@@ -93,6 +93,22 @@ test "a key that's refused says why, until the next key" {
   expect not screen_after("sj").contains("Salt only goes on")
 }
 
+test "Space says at once that the move is used up, and one undo takes back what it grew" {
+  (app, screen) = after_typing("llllllljj ")
+  expect app.cursor == place(9, 9) and app.game.dish.supply(:player) == 8
+  expect screen.contains("Your move is used up.")
+  expect screen_after("llllllljj u") == screen_after("llllllljj")
+}
+
+test "Space says at once that it has run out of tubes" {
+  opening = "\t \r".repeat(6)
+  expect after_typing(opening).0.game.dish.supply(:player) == 1
+
+  (app, screen) = after_typing("{opening}\t ")
+  expect app.game.dish.supply(:player) == 0 and app.game.steps_left == 2
+  expect screen.contains("You're out of tubes.")
+}
+
 test "the standings show what a shortcut will starve, before the turn ends" {
   expect screen_after("").contains("13 fed, 0 starving, 11 in supply")
 
