@@ -19,6 +19,16 @@ test "q quits, and the terminal is put back" {
   expect Stdout.out.contains("(5)")
 }
 
+test "in a window that has shrunk, q asks, and y ends the program cleanly" {
+  run_as_written()
+  Stdin.after(1s, "\rp")
+  Terminal.after(2s, 20, 2)
+  Signals.after(2s, :winch)
+  Stdin.after(3s, "q")
+  Stdin.after(4s, "y")
+  expect main() == 0 and Stdout.out.contains("n go on")
+}
+
 test "--dish chooses the dish" {
   run_as_written()
   Env.arguments = ["--dish", "4294967295"]

@@ -18,6 +18,8 @@ const cursor_keys: [(Key, Key, Direction); 4] = [
 const min_columns = drawing.columns + 2 + sidebar.columns
 const min_rows = drawing.rows + 3
 
+const exit_question = "Give up this game?"
+
 type Exit = quit | new_dish | retry
 
 pub type Screen {
@@ -33,14 +35,25 @@ pub fn Screen.new(dish_number: u32) -> Screen { Screen { app: App.new(dish_numbe
 pub fn show(edit screen: Screen) {
   ui.with_size((columns, rows) => {
     if columns < min_columns or rows < min_rows {
-      ui.text("The dish needs a window of {min_columns} by {min_rows}. Enlarge it, or press q.")
-      if ui.is_pressed(:char('q')) { ui.quit() }
+      show_too_small(edit screen)
     } else if screen.is_showing_help {
       show_help(edit screen)
     } else {
       show_game(edit screen)
     }
   })
+}
+
+// There may be no room for a dialog, so the question takes the whole window. It fits 20 by 2.
+fn show_too_small(edit screen: Screen) {
+  if screen.pending_exit == :quit {
+    ui.label(exit_question)
+    ui.label("y quit  n go on")
+    handle_answer(edit screen, :quit)
+  } else {
+    ui.text("The dish needs a window of {min_columns} by {min_rows}. Enlarge it, or press q.")
+    if ui.is_pressed(:char('q')) { ask_to_exit(edit screen, :quit) }
+  }
 }
 
 fn show_help(edit screen: Screen) {
@@ -89,14 +102,17 @@ fn ask_to_exit(edit screen: Screen, exit: Exit) {
 
 fn confirm_exit(edit screen: Screen) {
   exit = screen.pending_exit else return
-  ui.dialog("exit", "Give up this game?", width: :fixed(34), () => {
-    if ui.is_pressed(:char('y'), help: "give up") { leave_game(edit screen, exit) }
-    if ui.is_pressed(:char('n'), help: "keep playing") or ui.is_pressed(:escape) {
-      screen.pending_exit = none
-    }
-
+  ui.dialog("exit", exit_question, width: :fixed(34), () => {
+    handle_answer(edit screen, exit)
     ui.key_help()
   })
+}
+
+fn handle_answer(edit screen: Screen, exit: Exit) {
+  if ui.is_pressed(:char('y'), help: "give up") { leave_game(edit screen, exit) }
+  if ui.is_pressed(:char('n'), help: "keep playing") or ui.is_pressed(:escape) {
+    screen.pending_exit = none
+  }
 }
 
 fn leave_game(edit screen: Screen, exit: Exit) {

@@ -349,6 +349,56 @@ test "a window that's too small says so, and no move is made unseen" {
   expect session.has_quit()
 }
 
+fn type_at_size(
+  edit session: ui.Session,
+  edit screen: Screen,
+  size: (Int, Int),
+  keys: Str,
+) -> Text {
+  session.resize(size)
+  session.send_keys(keys)
+  render(edit session, edit screen)
+}
+
+test "in a small window q asks first, n or Escape goes on, and y quits" {
+  var screen = Screen.new(1), session = ui.Session.new((80, 24))
+  game = type_at_size(edit session, edit screen, (80, 24), "\rp")
+  small = each((79, 24), (80, 23), (20, 2), (5, 1), (1, 1), (0, 0))
+  question = type_at_size(edit session, edit screen, small, "q")
+  if small.0 >= 20 {
+    expect question.trim() == "Give up this game?\ny quit  n go on"
+  }
+
+  _ = type_at_size(edit session, edit screen, small, each("n", "\x1b"))
+  expect type_at_size(edit session, edit screen, (80, 24), "") == game and not session.has_quit()
+
+  _ = type_at_size(edit session, edit screen, small, "qy")
+  expect session.has_quit()
+}
+
+test "q and y quit from a window that was shrunk while it asked about another dish" {
+  var screen = Screen.new(1), session = ui.Session.new((80, 24))
+  _ = type_at_size(edit session, edit screen, (80, 24), each("\rpn", "\rpr"))
+  _ = type_at_size(edit session, edit screen, (20, 2), "y")
+  expect screen.app.game.turns_played == 1
+
+  _ = type_at_size(edit session, edit screen, (20, 2), "qy")
+  expect session.has_quit()
+}
+
+test "at any size, no one key throws away a game that's under way" {
+  size = each((200, 60), (80, 24), (79, 24), (80, 23), (20, 2), (1, 1))
+  start = Screen { app: after_typing(each("p", "j j ")).0, is_showing_help: each(false, true) }
+  ctrl_c = 3
+  for byte in 0..128 {
+    if byte == ctrl_c { continue }
+
+    var screen = copy start, session = ui.Session.new(size)
+    _ = type_at_size(edit session, edit screen, size, "{Char(u8(byte))}")
+    expect screen.app.is_mid_game() and not session.has_quit()
+  }
+}
+
 test "whatever keys are pressed, everything fits on the screen" (dish: u32, choices: [u8; 24]) {
   var screen = Screen.new(dish), session = ui.Session.new((80, 24))
   _ = render(edit session, edit screen)
