@@ -23,7 +23,7 @@ Keep a few tubes in supply, or one grain of salt may cut you in two for longer t
 |-|-|
 | Arrows, or h j k l | Move the cursor |
 | Tab | Aim at the next flake, from the nearest outward |
-| Space | Grow toward the cursor, along the yellow `+` marks |
+| Space | Grow toward the cursor, along the yellow `+` marks. On a piece of yours that's cut off, rejoin it to your main piece |
 | s | Drop salt at the cursor |
 | u or Backspace | Undo, within this turn |
 | Enter or Ctrl-J | End your turn |

@@ -3,6 +3,7 @@ import ./dish { Dish }
 import ./game { Action, Game, Refusal }
 import ./grid { Direction, Spot, neighbor }
 import ./planner
+import ./score { main_flake }
 import ./setup
 import ./trails { Trails }
 
@@ -44,8 +45,16 @@ pub fn App.move_cursor(edit self, direction: Direction) {
   }
 }
 
-// The spots that the player would have to grow on to reach the cursor.
-pub fn App.trail(self) -> List<Spot>? { Trails.from_body(@game.dish, :player).to(@cursor) }
+// The spots that the player would have to grow on to reach the cursor. If that's on the player's
+// own body, they lead there from the main piece.
+pub fn App.trail(self) -> List<Spot>? {
+  dish = @game.dish
+  if dish.cells[@cursor].owner() == :player and main_flake(dish, :player) is some(main) {
+    Trails.new(dish, :player, [main]).to(@cursor)
+  } else {
+    Trails.from_body(dish, :player).to(@cursor)
+  }
+}
 
 // Moves the cursor through the flakes that the player could grow to, from the nearest outward.
 pub fn App.point_at_next_flake(edit self) {

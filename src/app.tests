@@ -63,6 +63,38 @@ test "growing at a spot that can't be grown on changes nothing" {
   expect app.game == before and app.complaint != ""
 }
 
+test "a trail to another piece is laid from the main piece, and crosses a third for free" {
+  var app = app_of(["Pp..pp..PP"], at(each(0, 1), 0))
+  expect app.trail() == [at(7, 0), at(6, 0), at(3, 0), at(2, 0)]
+
+  app.grow()
+  expect picture_of(app.game.dish, 10, 1) == ["Pp.pppppPP"]
+
+  app.end_turn()
+  app.grow()
+  expect picture_of(app.game.dish, 10, 1) == ["PpppppppPP"]
+}
+
+test "a piece with no flake can be rejoined, by way of a free flake" {
+  var app = app_of(["P2p"], at(2, 0))
+  app.grow()
+  expect picture_of(app.game.dish, 3, 1) == ["PPp"]
+}
+
+test "a piece that's walled off can't be rejoined" {
+  var app = app_of(["....*.", "PP.*P*", "....c."], at(4, 1))
+  before = app.game
+  app.grow()
+  expect app.game == before and app.complaint == "You can't get there."
+}
+
+test "with no flake, there's nothing to rejoin a piece to" {
+  var app = app_of(["pp.p"], at(each(0, 3), 0))
+  before = app.game
+  app.grow()
+  expect app.game == before and app.complaint.starts_with("You're already there.")
+}
+
 test "undo takes back this turn's actions, and no others" {
   var app = app_of(["P...."], at(1, 0))
   start = app.game

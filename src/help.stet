@@ -28,6 +28,12 @@ pub fn show() {
     )
     shortcut_example()
     section(
+      "Rejoin",
+      """
+        If your mold is cut, point at a tube or flake of the lost piece and press Space. You grow to it from your main piece.
+        """,
+    )
+    section(
       "Keys",
       """
         The arrows or h j k l point, and Tab jumps from flake to flake. Space grows toward the cursor and s salts it. Enter ends your turn. n starts a new dish, and r restarts this one.

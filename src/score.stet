@@ -78,6 +78,14 @@ pub fn connected_food(dish: Dish, mold: Mold) -> Int {
   richest_network(dish, mold)?.food else 0
 }
 
+// The top flake of the mold's main piece, which is the network that scores, or else the piece with
+// the richest flake. Networks come in the order of their top flakes, and the first of equals wins.
+pub fn main_flake(dish: Dish, mold: Mold) -> Spot? {
+  main = richest_network(dish, mold)
+    else return dish.flakes(mold).max_by(flake => dish.cells[flake].food())
+  main.flakes[0]
+}
+
 // However much withers, a starving never costs a mold any of its score.
 pub proof fn starving_keeps_the_score(dish: Dish, starved: Dish, mold: Mold) {
   require every spot: Spot { starved.cells[spot] == dish.cell_after_starving(spot) }

@@ -91,3 +91,22 @@ test "the richest network scores, and not the one with the most flakes" {
   dish.take_flake(:computer, at(5, 2))
   expect connected_food(dish, :player) == 4 and connected_food(dish, :computer) == 5
 }
+
+test "the main piece scores, or else has the richest flake, and of equals is highest and leftmost" {
+  (top, bottom, column, row) = each(
+    ("5p..PP", "......", 4, 0),
+    ("PPP...", "..P3..", 2, 2),
+    ("Pppp.2", "3.....", 0, 2),
+    ("....P2", "PPP...", 4, 0),
+    ("P2.PPP", "......", 0, 0),
+    ("....3.", "3ppppp", 4, 0),
+    ("p.....", ".2.2pp", 1, 2),
+  )
+  var dish = dish_of([top, "", bottom])
+  for spot in dish.spots_where(cell => cell is :flake(_, none)) { dish.take_flake(:player, spot) }
+  expect main_flake(dish, :player) == at(column, row)
+}
+
+test "a mold with no flake has no main piece" {
+  expect main_flake(dish_of(["pp.p.CC"]), :player) is none
+}

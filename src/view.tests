@@ -2,6 +2,7 @@
 import extra/tui { Color, Frame }
 import ./grid { Spot, column_of, row_of }
 import ./pictures { at, dish_of }
+import ./score
 import ./scrambles { playable_dish }
 
 fn render(edit session: ui.Session, edit screen: Screen) -> Text {
@@ -285,6 +286,53 @@ test "the yellow marks are exactly where Space then lays tubes" (
   }
 }
 
+// The keys that take the cursor from one spot to another, by way of the middle row.
+fn keys_between(from: Spot, to: Spot) -> Text {
+  along(9 - row_of(from), "k", "j")
+    + along(column_of(to) - column_of(from), "h", "l")
+    + along(row_of(to) - 9, "k", "j")
+}
+
+fn along(distance: Int, back: Str, forward: Str) -> Text {
+  if distance < 0 { back.repeat(-distance) } else { forward.repeat(distance) }
+}
+
+// These keys, and then those that point at a spot of dish 1.
+fn then_point(keys: Str, column: Int, row: Int) -> Text {
+  keys + keys_between(after_typing(keys).0.cursor, place(column, row))
+}
+
+// The player takes a flake, cuts its own mold in two, and then points at a spot.
+fn cut_and_point(column: Int, row: Int) -> Text {
+  then_point("{then_point("\t \r", 5, 10)}s\r", column, row)
+}
+
+// The player's food connected, tubes in supply and steps left.
+fn tally_after(keys: Str) -> (Int, Int, Int) {
+  game = after_typing(keys).0.game
+  (score.connected_food(game.dish, :player), game.dish.supply(:player), game.steps_left)
+}
+
+test "Space on any part of a lost piece rejoins it, and u takes that back" {
+  keys = each(cut_and_point(1, 10), cut_and_point(4, 12))
+  expect yellow_marks(frame_of(App.new(1), keys)) == [place(4, 10)]
+  expect tally_after(keys) == (3, 11, 3) and tally_after("{keys} ") == (4, 10, 2)
+  expect screen_after("{keys} u") == screen_after(keys)
+}
+
+test "Space on the main piece is refused" {
+  keys = cut_and_point(4, 8)
+  (app, screen) = after_typing("{keys} ")
+  expect screen.contains("You're already there.") and not screen.contains("+")
+  expect app.game == after_typing(keys).0.game
+}
+
+test "of two equal pieces that don't score, Space grows from the higher" {
+  cut = "{then_point("", 4, 8)}s\r"
+  expect screen_after("{then_point(cut, 2, 7)} ").contains("You're already there.")
+  expect tally_after("{then_point(cut, 1, 10)} ") == (2, 10, 1)
+}
+
 test "it says when a flake can be stolen, nothing can be reached, or tubes are short" {
   expect frame_after(["P.C"], "\t")
     .text()
@@ -315,6 +363,7 @@ test "the rules come first, fit the screen, and can be read again" {
   var screen = Screen.new(1), session = ui.Session.new((80, 24))
   rules = render(edit session, edit screen)
   expect rules.contains("ties count") and rules.contains("this one.") and not rules.contains("…")
+  expect rules.contains("Rejoin") and rules.contains("from your main piece.")
   expect screen_after("?") == rules and screen_after("j ??") == screen_after("j ")
 }
 
