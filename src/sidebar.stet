@@ -2,9 +2,10 @@
 import extra/term_ui as ui
 import extra/tui { Run, Style }
 import ./app { App }
-import ./dish { Hunger, Mold, tubes_per_mold, turns_to_wither }
+import ./dish { Dish, Hunger, Mold, tubes_per_mold, turns_to_wither }
 import ./drawing { look_of }
 import ./game { Game, grains_per_mold, last_salt_turn, steps_per_move, turns_per_game }
+import ./grid { Spot }
 import ./score { connected_food }
 
 pub const columns = 35
@@ -23,7 +24,11 @@ pub fn show(app: App) {
 
   ui.label("")
   ui.text(headline(app.game), style: Style { bold: true })
-  if not app.game.is_over() { ui.text(advice(app)) }
+  if app.game.is_over() { return }
+
+  ui.text(advice(app))
+  ui.spacer()
+  ui.text(note_on_trail(app), style: Style { color: :cyan, bold: true })
 }
 
 fn show_clock(game: Game) {
@@ -127,14 +132,27 @@ pub fn describe_cursor(app: App) -> Text {
   }
 }
 
+// What there's no room for on the line that describes the cursor. It has two rows of the sidebar.
+fn note_on_trail(app: App) -> Text {
+  dish = app.game.dish
+  if dish.cells[app.cursor].owner() != :player { return "" }
+
+  trail = app.trail() else return "This piece is out of reach."
+  if trail.is_empty() { "" } else { "This piece is cut off.\nIt's {length(dish, trail)} away." }
+}
+
 fn whose(mold: Mold) -> Str {
   if mold is :player { "Your" } else { "The computer's" }
 }
 
 fn distance(app: App) -> Text {
   trail = app.trail() else return "out of your reach"
-  tubes = trail.count(spot => app.game.dish.cells[spot] is :agar)
-  "{trail.size.with_noun("step", "steps")} and {tubes.with_noun("tube", "tubes")} away"
+  "{length(app.game.dish, trail)} away"
+}
+
+fn length(dish: Dish, trail: [Spot]) -> Text {
+  tubes = trail.count(spot => dish.cells[spot] is :agar)
+  "{trail.size.with_noun("step", "steps")} and {tubes.with_noun("tube", "tubes")}"
 }
 
 fn deadline(hunger: Hunger) -> Text {

@@ -320,10 +320,35 @@ test "Space on any part of a lost piece rejoins it, and u takes that back" {
   expect screen_after("{keys} u") == screen_after(keys)
 }
 
+test "a lost piece's steps and tubes are given, as well as what's under the cursor" {
+  (keys, description) = each(
+    (cut_and_point(1, 10), "Your flake, with 1 food."),
+    (cut_and_point(4, 12), "Your tube. Unless it's fed, it withers in 2 turns."),
+  )
+  screen = screen_after(keys)
+  expect screen.contains("It's 1 step and 1 tube away.") and screen.contains(description)
+  expect frame_after(["PP.3p"], "llll").text().contains("It's 2 steps and 1 tube away.")
+}
+
+test "a piece that's walled off is said to be out of reach" {
+  screen = frame_after(["....*.", "PP.*P*", "....*."], "llll ").text()
+  expect screen.contains("This piece is out of reach.") and screen.contains("You can't get there.")
+  expect screen.contains("Your flake, with 1 food.")
+}
+
+test "a long trail to a piece shows whole, along with the longest advice and a complaint" {
+  screen = frame_after(["PP", "", "", "............P"], "jjj{"l".repeat(12)} ").text()
+  expect screen.contains("This piece is cut off.")
+    and screen.contains("It's 10 steps and 10 tubes away.")
+  expect screen.contains("scores.") and screen.contains("Your move is used up.")
+  expect not screen.contains("…")
+}
+
 test "Space on the main piece is refused" {
   keys = cut_and_point(4, 8)
   (app, screen) = after_typing("{keys} ")
   expect screen.contains("You're already there.") and not screen.contains("+")
+  expect not screen.contains("This piece")
   expect app.game == after_typing(keys).0.game
 }
 
