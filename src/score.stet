@@ -78,6 +78,19 @@ pub fn connected_food(dish: Dish, mold: Mold) -> Int {
   richest_network(dish, mold)?.food else 0
 }
 
+// Whether growing all of an unbroken trail would raise the mold's score, however many steps and
+// tubes that took. Only the network that it ends in can gain.
+pub fn would_rise(dish: Dish, mold: Mold, trail: [Spot]) -> Bool {
+  end = trail.last() else return false
+  var grown = dish.body(mold)
+  for spot in trail { grown[spot] = true }
+
+  distances = routes.distances(grown, end)
+  flakes =
+    dish.spots_where(cell => cell is :flake(_, _)).filter(flake => distances[flake] is not none)
+  flakes.size >= 2 and flakes.sum(flake => dish.cells[flake].food()) > connected_food(dish, mold)
+}
+
 // The top flake of the mold's main piece, which is the network that scores, or else the piece with
 // the richest flake. Networks come in the order of their top flakes, and the first of equals wins.
 pub fn main_flake(dish: Dish, mold: Mold) -> Spot? {

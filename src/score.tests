@@ -1,6 +1,7 @@
 import ./grid { steps_between }
 import ./pictures { at, dish_of }
 import ./scrambles { scrambled_dish }
+import ./trails { Trails }
 
 test "a mold scores the food in the flakes that it has joined" {
   var dish = dish_of(["Pp3p2", ".....", "CcC.."])
@@ -36,9 +37,10 @@ test "starving never parts two flakes" (patch: [u8; 24]) {
   }
 }
 
-// Merges the labels of touching spots until nothing changes, and adds up each label's flakes.
-fn food_by_labeling(dish: Dish, mold: Mold) -> Int {
-  spots = dish.spots_where(cell => cell.owner() == mold)
+// Merges the labels of touching spots until nothing changes, and adds up each label's flakes. It
+// counts the trail's spots as the mold's too.
+fn food_by_labeling(dish: Dish, mold: Mold, trail: [Spot] = []) -> Int {
+  spots = dish.spots_where(cell => cell.owner() == mold) + trail
   var labels = copy spots
   for _ in spots {
     for i, a in spots {
@@ -75,6 +77,19 @@ test "the score agrees with the plain model on whole dishes" (seed: u32) {
   dish = scrambled_dish(seed)
   for mold in Mold.all {
     expect connected_food(dish, mold) == food_by_labeling(dish, mold)
+  }
+}
+
+test "whether a trail to a flake would raise the score agrees with the plain model" (
+  seed: u32,
+  mold: Mold,
+) {
+  dish = scrambled_dish(seed)
+  trails = Trails.from_body(dish, mold)
+  before = food_by_labeling(dish, mold)
+  for flake in dish.spots_where(cell => cell is :flake(_, _)) {
+    trail = trails.to(flake) else continue
+    expect would_rise(dish, mold, trail) == (food_by_labeling(dish, mold, trail) > before)
   }
 }
 

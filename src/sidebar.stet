@@ -135,10 +135,17 @@ pub fn describe_cursor(app: App) -> Text {
 // What there's no room for on the line that describes the cursor. It has two rows of the sidebar.
 fn note_on_trail(app: App) -> Text {
   dish = app.game.dish
-  if dish.cells[app.cursor].owner() != :player { return "" }
+  cell = dish.cells[app.cursor]
+  if cell.owner() == :player {
+    trail = app.trail() else return "This piece is out of reach."
+    if not trail.is_empty() {
+      return "This piece is cut off.\nIt's {length(dish, trail)} away."
+    }
+  } else if cell is :flake(_, _) and app.trail() is some(trail) {
+    if not score.would_rise(dish, :player, trail) { return "It wouldn't raise your score." }
+  }
 
-  trail = app.trail() else return "This piece is out of reach."
-  if trail.is_empty() { "" } else { "This piece is cut off.\nIt's {length(dish, trail)} away." }
+  ""
 }
 
 fn whose(mold: Mold) -> Str {

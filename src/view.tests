@@ -358,6 +358,47 @@ test "of two equal pieces that don't score, Space grows from the higher" {
   expect tally_after("{then_point(cut, 1, 10)} ") == (2, 10, 1)
 }
 
+const no_gain = "It wouldn't raise your score."
+
+test "a flake that wouldn't raise the score says so, and Space still takes it" {
+  keys = each(cut_and_point(4, 14), cut_and_point(6, 13))
+  expect screen_after(keys).contains(no_gain) and screen_after(keys).contains("A free flake with")
+
+  (app, screen) = after_typing("{keys} ")
+  expect app.game.dish.cells[app.cursor].is_flake_of(:player) and not screen.contains(no_gain)
+  expect screen.contains("You      3 food connected")
+}
+
+test "a flake is judged by its whole trail, whatever steps and tubes are left" {
+  far = screen_after(cut_and_point(8, 12))
+  expect far.contains("4 steps") and not far.contains(no_gain)
+
+  spent = frame_after(all_tubes_fed[..] + ["", "...2"], "\t").text()
+  expect spent.contains(" 0 in supply") and spent.contains("2 steps and 1 tube away")
+  expect not spent.contains(no_gain)
+}
+
+test "only a flake that isn't the player's and has a trail is said not to score" {
+  (row, is_warned) = each(
+    ("PP.p.5", true),
+    ("PP.p.C", true),
+    ("PP.p.CC", false),
+    ("PP.p.P", false),
+    ("PP.p..", false),
+  )
+  expect frame_after([row], "lllll").text().contains(no_gain) == is_warned
+}
+
+test "wherever the cursor is on a dish in pieces, every message shows whole" (
+  seed: u32,
+  choice: u8,
+) {
+  app = App.on_dish(0, playable_dish(seed))
+  spots = app.game.dish.spots_where(cell => cell.is_tube_of(:player) or cell is :flake(_, _))
+  keys = keys_between(app.cursor, spots[choice % spots.size])
+  for key in ["", " ", " p", "s"] { expect not frame_of(app, keys + key).text().contains("…") }
+}
+
 test "it says when a flake can be stolen, nothing can be reached, or tubes are short" {
   expect frame_after(["P.C"], "\t")
     .text()
