@@ -17,7 +17,7 @@ It needs a UTF-8 terminal of at least 80 by 24.
 - A flake with no part of its owner beside it can be stolen.
 - The dish dries out after 15 turns. You score the food in your richest network of two or more flakes.
 
-Keep a few tubes in supply, or one grain of salt may cut you in two for longer than you can afford.
+Keep a few tubes in supply, or one grain of salt may cut you in two for longer than you can afford. To mend a cut, point at the lost piece and press Space. You grow to it from your main piece, which is the network that scores, or else the piece with the richest flake. Of equals, it's the one whose top flake is highest, and then farthest left.
 
 | Key | What it does |
 |-|-|
@@ -42,19 +42,21 @@ These hold for every call that returns. It isn't proved that the program as a wh
 - **Moves.** A step or a grain of salt is accepted exactly when the rules above allow it, whichever mold is moving. It changes only its own spot, and one that's refused changes nothing. Your salt lands at the cursor, and ending a turn never skips the next one.
 - **The score.** It's exactly the food in the mold's richest network of two or more flakes, or 0 if there's none. The game ends after 15 turns, and the higher score wins.
 - **Trails.** There's a trail to a spot exactly when a way leads there over bare agar, flakes that can be taken and the mold's own body. No such way takes fewer steps. The rules accept a trail's steps in order until the move or the tubes run out. That Space and the `+` marks follow the trail to the cursor is only tested.
+- **Rejoining.** The main piece is chosen as described above. If there's any way from it to the piece that you point at, there's a trail, no way takes fewer steps, and having all of that trail's spots joins the two.
 - **The computer.** The rules accept every action in the move that it chooses, and in the games that it plays out to choose it. It uses no chance. That it plays well, or does anything but pass, is only tested.
 - **Searches.** The searches for routes, networks, trails and the computer's move always come to an end. How long they take isn't proved.
 - **Undo.** Each undo puts the game back exactly as it was before the latest growing or salting that changed it and hasn't been undone. It never reaches an earlier turn, and nothing else in a turn loses an undo.
+- **Quitting.** At any window size, the screen only quits a game that's under way while it's asking whether to. Ctrl-C is handled apart from the screen, and quits at once. That the question can be read, that only y agrees, and that no other key restarts the game unasked, are only tested.
 - **Food.** On every numbered dish, the center is a free flake with 5 food. Any other free flake has 2 to 4 in the middle seven columns, and 1 to 3 at the sides. That there are 19 of them in all is only tested, by sampling dishes and by searching for any way to run out of room.
 
 ## What's only tested
 - That a dish is the same for both molds, and that each starts joined up and fed.
 - The computer's play, in about 400 whole games on numbered dishes and scrambled ones. Most only check that it gets to the end by legal moves, and ten check that it wins. Others check that it plays on once it's been cut up.
 - Which key does what, and that ending a turn plays the computer's reply.
-- The screen, including each ending, both standings, the advice, the marks on the computer's latest move, and the dish on a terminal with few colors.
+- The screen, including each ending, both standings, the advice, why Space stopped, the distance to a lost piece, the marks on the computer's latest move, and the dish on a terminal with few colors.
 - The command line, and putting the terminal back.
 
-The tests also compare feeding, the score, trails and undo with plain models.
+The tests also compare feeding, the score, whether a flake would raise it, trails and undo with plain models.
 
 ## What's checked as it runs
 Every action goes through the same check of the rules, whichever mold makes it. Any index or arithmetic that isn't proved safe is checked too.

@@ -3,9 +3,9 @@ import ./dish { Dish }
 import ./game { Action, Game, Refusal }
 import ./grid { Direction, Spot, neighbor }
 import ./planner
-import ./score { main_flake }
+import ./score { is_main_flake, main_flake }
 import ./setup
-import ./trails { Trails }
+import ./trails { Trails, is_best_join, joining_trail }
 
 pub type App {
   pub readonly dish_number: u32,
@@ -48,9 +48,15 @@ pub fn App.move_cursor(edit self, direction: Direction) {
 // The spots that the player would have to grow on to reach the cursor. If that's on the player's
 // own body, they lead there from the main piece.
 pub fn App.trail(self) -> List<Spot>? {
+  claim every main: Spot {
+    if is_main_flake(@game.dish, :player, main) and @game.dish.body(:player)[@cursor] {
+      is_best_join(@game.dish, :player, main, @cursor, result)
+    }
+  }
+
   dish = @game.dish
   if dish.cells[@cursor].owner() == :player and main_flake(dish, :player) is some(main) {
-    Trails.new(dish, :player, [main]).to(@cursor)
+    joining_trail(dish, :player, main, @cursor)
   } else {
     Trails.from_body(dish, :player).to(@cursor)
   }

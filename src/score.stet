@@ -91,11 +91,34 @@ pub fn would_rise(dish: Dish, mold: Mold, trail: [Spot]) -> Bool {
   flakes.size >= 2 and flakes.sum(flake => dish.cells[flake].food()) > connected_food(dish, mold)
 }
 
+// Whether this is the top flake of the mold's main piece. The lower of two spots' numbers is the
+// one that's higher in the dish, or else farther left.
+pub spec fn is_main_flake(dish: Dish, mold: Mold, main: Spot) -> Bool {
+  best = worth_of_network(dish, mold, main)
+  dish.flakes(mold).has(main) and every flake in dish.flakes(mold) {
+    worth = worth_of_network(dish, mold, flake)
+    lead = if best == 0 and worth == 0 {
+      dish.cells[main].food() - dish.cells[flake].food()
+    } else {
+      best - worth
+    }
+
+    lead > 0 or (lead == 0 and main <= flake)
+  }
+}
+
 // The top flake of the mold's main piece, which is the network that scores, or else the piece with
-// the richest flake. Networks come in the order of their top flakes, and the first of equals wins.
+// the richest flake.
 pub fn main_flake(dish: Dish, mold: Mold) -> Spot? {
-  main = richest_network(dish, mold)
-    else return dish.flakes(mold).max_by(flake => dish.cells[flake].food())
+  claim (result is none) == dish.flakes(mold).is_empty()
+  claim if result is some(flake) { is_main_flake(dish, mold, flake) }
+
+  pieces = networks(dish, mold)
+  prove every flake in dish.flakes(mold) { has_a_top_flake(dish, mold, flake) } by {
+    first_flake_is_on_top(dish, mold, flake)
+  }
+
+  main = try pieces.max_by(piece => (piece.flakes.size >= 2, piece.food, -piece.flakes[0]))
   main.flakes[0]
 }
 

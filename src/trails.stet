@@ -4,7 +4,7 @@ part proofs/trails
 import ./dish { Dish, Mold }
 import ./game { Action, Game }
 import ./grid { Direction, Spot, area, neighbor, touches }
-import ./routes { Route }
+import ./routes { Region, Route, are_joined }
 
 // What a search is asked: where this mold can get to from these parts of itself.
 pub spec data Search { dish: Dish, mold: Mold, starts: List<Spot> }
@@ -176,6 +176,42 @@ pub fn Trails.to(self, goal: Spot) -> List<Spot>? {
   spec whole = Route { spots: [spot] + rest }
   prove @search.is_way(whole.spots, goal) and trail == @search.spots_to_grow(whole.spots)
   trail
+}
+
+// If there's any way from one part of the mold to another, there's a trail, and no way takes fewer
+// steps. A body that has grown all of the trail has the two joined.
+pub spec fn is_best_join(
+  dish: Dish,
+  mold: Mold,
+  start: Spot,
+  goal: Spot,
+  found: List<Spot>?,
+) -> Bool {
+  search = Search { dish, mold, starts: [start] }
+  (every way: Route {
+    if search.is_way(way.spots, goal) {
+      found is some(trail) and trail.size <= search.spots_to_grow(way.spots).size
+    }
+  })
+    and if found is some(trail) {
+      can_grow_along(dish, mold, trail) and every grown: Region {
+        if includes(grown, dish.body(mold), trail) { are_joined(grown, start, goal) }
+      }
+    }
+}
+
+spec fn includes(grown: Region, body: Region, trail: [Spot]) -> Bool {
+  every spot: Spot {
+    if body[spot] or trail.has(spot) { grown[spot] }
+  }
+}
+
+// The spots to grow on to join two parts of the mold, from `start` outward.
+pub fn joining_trail(dish: Dish, mold: Mold, start: Spot, goal: Spot) -> List<Spot>? {
+  proved require dish.cells[start].owner() == mold
+  claim is_best_join(dish, mold, start, goal, result)
+
+  Trails.new(dish, mold, [start]).to(goal)
 }
 
 // The rules refuse no step of a trail, until the move or the mold's supply runs out.

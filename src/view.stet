@@ -33,6 +33,9 @@ pub fn Screen.new(dish_number: u32) -> Screen { Screen { app: App.new(dish_numbe
 
 // This runs again after every key, so it changes the state only inside a handler.
 pub fn show(edit screen: Screen) {
+  // No key quits except by `leave_game`, which insists on the question.
+  claim never uses ui.quit except [leave_game]
+
   ui.with_size((columns, rows) => {
     if columns < min_columns or rows < min_rows {
       show_too_small(edit screen)
@@ -109,6 +112,8 @@ fn confirm_exit(edit screen: Screen) {
 }
 
 fn handle_answer(edit screen: Screen, exit: Exit) {
+  proved require screen.pending_exit == exit
+
   if ui.is_pressed(:char('y'), help: "give up") { leave_game(edit screen, exit) }
   if ui.is_pressed(:char('n'), help: "keep playing") or ui.is_pressed(:escape) {
     screen.pending_exit = none
@@ -116,6 +121,9 @@ fn handle_answer(edit screen: Screen, exit: Exit) {
 }
 
 fn leave_game(edit screen: Screen, exit: Exit) {
+  // A game that's under way is only left in the way that the player has been asked about.
+  proved require not screen.app.is_mid_game() or screen.pending_exit == exit
+
   screen.pending_exit = none
   match exit {
     :quit => ui.quit()

@@ -95,6 +95,30 @@ proof fn next_network_is_whole(
   )
 }
 
+// The first flake of this one's network is no lower than it, and stands for the same network.
+spec fn has_a_top_flake(dish: Dish, mold: Mold, flake: Spot) -> Bool {
+  flakes = flakes_joined_to(dish, mold, flake)
+  flakes.size > 0
+    and flakes[0] <= flake
+    and dish.flakes(mold).has(flakes[0])
+    and worth_of_network(dish, mold, flakes[0]) == worth_of_network(dish, mold, flake)
+    and food_in(dish, flakes) > 0
+    and if flakes.size == 1 {
+      flakes[0] == flake and food_in(dish, flakes) == dish.cells[flake].food()
+    }
+}
+
+proof fn first_flake_is_on_top(dish: Dish, mold: Mold, flake: Spot) {
+  require dish.flakes(mold).has(flake)
+  claim has_a_top_flake(dish, mold, flake)
+
+  stay = routes.Route { spots: [flake] }
+  prove routes.is_route(dish.body(mold), stay.spots, flake, flake)
+  flakes = flakes_joined_to(dish, mold, flake)
+  prove flakes.has(flake)
+  joined_flakes_share_a_network(dish, mold, flake, flakes[0])
+}
+
 proof fn sorted_spots_are_the_same(a: [Spot], b: [Spot]) {
   require every spot: Spot { a.has(spot) == b.has(spot) }
   require every j in 0..a.size {
