@@ -75,6 +75,14 @@ test "a trail to another piece is laid from the main piece, and crosses a third 
   expect picture_of(app.game.dish, 10, 1) == ["PpppppppPP"]
 }
 
+test "a rejoining by way of a third piece doesn't stop where the next press would go on" {
+  var app = app_of(["...P2p", "...p*p", "PP.p.p", "p*****", "ppppppppp", "pppppppp"], at(5, 1))
+  app.grow()
+  stopped = app.game
+  app.grow()
+  expect app.game == stopped
+}
+
 test "a piece with no flake can be rejoined, by way of a free flake" {
   var app = app_of(["P2p"], at(2, 0))
   app.grow()
