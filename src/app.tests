@@ -1,3 +1,4 @@
+import random
 import ./dish { Mold }
 import ./pictures { at, dish_of, picture_of }
 import ./scrambles { scrambled_dish }
@@ -81,6 +82,30 @@ test "a rejoining by way of a third piece doesn't stop where the next press woul
   stopped = app.game
   app.grow()
   expect app.game == stopped
+}
+
+test "once part of a trail to a piece is grown, the trail is the rest of it" (seed: u32) {
+  var rng = random.new(seed)
+  marks = ["P", "P", "2", "*", ".", ".", ".", "."]
+  rows = List.filled_by(13, _ => List.filled_by(13, _ => marks[rng.below(marks.size)]).join(""))
+  start = Game.new(dish_of(rows.map(row => row[..])))
+  for cursor in start.dish.spots_where(cell => cell.owner() == :player) {
+    var app = App { dish_number: 0, game: start, cursor }
+    trail = app.trail() else continue
+    app.grow()
+    expect app.trail() is some(rest) and rest == trail[3 - app.game.steps_left..]
+  }
+}
+
+test "every spot of a piece has the same trail" (seed: u32) {
+  start = Game.new(scrambled_dish(seed))
+  body = start.dish.spots_where(cell => cell.owner() == :player)
+  found = body.map(cursor => App { dish_number: 0, game: start, cursor }.trail())
+  for i, spot in body {
+    for j, other in body {
+      if grid.steps_between(spot, other) == 1 { expect found[i] == found[j] }
+    }
+  }
 }
 
 test "a piece with no flake can be rejoined, by way of a free flake" {
