@@ -179,7 +179,7 @@ pub fn Trails.to(self, goal: Spot) -> List<Spot>? {
 }
 
 // If there's any way from one part of the mold to another, there's a trail, and no way takes fewer
-// steps. A body that has grown all of the trail has the two joined.
+// steps.
 pub spec fn is_best_join(
   dish: Dish,
   mold: Mold,
@@ -192,12 +192,14 @@ pub spec fn is_best_join(
     if search.is_way(way.spots, goal) {
       found is some(trail) and trail.size <= search.spots_to_grow(way.spots).size
     }
-  })
-    and if found is some(trail) {
-      can_grow_along(dish, mold, trail) and every grown: Region {
-        if includes(grown, dish.body(mold), trail) { are_joined(grown, start, goal) }
-      }
-    }
+  }) and if found is some(trail) { joins(dish, mold, start, goal, trail) }
+}
+
+// The trail can be grown, and a body that has all of it has the two spots joined.
+spec fn joins(dish: Dish, mold: Mold, start: Spot, goal: Spot, trail: [Spot]) -> Bool {
+  can_grow_along(dish, mold, trail) and every grown: Region {
+    if includes(grown, dish.body(mold), trail) { are_joined(grown, start, goal) }
+  }
 }
 
 spec fn includes(grown: Region, body: Region, trail: [Spot]) -> Bool {
@@ -208,10 +210,19 @@ spec fn includes(grown: Region, body: Region, trail: [Spot]) -> Bool {
 
 // The spots to grow on to join two parts of the mold, from `start` outward.
 pub fn joining_trail(dish: Dish, mold: Mold, start: Spot, goal: Spot) -> List<Spot>? {
-  proved require dish.cells[start].owner() == mold
+  proved require dish.cells[start].owner() == mold and dish.cells[goal].owner() == mold
   claim is_best_join(dish, mold, start, goal, result)
 
-  Trails.new(dish, mold, [start]).to(goal)
+  // Where a search begins decides between equal trails. This one goes back from the top of the
+  // goal's piece, which stays as it is while the trail is grown, so the rest of the trail does too.
+  distances = routes.distances(dish.body(mold), goal)
+  top: Spot =
+    distances.find_where(steps => steps is not none) else panic("the goal is in its own piece")
+  back = Trails.new(dish, mold, [top]).to(start)
+  proof ways_turn_round(dish, mold, start, goal, top)
+  trail = try back
+  proof trail_turns_round(dish, mold, start, goal, top, trail)
+  trail.reversed()
 }
 
 // The rules refuse no step of a trail, until the move or the mold's supply runs out.

@@ -225,3 +225,109 @@ proof fn rest_of_trail_is_unchanged(dish: Dish, grown: Dish, mold: Mold, trail: 
 
   prove every i in 1..trail.size { grown.cells[trail[i]] == dish.cells[trail[i]] }
 }
+
+// A way is as good backward as forward, and costs no more if it goes on through the goal's piece.
+proof fn ways_turn_round(dish: Dish, mold: Mold, start: Spot, goal: Spot, top: Spot) {
+  require are_joined(dish.body(mold), goal, top)
+
+  spec out = Search { dish, mold, starts: [start] }
+  spec back = Search { dish, mold, starts: [top] }
+  claim every way: Route {
+    if out.is_way(way.spots, goal) { back.has_way(start, out.spots_to_grow(way.spots).size) }
+  }
+
+  prove every way: Route {
+    every route: Route {
+      if out.is_way(way.spots, goal) and routes.is_route(dish.body(mold), route.spots, goal, top) {
+        back.has_way(start, out.spots_to_grow(way.spots).size)
+      }
+    }
+  } by {
+    way_turns_round(dish, mold, way.spots, route.spots, start, goal, top)
+  }
+}
+
+spec fn Search.has_way(self, goal: Spot, steps: Int) -> Bool {
+  any way: Route {
+    @is_way(way.spots, goal) and @spots_to_grow(way.spots).size == steps
+  }
+}
+
+proof fn way_turns_round(
+  dish: Dish,
+  mold: Mold,
+  way: [Spot],
+  route: [Spot],
+  start: Spot,
+  goal: Spot,
+  top: Spot,
+) {
+  spec out = Search { dish, mold, starts: [start] }
+  spec back = Search { dish, mold, starts: [top] }
+
+  require out.is_way(way, goal), routes.is_route(dish.body(mold), route, goal, top)
+
+  claim back.has_way(start, out.spots_to_grow(way).size)
+
+  whole = way + route[1..]
+  prove out.is_way(whole, top)
+  filter_none(route[1..], spot => has_room(dish, mold, spot))
+  spots_to_grow_turn_round(back, whole)
+  turned = Route { spots: whole.reversed() }
+  prove back.is_way(turned.spots, start)
+  prove back.spots_to_grow(turned.spots).size == out.spots_to_grow(way).size
+}
+
+proof fn spots_to_grow_turn_round(search: Search, way: [Spot]) {
+  claim identical(search.spots_to_grow(way.reversed()), search.spots_to_grow(way).reversed())
+}
+
+proof fn trail_turns_round(
+  dish: Dish,
+  mold: Mold,
+  start: Spot,
+  goal: Spot,
+  top: Spot,
+  trail: [Spot],
+) {
+  spec back = Search { dish, mold, starts: [top] }
+
+  require dish.cells[start].owner() == mold, are_joined(dish.body(mold), goal, top)
+  require can_grow_along(dish, mold, trail)
+
+  claim every way: Route {
+    if back.is_way(way.spots, start) and trail == back.spots_to_grow(way.spots) {
+      joins(dish, mold, start, goal, trail.reversed())
+    }
+  } by {
+    spots_to_grow_turn_round(back, way.spots)
+    steps_follow_on(Search { dish, mold, starts: [start] }, way.spots.reversed(), top)
+    prove can_grow_along(dish, mold, trail.reversed())
+    prove every grown: Region {
+      if includes(grown, dish.body(mold), trail.reversed()) { are_joined(grown, start, goal) }
+    } by {
+      prove routes.is_route(grown, way.spots, top, start)
+      prove are_joined(grown, goal, top)
+      routes.joined_spots_reach_the_same(grown, goal, top, start)
+      routes.joined_spots_reach_the_same(grown, goal, start, start)
+    }
+  }
+}
+
+// Along a way that leaves from the mold's body, each spot to grow on is beside that or the last.
+proof fn steps_follow_on(search: Search, way: [Spot], goal: Spot) {
+  require search.is_way(way, goal), search.dish.cells[way[0]].owner() == search.mold
+
+  spec trail = search.spots_to_grow(way)
+  claim every j in 0..trail.size {
+    search.dish.is_beside(search.mold, trail[j]) or (j > 0 and touches(trail[j - 1], trail[j]))
+  }
+
+  claim search.dish.cells[goal].owner() == search.mold or trail.last() == goal
+
+  decreases way.size
+
+  if way.size > 1 {
+    steps_follow_on(search, way[..way.size - 1], way[way.size - 2])
+  }
+}
