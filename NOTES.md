@@ -21,7 +21,7 @@ None.
 - A mold that has lost everything can't grow again, but may still use its salt.
 - Equal scores are a draw.
 - A piece is a set of your tubes and flakes that are joined to each other and to no others. Your main piece is the network that scores, or if none does, the piece with the richest flake. Of equals, it's the one whose top flake is highest, and then farthest left.
-- A trail to another piece is laid from the main piece outward, and crosses your other pieces at no cost. The screen gives its steps and tubes, or says that the piece is out of reach. Space on your own body is refused on the main piece, or if you have no flake.
+- A trail to another piece is laid from the main piece outward, and crosses your other pieces at no cost. It's the same for every spot of that piece, and growing part of it leaves the rest where it was. The screen gives its steps and tubes, or says that the piece is out of reach. Space on your own body is refused on the main piece, or if you have no flake.
 - A trail to agar or an open flake starts from any part of your mold. Of trails with equally few steps, none is preferred for taking fewer tubes.
 - A flake that isn't yours and has a trail says "It wouldn't raise your score." if growing all of that trail at once wouldn't. That's judged on the dish as it stands, whatever steps and tubes are left, and Space still grows there.
 - Space goes as far as the move and the supply allow, and says why at once if it stops partway. The `+` marks are yellow just where the next press would lay a tube.

@@ -76,6 +76,7 @@ pub fn distances(body: Region, start: Spot) -> Distances {
     var next_ring = List<Spot>()
     spec unfound = unfound_count(found)
     for at, spot in ring {
+      // A spot only joins a ring as it's found, which is why the search ends.
       invariant unfound_count(found) + next_ring.size == unfound
       invariant every s: Spot { ring.has(s) == (found[s] == radius) }
       invariant every s: Spot {

@@ -275,7 +275,6 @@ proof fn way_turns_round(
   spots_to_grow_turn_round(back, whole)
   turned = Route { spots: whole.reversed() }
   prove back.is_way(turned.spots, start)
-  prove back.spots_to_grow(turned.spots).size == out.spots_to_grow(way).size
 }
 
 proof fn spots_to_grow_turn_round(search: Search, way: [Spot]) {
@@ -307,9 +306,7 @@ proof fn trail_turns_round(
       if includes(grown, dish.body(mold), trail.reversed()) { are_joined(grown, start, goal) }
     } by {
       prove routes.is_route(grown, way.spots, top, start)
-      prove are_joined(grown, goal, top)
       routes.joined_spots_reach_the_same(grown, goal, top, start)
-      routes.joined_spots_reach_the_same(grown, goal, start, start)
     }
   }
 }
