@@ -217,8 +217,9 @@ test "whatever is tried, undo agrees with a plain stack of this turn's games" (
     match input {
       :grow(column, row) | :salt(column, row) => {
         app.cursor = at(column, row)
+        trail = app.trail() else []
         if input is :grow(_, _) { app.grow() } else { app.drop_salt() }
-        is_partway = input is :grow(_, _) and app.trail() is some([_, ..])
+        is_partway = input is :grow(_, _) and before.steps_left - app.game.steps_left < trail.size
         expect (app.game == before or is_partway) == (app.complaint != "")
         if app.game != before { earlier.push(before) }
       }
