@@ -8,10 +8,12 @@ None.
 2. I never gain or lose a tube. Those in the dish and those in my supply always add up to the same number.
 3. Both molds starve at the same moment, and by the same rule.
 4. A fed tube never withers, so a shortcut never costs me food that I had connected.
-5. Nobody cheats. A move is a few steps from the mold's own body or one grain of salt, for the computer as for me, and a move that's refused changes nothing.
+5. Nobody cheats. A move is a few steps, each of which grows from the mold's own body or lets go of its own flake, or else one grain of salt. That's so for the computer as for me, and a move that's refused changes nothing. The computer knows only the spots for fresh oats that I've been shown.
 6. The dish dries out after a fixed number of turns, and then the mold with more food connected wins.
 7. If there's any way to rejoin a piece, pointing at it gives a trail, no way takes fewer steps, and growing all of that trail joins the two.
 8. No key but Ctrl-C throws away a game that's under way without asking, whatever the window's size.
+9. Fresh oats land only where and when they were shown. They never lower a score, part two flakes, starve a tube that was fed, or change a mold's total of 24 tubes.
+10. Letting go changes only that flake, and costs exactly what the screen said.
 
 ## Other rules
 - The computer's half of a dish is the player's, turned around. There are 19 free flakes: one with 5 food in the center, and the others with 2 to 4 in the middle seven columns and 1 to 3 at the sides.
@@ -25,11 +27,17 @@ None.
 - A trail to agar or an open flake starts from any part of your mold. Of trails with equally few steps, none is preferred for taking fewer tubes.
 - A flake that isn't yours and has a trail says "It wouldn't raise your score." if growing all of that trail at once wouldn't. That's judged on the dish as it stands, whatever steps and tubes are left, and Space still grows there.
 - Space goes as far as the move and the supply allow, and says why at once if it stops partway. The `+` marks are yellow just where the next press would lay a tube.
-- One undo takes back one press of Space or s, however many steps that took.
+- One undo takes back one press of Space, s or x, however many steps that took.
+- x anywhere but on your own flake says "You can only let go of your own flake." With no steps left it says "Your move is used up.", wherever the cursor is.
+- The price of letting go is how much your score would fall, and how many tubes that are fed now would starve. Starving tubes that it would feed aren't set against those. It's shown even when you have no steps left.
+- The dish's number alone decides the six spots for fresh oats. They're all different, bare at the start, and not beside each other or any starting flake, even diagonally.
+- The next two spots are marked from turn 1, also under a tube, a trail or salt. The sidebar says when they land, and so does pointing at one. Until then they're ordinary spots, and Tab skips them.
+- When your turn starts, the screen says what the computer did: tubes laid, flakes taken or let go with their food, salt, or a pass. It also says when oats have landed or been lost. Both stay for the whole turn, except while a complaint covers the first.
 - The screen shows what would starve as soon as you act, before you end the turn. The computer's latest tubes are white, as is the number on a flake that it has just taken and still holds, and its latest salt is red.
-- Advice only names a shortcut while you have a tube to lay, and salt while you can still use it. After turn 12 it doesn't suggest starving tubes, which would come back too late.
+- Advice only names a shortcut while you have a tube to lay, letting go while you have a flake that keeps a tube fed, and salt while you can still use it. After turn 12 it doesn't suggest starving tubes, which would come back too late.
 - Enter does nothing until you've moved, so that a double press can't waste a turn.
 - In a window that's too small, q asks its question in 20 columns by 2 rows. y quits, and n or Escape goes on, even if the question is cut off.
 - Nothing is saved.
 - When the computer's richest piece has no food within reach, it grows from another, if that would raise its score.
 - The computer uses no chance, so the same moves on the same dish get the same replies.
+- The computer lets go of poor flakes to reach richer ones, goes after fresh oats, and replies within half a second. Against a player who just presses Tab, Space and Enter on dishes 1 to 40, it does nothing in at most 3 turns a game on average, and wins at least 38.
