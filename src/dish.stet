@@ -72,7 +72,7 @@ pub fn Dish.is_beside(self, mold: Mold, spot: Spot) -> Bool {
   Direction.all.any(way => neighbor(spot, way) is some(next) and @cells[next].owner() == mold)
 }
 
-// Whether the spot has a flake that's free, or whose owner has let go of it.
+// Whether the spot has a flake that's free, or that the rival has nothing beside.
 pub fn Dish.is_flake_open_to(self, mold: Mold, spot: Spot) -> Bool {
   :flake(_, holder) = @cells[spot] else return false
   owner = holder else return true
@@ -90,6 +90,11 @@ pub fn Dish.add_flake(edit self, spot: Spot, food: Food) {
 pub fn Dish.take_flake(edit self, mold: Mold, spot: Spot) {
   :flake(food, _) = @cells[spot] else panic("there's no flake to take")
   @cells[spot] = :flake(food, mold)
+}
+
+pub fn Dish.free_flake(edit self, spot: Spot) {
+  :flake(food, _) = @cells[spot] else panic("there's no flake to free")
+  @cells[spot] = :flake(food, none)
 }
 
 pub fn Dish.lay_tube(edit self, mold: Mold, spot: Spot) {

@@ -47,7 +47,7 @@ test "salt sends a tube back to its owner, and brings the long way round back to
   expect picture_of(dish, 3, 3) == ["P*P", "p.p", "ppp"]
 }
 
-test "a flake is open to a mold if it's free, or its rival has let go of it" {
+test "a flake is open to a mold if it's free, or its rival has nothing beside it" {
   dish = dish_of(["2.C.Cc"])
   expect dish.is_flake_open_to(:player, at(0, 0))
   expect dish.is_flake_open_to(:player, at(2, 0))

@@ -12,12 +12,12 @@ pub const grains_per_mold = 3
 // Salt does nothing after this turn, so that there's time to repair any cut.
 pub const last_salt_turn = turns_per_game - 3
 
-// A move is up to `steps_per_move` of `grow`, or one `salt`.
-pub type Action = grow(Spot) | salt(Spot)
+// A move is up to `steps_per_move` of `grow` and `let_go`, or one `salt`.
+pub type Action = grow(Spot) | let_go(Spot) | salt(Spot)
 
 pub fn Action.spot(self) -> Spot {
   match self {
-    :grow(spot) | :salt(spot) => spot
+    :grow(spot) | :let_go(spot) | :salt(spot) => spot
   }
 }
 
@@ -28,6 +28,7 @@ pub table Refusal | message: Str {
   flake_held      | "That flake is already held."
   out_of_reach    | "That isn't beside your mold."
   out_of_tubes    | "You're out of tubes."
+  not_own_flake   | "You can only let go of your own flake."
   already_growing | "Salt takes a whole move."
   out_of_salt     | "You're out of salt."
   too_dry         | "The dish is too dry for salt."
@@ -61,6 +62,7 @@ pub fn Game.refusal(self, action: Action) -> Refusal? {
 
   match action {
     :grow(spot) => @growth_refusal(spot)
+    :let_go(spot) => if @dish.cells[spot].is_flake_of(@mover) { none } else { :not_own_flake }
     :salt(spot) => @salt_refusal(spot)
   }
 }
@@ -95,6 +97,10 @@ spec fn Game.allows(self, action: Action) -> Bool {
         :flake(_, some(owner)) => owner != mold and not @dish.is_beside(owner, spot)
         else => false
       }
+    :let_go(spot) => @turns_played < turns_per_game
+      and @steps_left > 0
+      and @dish.cells[spot] is :flake(_, some(owner))
+      and owner == mold
     :salt(spot) => @turns_played < last_salt_turn
       and @steps_left == steps_per_move
       and @grains_left(mold) > 0
@@ -126,6 +132,15 @@ pub fn Game.act(edit self, action: Action) {
     }
   }
 
+  // Letting go frees the flake with the same food, for one step and nothing else.
+  claim if succeeds and action is :let_go(spot) {
+    @dish.cells[spot] is :flake(food, none)
+      and food == (old @dish.cells[spot]).food()
+      and @steps_left == old @steps_left - 1
+      and @grains == old @grains
+      and every mold: Mold { @dish.supply(mold) == (old @dish).supply(mold) }
+  }
+
   claim if succeeds and action is :salt(spot) {
     @dish.cells[spot] is :salt
       and @steps_left == 0
@@ -142,6 +157,10 @@ pub fn Game.act(edit self, action: Action) {
         @dish.take_flake(@mover, spot)
       }
 
+      @steps_left -= 1
+    }
+    :let_go(spot) => {
+      @dish.free_flake(spot)
       @steps_left -= 1
     }
     :salt(spot) => {

@@ -39,6 +39,47 @@ test "with no tubes left, a mold can still take a flake" {
   game.act(:grow(at(9, 0)))
 }
 
+test "letting go takes one step and no tube, and mixes with growing in any order" {
+  var game = game_of(["Pp3.."])
+  game.act(:grow(at(2, 0)))
+  game.act(:let_go(at(2, 0)))
+  expect picture_of(game.dish, 5, 1) == ["Pp3.."] and game.dish.supply(:player) == 23
+  expect game.act(:grow(at(3, 0))) fails :out_of_reach
+
+  game.act(:grow(at(1, 1)))
+  expect game.act(:let_go(at(0, 0))) fails :move_used_up
+}
+
+test "a mold may let go of any flake of its own, even the last, and of nothing else" {
+  var game = game_of(["Pp.*2Cc.C"])
+  for spot in [0] + List.filled_by(8, column => at(column + 1, 0)) {
+    expect game.act(:let_go(spot)) fails :not_own_flake
+  }
+
+  game.act(:let_go(at(0, 0)))
+  expect picture_of(game.dish, 9, 1) == ["1p.*2Cc.C"]
+}
+
+test "either mold may take a flake that's been let go, though a tube is still beside it" {
+  var game = game_of(["PpPcC"])
+  game.act(:let_go(at(2, 0)))
+  if each(false, true) { game.end_move() }
+  game.act(:grow(at(2, 0)))
+  expect game.dish.cells[at(2, 0)] == :flake(1, game.mover)
+}
+
+test "a flake that's let go carries no route, and its tubes come back no sooner than usual" {
+  var game = game_of(["PpPpP"])
+  game.act(:let_go(at(2, 0)))
+  expect connected_food(game.dish, :player) == 0
+
+  game.pass_turns(2)
+  expect picture_of(game.dish, 5, 1) == ["Pp1pP"] and game.dish.supply(:player) == 22
+
+  game.pass_turns(1)
+  expect picture_of(game.dish, 5, 1) == ["P.1.P"] and game.dish.supply(:player) == 24
+}
+
 test "salt takes a whole move, and can't go on a flake, salt or the glass" {
   var game = game_of(["P.*2."])
   expect game.act(:salt(each(at(0, 0), at(2, 0), at(3, 0), 0))) fails :cannot_salt
@@ -120,7 +161,7 @@ test "after 15 turns, the mold with more food connected wins" {
 }
 
 type Step = Int where 0 <= it < 6
-type Input = grow(Step, Step) | salt(Step, Step) | end_move
+type Input = grow(Step, Step) | let_go(Step, Step) | salt(Step, Step) | end_move
 
 test "whatever is tried, no tube is lost and a refusal changes nothing" (inputs: List<Input>) {
   var game = game_of(["PppP.2", "p..p..", "pppp.1", "3.cccc", "..c..c", "1.CccC"])
@@ -129,6 +170,7 @@ test "whatever is tried, no tube is lost and a refusal changes nothing" (inputs:
     match input {
       :end_move => if not game.is_over() { game.end_move() }
       :grow(column, row) => game.act(:grow(at(column, row))) catch _ { expect game == before }
+      :let_go(column, row) => game.act(:let_go(at(column, row))) catch _ { expect game == before }
       :salt(column, row) => game.act(:salt(at(column, row))) catch _ { expect game == before }
     }
 
