@@ -96,6 +96,13 @@ pub fn App.drop_salt(edit self) {
   @act([:salt(@cursor)])
 }
 
+pub fn App.let_go(edit self) {
+  claim @can_go_back_to(old self)
+  claim @game == ((old @game).after_action(:let_go(old @cursor)) else old @game)
+
+  @act([:let_go(@cursor)])
+}
+
 // Does the actions until one is refused, and says why it was.
 fn App.act(edit self, actions: [Action]) {
   claim @can_go_back_to(old self)
@@ -158,9 +165,16 @@ pub fn App.pass(edit self) {
 fn App.finish_turn(edit self) {
   if @game.is_over() { return }
 
-  @game.end_move()
-  @last_reply = planner.choose_move(@game)
-  @game.play(@last_reply)
+  @finish_turn_with(planner.choose_move(@game.after_move()))
+}
+
+// Tests call this to choose the computer's move for it.
+pub fn App.finish_turn_with(edit self, reply: [Action]) {
+  proved require not @game.is_over() and @game.after_move().accepts(reply)
+
+  @game = @game.after_move()
+  @last_reply = reply
+  @game.play(reply)
   @game.end_move()
   @history.clear()
   @complaint.clear()

@@ -206,7 +206,7 @@ test "once a move is all undone, it's as if it hadn't been made" {
 }
 
 type Place = Int where 0 <= it < 4
-type Input = grow(Place, Place) | salt(Place, Place) | undo | end_turn
+type Input = grow(Place, Place) | let_go(Place, Place) | salt(Place, Place) | undo | end_turn
 
 test "whatever is tried, undo agrees with a plain stack of this turn's games" (
   inputs: [Input; 40],
@@ -215,10 +215,15 @@ test "whatever is tried, undo agrees with a plain stack of this turn's games" (
   for input in inputs {
     before = app.game
     match input {
-      :grow(column, row) | :salt(column, row) => {
+      :grow(column, row) | :let_go(column, row) | :salt(column, row) => {
         app.cursor = at(column, row)
         trail = app.trail() else []
-        if input is :grow(_, _) { app.grow() } else { app.drop_salt() }
+        match input {
+          :grow(_, _) => app.grow()
+          :let_go(_, _) => app.let_go()
+          else => app.drop_salt()
+        }
+
         is_partway = input is :grow(_, _) and before.steps_left - app.game.steps_left < trail.size
         expect (app.game == before or is_partway) == (app.complaint != "")
         if app.game != before { earlier.push(before) }

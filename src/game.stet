@@ -240,6 +240,14 @@ pub fn Game.end_move(edit self) {
   @steps_left = steps_per_move
 }
 
+pub fn Game.after_move(self) -> Game {
+  require not @is_over()
+
+  var next = copy self
+  next.end_move()
+  next
+}
+
 // Returns none until the dish has dried out.
 pub fn Game.outcome(self) -> Outcome? {
   claim (result is none) == (@turns_played < turns_per_game)

@@ -6,6 +6,7 @@ import ./dish { Dish, Hunger, Mold, tubes_per_mold, turns_to_wither }
 import ./drawing { look_of }
 import ./game { Game, grains_per_mold, last_salt_turn, steps_per_move, turns_per_game }
 import ./grid { Spot }
+import ./price
 import ./score { connected_food }
 
 pub const columns = 35
@@ -124,8 +125,9 @@ pub fn describe_cursor(app: App) -> Text {
     :agar => "Bare agar, {distance(app)}."
     :flake(food, none) => "A free flake with {food} food, {distance(app)}."
     :flake(food, some(:computer)) if dish.is_flake_open_to(:player, app.cursor) =>
-      "The computer has let go of this flake with {food} food, {distance(app)}."
-    :flake(food, some(mold)) => "{whose(mold)} flake, with {food} food."
+      "You can steal this flake with {food} food, {distance(app)}."
+    :flake(food, some(:computer)) => "The computer's flake, with {food} food."
+    :flake(food, some(:player)) => "Your flake, with {food} food. {price_tag(dish, app.cursor)}"
     :tube(mold, _) if dish.fed_region(mold)[app.cursor] =>
       "{whose(mold)} tube. It's on a shortest route, so it's fed."
     :tube(mold, hunger) => "{whose(mold)} tube. Unless it's fed, it withers {deadline(hunger)}."
@@ -146,6 +148,11 @@ fn note_on_trail(app: App) -> Text {
   }
 
   ""
+}
+
+fn price_tag(dish: Dish, flake: Spot) -> Text {
+  cost = price.of_letting_go(dish, :player, flake)
+  "Letting go costs {cost.food} food and starves {cost.tubes.with_noun("tube", "tubes")}."
 }
 
 fn whose(mold: Mold) -> Str {

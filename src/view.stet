@@ -152,8 +152,9 @@ fn handle_play_keys(edit app: App) {
   if ui.is_pressed(:tab, help: "aim") { app.point_at_next_flake() }
   if ui.is_pressed(:char(' '), help: "grow") { app.grow() }
   if ui.is_pressed(:char('s'), help: "salt") { app.drop_salt() }
+  if ui.is_pressed(:char('x'), help: "let go") { app.let_go() }
   if ui.is_pressed(:char('u'), help: "undo") or is_backspace_pressed() { app.undo() }
-  if is_enter_pressed("end turn") { app.end_turn() }
+  if is_enter_pressed("end") { app.end_turn() }
   if ui.is_pressed(:char('p'), help: "pass") { app.pass() }
 }
 

@@ -30,6 +30,12 @@ fn frame_of(app: App, keys: Str = "") -> Frame {
   session.render((edit provider) => with ui.View = edit provider { show(edit screen) })
 }
 
+// Ends this many turns, in each of which the computer passes.
+fn after_quiet_turns(take app: App, turns: Int) -> App {
+  for _ in 0..turns { app.finish_turn_with([]) }
+  app
+}
+
 const white: Color = :numbered(231)
 const yellow: Color = :numbered(220)
 const red: Color = :numbered(196)
@@ -146,7 +152,7 @@ test "a mold that's cut in two is told so, and is still warned of deadlines" {
 test "the end of the game names the winner, and play stops" {
   ending = "p".repeat(15)
   expect screen_after(ending).contains("The computer wins")
-  expect screen_after("{ending}j sup\r") == screen_after(ending)
+  expect screen_after("{ending}xj sup\r") == screen_after(ending)
 }
 
 test "each ending is announced with both scores, and not a turn early" {
@@ -358,6 +364,55 @@ test "of two equal pieces that don't score, Space grows from the higher" {
   expect tally_after("{then_point(cut, 1, 10)} ") == (2, 10, 1)
 }
 
+test "x is listed with the other keys" {
+  expect screen_after("").lines().last()
+    == "tab aim  space grow  s salt  x let go  u undo  enter end  p pass  ? help  q quit"
+}
+
+test "x lets go at the price that was shown, Space takes the flake back, and u undoes each" {
+  expect screen_after("").contains("Letting go costs 2 food and starves 13 tubes.")
+  expect screen_after("x").contains("A free flake with 1 food") and tally_after("x") == (0, 11, 2)
+  expect screen_after("x").contains("0 fed, 13 starving, 11 in supply")
+  expect screen_after("xjs").contains("Salt takes a whole move.")
+  expect screen_after("x ").contains("13 fed, 0 starving") and tally_after("x ") == (2, 11, 1)
+  expect screen_after("x u") == screen_after("x") and screen_after("x uu") == screen_after("")
+}
+
+test "letting go counts as a move" {
+  expect screen_after("xp").contains("You've already moved.")
+  expect screen_after("x\r").contains("Turn 2 of 15")
+}
+
+test "x can be a move's last step, and the tubes come back after three turns" {
+  keys = then_point("\t ", 1, 10)
+  expect screen_after(keys).contains("Letting go costs 1 food and starves 12 tubes.")
+  expect screen_after("{keys}x").contains("2 fed, 12 starving, 10 in supply")
+  expect tally_after("{keys}x") == (3, 10, 0)
+  expect screen_after("{then_point("{keys}x", 2, each(7, 8))}x").contains("Your move is used up.")
+
+  app = after_typing("{keys}x").0
+  expect frame_of(after_quiet_turns(app, 2)).text().contains("12 starving, 10 in supply")
+
+  later = frame_of(after_quiet_turns(app, 3)).text()
+  expect later.contains("Turn 4 of 15") and later.contains("0 starving, 22 in supply")
+}
+
+test "letting go of the flake that joins two others costs them too, and cuts the mold" {
+  keys = then_point("k k l \r", 2, 7)
+  expect screen_after(keys).contains("Letting go costs 4 food and starves 15 tubes.")
+
+  screen = screen_after(then_point("{keys}x", 1, 10))
+  expect screen.contains("This piece is cut off.") and screen.contains("It's 1 step and 1 tube")
+}
+
+test "x is refused anywhere but on the player's flake, and isn't a move" {
+  (column, row) = each((2, 8), (3, 7), (3, 5), (17, 8))
+  keys = then_point("", column, row)
+  (app, screen) = after_typing("{keys}x")
+  expect screen.contains("You can only let go of your own flake.") and app.game == App.new(1).game
+  expect screen_after("{keys}x\r").contains("You haven't moved yet.")
+}
+
 const no_gain = "It wouldn't raise your score."
 
 test "a flake that wouldn't raise the score says so, and Space still takes it" {
@@ -396,13 +451,13 @@ test "wherever the cursor is on a dish in pieces, every message shows whole" (
   app = App.on_dish(0, playable_dish(seed))
   spots = app.game.dish.spots_where(cell => cell.is_tube_of(:player) or cell is :flake(_, _))
   keys = keys_between(app.cursor, spots[choice % spots.size])
-  for key in ["", " ", " p", "s"] { expect not frame_of(app, keys + key).text().contains("…") }
+  for key in ["", " ", " p", "s", "x"] { expect not frame_of(app, keys + key).text().contains("…") }
 }
 
 test "it says when a flake can be stolen, nothing can be reached, or tubes are short" {
   expect frame_after(["P.C"], "\t")
     .text()
-    .contains("The computer has let go of this flake with 1 food, 2 steps and 1 tube away.")
+    .contains("You can steal this flake with 1 food, 2 steps and 1 tube away.")
   expect frame_after(corridor, "\t").text().contains("There are no flakes left that you can reach.")
   expect frame_after(corridor, "kkll").text().contains("Bare agar, out of your reach.")
   expect frame_after(["Ppppppppppp", "..........p", "Ppppppppppp"], "")
