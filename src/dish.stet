@@ -1,4 +1,4 @@
-// What's in the dish, and what growing, salting and starving do to it. Turns are in game.stet.
+// What's in the dish, and what moves, starving and fresh oats do to it. Turns are in game.stet.
 import ./grid { Direction, Spot, area, center, column_of, neighbor, row_of, touches }
 import ./routes { Region }
 
@@ -14,6 +14,8 @@ pub fn Mold.rival(self) -> Mold {
 }
 
 pub type Food = Int where 1 <= it <= 5
+
+pub const fresh_oat_food: Food = 5
 
 // The number of turns in a row that a tube has gone unfed.
 pub type Hunger = Int where 0 <= it < turns_to_wither
@@ -109,6 +111,30 @@ pub fn Dish.drop_salt(edit self, spot: Spot) {
 
   if @cells[spot] is :tube(mold, _) { @supplies[Int(mold)] += 1 }
   @cells[spot] = :salt
+}
+
+// What's left when fresh oats land on this.
+pub spec fn Cell.under_oats(self) -> Cell {
+  match self {
+    :agar => :flake(5, none)
+    :tube(mold, _) => :flake(5, mold)
+    else => self
+  }
+}
+
+pub fn Dish.land_oats(edit self, spot: Spot) {
+  claim every s: Spot {
+    @cells[s] == if s == spot { (old @cells[s]).under_oats() } else { old @cells[s] }
+  }
+
+  match @cells[spot] {
+    :agar => @cells[spot] = :flake(fresh_oat_food, none)
+    :tube(mold, _) => {
+      @cells[spot] = :flake(fresh_oat_food, mold)
+      @supplies[Int(mold)] += 1
+    }
+    :glass | :salt | :flake(_, _) => {}
+  }
 }
 
 // The mold's tubes and flakes.

@@ -1,8 +1,9 @@
 // Turns, and what a mold may do in one. The player moves, then the computer, and then both starve.
+// After some turns, fresh oats land.
 part proofs/game
 
-import ./dish { Dish, Mold }
-import ./grid { Spot }
+import ./dish { Cell, Dish, Mold }
+import ./grid { Spot, opposite }
 import ./score { connected_food }
 
 pub const turns_per_game = 15
@@ -11,6 +12,11 @@ pub const grains_per_mold = 3
 
 // Salt does nothing after this turn, so that there's time to repair any cut.
 pub const last_salt_turn = turns_per_game - 3
+
+// Fresh oats land just after the starving that ends each of these turns.
+pub const oat_turns: [Size; 3] = [5, 8, 11]
+
+pub data Landing { turn: Size, spots: [Spot; 2] }
 
 // A move is up to `steps_per_move` of `grow` and `let_go`, or one `salt`.
 pub type Action = grow(Spot) | let_go(Spot) | salt(Spot)
@@ -43,17 +49,34 @@ pub type Game {
   pub readonly mover: Mold = :player,
   pub readonly steps_left: Size = steps_per_move,
   grains: [Size; 2] = [grains_per_mold; 2],
+  // One spot of each pair of oats that has yet to land, in order. Only the first has been shown.
+  oat_spots: List<Spot>,
 }
   claim @turns_played <= turns_per_game and @steps_left <= steps_per_move
   claim @grains[0] <= grains_per_mold and @grains[1] <= grains_per_mold
 
-pub fn Game.new(take dish: Dish) -> Game { Game { dish } }
+pub fn Game.new(take dish: Dish, take oat_spots: List<Spot> = []) -> Game {
+  Game { dish, oat_spots }
+}
 
 pub fn Game.is_over(self) -> Bool { @turns_played >= turns_per_game }
 
 pub fn Game.is_too_dry_for_salt(self) -> Bool { @turns_played >= last_salt_turn }
 
 pub fn Game.grains_left(self, mold: Mold) -> Size { @grains[Int(mold)] }
+
+// The fresh oats that both molds have been shown, or none if no more will land.
+pub fn Game.next_oats(self) -> Landing? {
+  turn = try oat_turns.first_where(turn => turn > @turns_played)
+  spot = try @oat_spots.first()
+  Landing { turn, spots: [spot, opposite(spot)] }
+}
+
+// The oats that will land at the end of this turn.
+pub fn Game.oats_due(self) -> Landing? {
+  oats = try @next_oats()
+  if oats.turn == @turns_played + 1 { oats } else { none }
+}
 
 // Returns why the mold whose move it is can't do this, or none if it can.
 pub fn Game.refusal(self, action: Action) -> Refusal? {
@@ -112,6 +135,7 @@ pub fn Game.act(edit self, action: Action) {
   claim succeeds == (old self).allows(action)
   claim if fails { self == old self }
   claim @mover == old @mover and @turns_played == old @turns_played
+  claim @oat_spots == old @oat_spots
   claim every spot: Spot {
     spot == action.spot() or @dish.cells[spot] == old @dish.cells[spot]
   }
@@ -221,6 +245,16 @@ pub fn Game.play(edit self, actions: [Action]) {
   }
 }
 
+// What the end of this turn leaves on a spot.
+spec fn Game.cell_after_turn(self, spot: Spot) -> Cell {
+  starved = @dish.cell_after_starving(spot)
+  if @next_oats() is some(oats) and oats.turn == @turns_played + 1 and oats.spots.has(spot) {
+    starved.under_oats()
+  } else {
+    starved
+  }
+}
+
 // A mold may end its move early, or without doing anything.
 pub fn Game.end_move(edit self) {
   require not @is_over()
@@ -228,11 +262,16 @@ pub fn Game.end_move(edit self) {
   claim if old @mover is :player { @dish == old @dish and @turns_played == old @turns_played }
   claim if old @mover is :computer {
     @turns_played == old @turns_played + 1
-      and every spot: Spot { @dish.cells[spot] == (old @dish).cell_after_starving(spot) }
+      and every spot: Spot { @dish.cells[spot] == (old self).cell_after_turn(spot) }
   }
 
   if @mover is :computer {
     @dish.starve()
+    if @oats_due() is some(oats) {
+      for spot in oats.spots { @dish.land_oats(spot) }
+      _ = @oat_spots.remove(0)
+    }
+
     @turns_played += 1
   }
 

@@ -1,4 +1,7 @@
+import random
+import ./grid { area }
 import ./pictures { at, dish_of, picture_of }
+import ./scrambles { scrambled_dish }
 
 fn game_of(picture: [Str]) -> Game { Game.new(dish_of(picture)) }
 
@@ -160,11 +163,69 @@ test "after 15 turns, the mold with more food connected wins" {
   expect game.act(:grow(at(0, 1))) fails :game_over
 }
 
+test "oats land in pairs after turns 5, 8 and 11, just where they were shown" {
+  spots: List<Spot> = [at(0, 0), at(2, 0), at(4, 0)]
+  var game = Game.new(dish_of([]), spots), landed = List<Spot>()
+  for round, (turns, turn) in [(5, 5), (3, 8), (3, 11)] {
+    pair: [Spot; 2] = [spots[round], 360 - spots[round]]
+    for _ in 0..2 * turns {
+      expect game.next_oats() == Landing { turn, spots: pair }
+      expect game.dish.spots_where(cell => cell is :flake(_, _)) == landed.sorted()
+      game.end_move()
+    }
+
+    landed.extend(pair)
+    expect game.dish.spots_where(cell => cell == :flake(5, none)) == landed.sorted()
+  }
+
+  expect game.next_oats() is none
+}
+
+test "oats on either mold's tube, fed or not, are its flake, and the tube goes back" {
+  (mold, column) = each((Mold.player, 1), (Mold.computer, 5))
+  var game = Game.new(dish_of([each("P.P.C.C", "P.....C")]), [at(column, 0)])
+  game.pass_turns(each(3, 4))
+  if mold is :computer { game.end_move() }
+  game.act(:grow(at(column, 0)))
+  while game.turns_played < 5 { game.end_move() }
+  expect game.dish.cells[at(column, 0)] == :flake(5, mold) and game.dish.supply(mold) == 24
+}
+
+test "oats on a tube that has just withered are free, and the tube comes back once" {
+  var game = Game.new(dish_of(["P."]), [at(1, 0)])
+  game.pass_turns(2)
+  game.act(:grow(at(1, 0)))
+  game.pass_turns(3)
+  expect picture_of(game.dish, 2, 1) == ["P5"] and game.dish.supply(:player) == 24
+}
+
+test "oats on salt are lost, and the other of the pair still lands" {
+  var game = Game.new(dish_of(["*"]), [each(at(0, 0), opposite(at(0, 0)))])
+  game.pass_turns(5)
+  expect game.dish.cells[at(0, 0)] == :salt
+  expect game.dish.spots_where(cell => cell == :flake(5, none)) == [opposite(at(0, 0))]
+}
+
+test "oats never lower a score, part two flakes, starve a fed tube or lose one" (seed: u32) {
+  before = scrambled_dish(seed)
+  for spot in before.spots_where(cell => cell is :tube(_, _)) + [random.new(seed).below(area)] {
+    var after = copy before
+    after.land_oats(spot)
+    for mold in Mold.all {
+      expect connected_food(after, mold) >= connected_food(before, mold)
+      expect after.body(mold) == before.body(mold)
+      expect after.starving_tubes(mold).all(tube => before.starving_tubes(mold).has(tube))
+      expect after.cells.count(cell => cell.is_tube_of(mold)) + after.supply(mold) == 24
+    }
+  }
+}
+
 type Step = Int where 0 <= it < 6
 type Input = grow(Step, Step) | let_go(Step, Step) | salt(Step, Step) | end_move
 
 test "whatever is tried, no tube is lost and a refusal changes nothing" (inputs: List<Input>) {
-  var game = game_of(["PppP.2", "p..p..", "pppp.1", "3.cccc", "..c..c", "1.CccC"])
+  picture = ["PppP.2", "p..p..", "pppp.1", "3.cccc", "..c..c", "1.CccC"]
+  var game = Game.new(dish_of(picture), [at(1, 0), at(4, 5), at(1, 1)])
   for input in inputs {
     before = game
     match input {

@@ -18,6 +18,9 @@ pub fn spot_at(column: Int, row: Int) -> Spot? {
   if 0 <= column < width and 0 <= row < width { row * width + column } else { none }
 }
 
+// The spot that's as far from the center, on the other side.
+pub fn opposite(spot: Spot) -> Spot { area - 1 - spot }
+
 // Returns none at the edge of the grid.
 pub fn neighbor(spot: Spot, direction: Direction) -> Spot? {
   match direction {

@@ -1,7 +1,7 @@
 // Lays out a dish from its number. The computer's half is the player's, turned around.
 import random { Rng }
 import ./dish { Dish, Food, Mold }
-import ./grid { Spot, area, center, spot_at, steps_between }
+import ./grid { Spot, area, center, opposite, spot_at, steps_between }
 
 const scattered_pairs = 9
 const flake_spacing = 3
@@ -35,8 +35,6 @@ pub fn numbered_dish(number: u32) -> Dish {
   scatter_flakes(edit dish, edit rng)
   dish
 }
-
-fn opposite(spot: Spot) -> Spot { area - 1 - spot }
 
 fn add_molds(edit dish: Dish, body: [Str]) {
   proved require every cell in dish.cells { cell is not :flake(_, none) }

@@ -1,8 +1,9 @@
 // What follows from the rules over several actions or moves.
 part of game
 
-// Whichever mold lays a tube, it's still there two turns later, unless it's salted. Nothing calls
-// this. It's a function since a claim can't make calls that change a game.
+// Whichever mold lays a tube, it's still there two turns later, unless it's salted or fresh oats
+// make it that mold's flake. Nothing calls this. It's a function since a claim can't make calls
+// that change a game.
 pub fn new_tube_outlasts_two_turns(start: Game, spot: Spot) -> Bool {
   require start.dish.cells[spot] is :agar and start.turns_played + 2 < turns_per_game
   claim result
@@ -13,7 +14,9 @@ pub fn new_tube_outlasts_two_turns(start: Game, spot: Spot) -> Bool {
   game.end_move()
   game.end_move()
   game.end_move()
-  game.dish.cells[spot].is_tube_of(start.mover)
+  cell = game.dish.cells[spot]
+  has_oats = start.next_oats() is some(oats) and oats.spots.has(spot)
+  cell.is_tube_of(start.mover) or (has_oats and cell.is_flake_of(start.mover))
 }
 
 pub proof fn actions_follow_on(game: Game, first: [Action], second: [Action]) {
