@@ -30,12 +30,13 @@ pub type App {
   claim every method except [undo] { @can_go_back_to(old self) or @is_a_turn_after(old self) }
 
 pub fn App.new(dish_number: u32) -> App {
-  App.on_dish(dish_number, setup.numbered_dish(dish_number))
+  dish = setup.numbered_dish(dish_number)
+  App.on_dish(dish_number, dish, setup.oat_spots(dish, dish_number))
 }
 
 // The cursor starts on the player's first flake, so there has to be one.
-pub fn App.on_dish(dish_number: u32, dish: Dish) -> App {
-  App { dish_number, game: Game.new(dish), cursor: dish.flakes(:player)[0] }
+pub fn App.on_dish(dish_number: u32, dish: Dish, take oat_spots: List<Spot> = []) -> App {
+  App { dish_number, game: Game.new(dish, oat_spots), cursor: dish.flakes(:player)[0] }
 }
 
 pub fn App.move_cursor(edit self, direction: Direction) {

@@ -72,6 +72,9 @@ pub fn Game.next_oats(self) -> Landing? {
   Landing { turn, spots: [spot, opposite(spot)] }
 }
 
+// The game as the molds know it, with no oats to come after those that have been shown.
+pub fn Game.as_shown(self) -> Game { Game { ..self, oat_spots: @oat_spots.first_items(1) } }
+
 // The oats that will land at the end of this turn.
 pub fn Game.oats_due(self) -> Landing? {
   oats = try @next_oats()

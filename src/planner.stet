@@ -8,11 +8,19 @@ import ./score { connected_food }
 const shortcuts_to_try = 6
 
 // Returns a whole move for the mold whose move it is, which may be to do nothing. It can't use
-// chance or a clock, so the same game always gets the same move.
+// chance or a clock, so the same game always gets the same move. Nor can it see oats that haven't
+// been shown.
 pub fn choose_move(game: Game) -> List<Action> uses nothing {
   require not game.is_over()
   claim game.accepts(result)
   claim terminates
+
+  best_move(game.as_shown())
+}
+
+fn best_move(game: Game) -> List<Action> {
+  proved require not game.is_over()
+  claim game.accepts(result)
 
   plans = openings(game).map(opening => plan_from(game, opening))
   best = plans.max_by(plan => plan.value) else panic("there's always the empty opening")
@@ -79,7 +87,7 @@ fn shortcuts(game: Game) -> List<List<Action>> {
 
   fed_now = fed_count(game)
   var savers =
-    runs.map(run => (fed_count(after(game, run)), run)).filter(((fed, _)) => fed < fed_now)
+    runs.map(run => (fed_count(after(copy game, run)), run)).filter(((fed, _)) => fed < fed_now)
   savers.sort_by(((fed, _)) => fed)
   savers.first_items(shortcuts_to_try).map(((_, run)) => run)
 }

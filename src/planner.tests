@@ -5,6 +5,11 @@ import ./scrambles { scrambled_dish }
 import ./setup
 import ./trails { Trails }
 
+fn numbered_game(number: u32) -> Game {
+  dish = setup.numbered_dish(number)
+  Game.new(dish, setup.oat_spots(dish, number))
+}
+
 // The mold that isn't `planning` plays by instinct. `act` fails if either makes an illegal move.
 fn play_out(take game: Game, planning: [Mold]) -> Game {
   while not game.is_over() {
@@ -26,8 +31,27 @@ test "it beats a greedy rival from either side" {
 }
 
 test "it plays a whole game against itself by the rules" {
-  game = play_out(Game.new(setup.numbered_dish(each(4, 5))), Mold.all)
+  game = play_out(numbered_game(each(4, 5)), Mold.all)
   for mold in Mold.all { expect connected_food(game.dish, mold) > 2 }
+}
+
+test "its moves don't depend on oats that haven't been shown" {
+  number = u32(each(1..=6))
+  dish = setup.numbered_dish(number)
+  spots = setup.oat_spots(dish, number)
+  (shown, turns) = each((1, 5), (2, 8))
+  var game = Game.new(dish, spots), other = Game.new(dish, spots.first_items(shown))
+  for _ in 0..2 * turns {
+    move = choose_move(game)
+    expect choose_move(other) == move
+    for action in move {
+      game.act(action)
+      other.act(action)
+    }
+
+    game.end_move()
+    other.end_move()
+  }
 }
 
 test "it takes a shortcut to free the tubes for a far flake" {
@@ -94,7 +118,7 @@ test "however it's been cut up, it adds to its score if any piece can" (pens: [P
 
 test "it plays legally against a rival that grows and salts at random" {
   number = u32(each(0..4))
-  var game = Game.new(setup.numbered_dish(number)), rng = random.new(number)
+  var game = numbered_game(number), rng = random.new(number)
   while not game.is_over() {
     for _ in 0..60 {
       spot = rng.below(area)
@@ -149,8 +173,7 @@ test "it finishes a game on any dish, against a rival that cuts and steals" (
   seed: u32,
 ) {
   set_time_limit(120s)
-  expect play_erratic_rival(Game.new(setup.numbered_dish(number)), :computer, seed).outcome()
-    is not none
+  expect play_erratic_rival(numbered_game(number), :computer, seed).outcome() is not none
 }
 
 test "it finishes a game from any mess, on either side" (seed: u32, mold: Mold) {

@@ -1,7 +1,8 @@
 // Lays out a dish from its number. The computer's half is the player's, turned around.
 import random { Rng }
 import ./dish { Dish, Food, Mold }
-import ./grid { Spot, area, center, opposite, spot_at, steps_between }
+import ./game { oat_turns }
+import ./grid { Spot, center, column_of, opposite, row_of, spot_at, steps_between }
 
 const scattered_pairs = 9
 const flake_spacing = 3
@@ -34,6 +35,28 @@ pub fn numbered_dish(number: u32) -> Dish {
   dish.add_flake(center, 5)
   scatter_flakes(edit dish, edit rng)
   dish
+}
+
+// Where fresh oats will land on the numbered dish: one spot of each pair, in order.
+pub fn oat_spots(dish: Dish, number: u32) -> List<Spot> {
+  var rng = random.stream(number, 1), chosen = List<Spot>()
+  var room = dish.spots_where(cell => cell is :agar)
+  for flake in dish.spots_where(cell => cell is :flake(_, _)) {
+    room.retain(spot => are_apart(spot, flake))
+  }
+
+  for _ in oat_turns {
+    next = rng.choice(room) else panic("every dish has room for its oats")
+    room.retain(spot => are_apart(spot, next) and are_apart(spot, opposite(next)))
+    chosen.push(next)
+  }
+
+  chosen
+}
+
+// Whether two spots don't even share a corner.
+fn are_apart(a: Spot, b: Spot) -> Bool {
+  (column_of(a) - column_of(b)).abs() > 1 or (row_of(a) - row_of(b)).abs() > 1
 }
 
 fn add_molds(edit dish: Dish, body: [Str]) {
@@ -88,6 +111,6 @@ fn has_room_for_flake(dish: Dish, spot: Spot) -> Bool {
 
 // Flakes are richer along the middle of the dish, where both molds can get to them.
 fn random_food(edit rng: Rng, spot: Spot) -> Food {
-  is_contested = (grid.column_of(spot) - grid.column_of(center)).abs() <= 3
+  is_contested = (column_of(spot) - column_of(center)).abs() <= 3
   if is_contested { rng.between(2, 4) } else { rng.between(1, 3) }
 }

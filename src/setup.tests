@@ -1,4 +1,5 @@
 import ./dish { Cell }
+import ./grid { area }
 import ./score { connected_food }
 
 fn with_sides_swapped(cell: Cell) -> Cell {
@@ -70,4 +71,31 @@ test "over many dishes, the center has 5 food, the middle 2 to 4 and the sides 1
   for column, foods in foods_by_column {
     expect foods.keys().sorted() == if 6 <= column <= 12 { [2, 3, 4] } else { [1, 2, 3] }
   }
+}
+
+fn all_oat_spots(number: u32) -> List<Spot> {
+  oat_spots(numbered_dish(number), number).flat_map(spot => [spot, opposite(spot)])
+}
+
+test "the six spots for oats are bare, and not beside each other or a flake" (number: u32) {
+  dish = numbered_dish(number)
+  spots = all_oat_spots(number)
+  others = spots + dish.spots_where(cell => cell is :flake(_, _))
+  expect spots.size == 6
+  for spot in spots {
+    expect dish.cells[spot] == :agar
+    expect others.filter(other => steps_between(spot, other) <= 1) == [spot]
+  }
+}
+
+test "a dish's number decides where its oats land, and they vary" {
+  expect all_oat_spots(7) == all_oat_spots(7)
+  expect Set.of(List.filled_by(40, number => all_oat_spots(u32(number)))).size == 40
+}
+
+test "wherever the flakes and two pairs of oats fall, there's room for the third" {
+  var dish = Dish.new()
+  add_molds(edit dish, starting_bodies[each(0..starting_bodies.size)])
+  room_per_flake = List.filled_by(area, spot => spot).count(spot => not are_apart(spot, center))
+  expect dish.cells.count(cell => cell is :agar) > (4 + 19 + 4) * room_per_flake
 }

@@ -30,6 +30,13 @@ fn frame_of(app: App, keys: Str = "") -> Frame {
   session.render((edit provider) => with ui.View = edit provider { show(edit screen) })
 }
 
+fn app_after(app: App, keys: Str) -> App {
+  var screen = Screen { app }, session = ui.Session.new((80, 24))
+  session.send_keys("\r{keys}")
+  _ = render(edit session, edit screen)
+  screen.app
+}
+
 // Ends this many turns, in each of which the computer passes.
 fn after_quiet_turns(take app: App, turns: Int) -> App {
   for _ in 0..turns { app.finish_turn_with([]) }
@@ -108,12 +115,14 @@ test "Space says at once that the move is used up, and one undo takes back what 
 }
 
 test "Space says at once that it has run out of tubes" {
-  opening = "\t \r".repeat(6)
-  expect after_typing(opening).0.game.dish.supply(:player) == 1
+  var app = App.new(1)
+  for _ in 0..6 { app = after_quiet_turns(app_after(app, "\t "), 1) }
+  expect app.game.dish.supply(:player) == 2
 
-  (app, screen) = after_typing("{opening}\t ")
-  expect app.game.dish.supply(:player) == 0 and app.game.steps_left == 2
-  expect screen.contains("You're out of tubes.")
+  keys = keys_between(app.cursor, place(18, 9)) + " "
+  game = app_after(app, keys).game
+  expect game.dish.supply(:player) == 0 and game.steps_left == 1
+  expect frame_of(app, keys).text().contains("You're out of tubes.")
 }
 
 test "the standings show what a shortcut will starve, before the turn ends" {
