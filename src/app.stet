@@ -1,6 +1,6 @@
 // A game in progress, and what the player can do to it. This knows nothing about the screen.
 import ./dish { Dish }
-import ./game { Action, Game, Refusal }
+import ./game { Action, Game, Landing, Refusal }
 import ./grid { Direction, Spot, neighbor }
 import ./planner
 import ./score { is_main_flake, main_flake }
@@ -14,6 +14,8 @@ pub type App {
   // The game before each thing that the player has done in this turn.
   history: List<Game> = [],
   pub readonly last_reply: List<Action> = [],
+  // The oats that fell at the end of the last turn, including any that were lost.
+  pub readonly last_oats: Landing? = none,
   // Why the player's last key did nothing, or only part of its job.
   pub readonly complaint: Text = "",
 }
@@ -176,6 +178,7 @@ pub fn App.finish_turn_with(edit self, reply: [Action]) {
   @game = @game.after_move()
   @last_reply = reply
   @game.play(reply)
+  @last_oats = @game.oats_due()
   @game.end_move()
   @history.clear()
   @complaint.clear()

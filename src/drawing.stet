@@ -41,6 +41,7 @@ pub table look_of(mold: Mold) -> Look {
 }
 
 pub const oat_color: Color = :numbered(230)
+pub const fresh_oat_color: Color = :numbered(120)
 pub const withering_color: Color = :numbered(196)
 const bright: Color = :numbered(231)
 const rim_color: Color = :numbered(67)
@@ -67,9 +68,16 @@ pub fn draw(game: Game, marks: Marks) -> Frame {
 
   for mold in Mold.all { painter.draw_tubes(game.dish, mold, marks.fresh) }
   painter.draw_flakes_and_salt(game.dish, marks.fresh)
+
+  // These go on each side of a spot, so that they don't hide what's on it.
+  if game.next_oats() is some(oats) {
+    for spot in oats.spots { painter.enclose(spot, "»", "«", fresh_oat_color) }
+  }
+
+  // The cursor covers that mark, so it changes its shape there.
   if marks.cursor is some(spot) {
-    painter.put(spot, -1, "[", bright)
-    painter.put(spot, 1, "]", bright)
+    (left, right) = if game.is_marked(spot) { (`{`, `}`) } else { ("[", "]") }
+    painter.enclose(spot, left, right, bright)
   }
 
   painter.frame
@@ -88,6 +96,11 @@ fn position(spot: Spot) -> (Int, Int) { (2 * column_of(spot) + 3, row_of(spot) +
 fn Painter.put(edit self, spot: Spot, offset: Int, text: Str, color: Color) {
   (column, row) = position(spot)
   @frame.put(column + offset, row, text, Style { color, background: @agar })
+}
+
+fn Painter.enclose(edit self, spot: Spot, left: Str, right: Str, color: Color) {
+  @put(spot, -1, left, color)
+  @put(spot, 1, right, color)
 }
 
 fn Painter.draw_agar(edit self, dish: Dish) {

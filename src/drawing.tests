@@ -2,8 +2,8 @@ import colors { ColorSupport }
 import ./pictures { at, dish_of }
 
 // Returns the part of the drawing that shows the picture.
-fn drawn(picture: [Str], marks: Marks = Marks {}) -> List<Text> {
-  lines = draw(Game.new(dish_of(picture)), marks).text().lines().map(line => line.char_list())
+fn drawn(picture: [Str], marks: Marks = Marks {}, oats: List<Spot> = []) -> List<Text> {
+  lines = draw(Game.new(dish_of(picture), oats), marks).text().lines().map(line => line.char_list())
   (left, top) = position(at(0, 0))
   lines[top..top + picture.size].map(line => {
     line[left - 1..left + 2 * picture[0].size].map(char => "{char}").join("")
@@ -25,6 +25,23 @@ test "starving tubes are beads" {
 test "it shows free flakes, salt, the trail and the cursor" {
   marks = Marks { cursor: at(2, 0), trail: [at(1, 0), at(2, 0)] }
   expect drawn(["P...*.3"], marks) == [" 1 +[+]· ◆ ·(3)"]
+}
+
+test "the next oats are marked without hiding a tube, a trail or salt, and later ones aren't" {
+  (column, expected) = each(
+    (1, " 1»━«1 ● + · ◆ ·"),
+    (3, " 1 ━ 1»●«+ · ◆ ·"),
+    (4, " 1 ━ 1 ●»+«· ◆ ·"),
+    (5, " 1 ━ 1 ● +»·«◆ ·"),
+    (6, " 1 ━ 1 ● + ·»◆«·"),
+  )
+  expect drawn(["PpPp..*."], Marks { trail: [at(4, 0)] }, [at(column, 0), at(7, 0)])
+    == ["{expected} "]
+}
+
+test "a marked spot can still be told from others under the cursor" {
+  expect drawn(["P.."], Marks { cursor: at(1, 0), trail: [at(1, 0)] }, [at(1, 0)]) == [` 1{+}· `]
+  expect drawn(["P.."], Marks { cursor: at(2, 0) }, [at(1, 0)]) == [" 1»·[·]"]
 }
 
 test "a tube turns red in its last turn" {
@@ -76,7 +93,7 @@ fn is_dark(color: Color) -> Bool {
 
 test "in every turn and with every palette, the dish is light marks on dark agar" {
   palette = each(ColorSupport.ansi16, :ansi256, :true_color)
-  var game = Game.new(dish_of(["PpPp.CcCc", "*.3......"]))
+  var game = Game.new(dish_of(["PpPp.CcCc", "*.3......"]), [at(0, 4), at(2, 4), at(4, 4)])
   marks = Marks { cursor: at(0, 2), trail: [at(1, 1)], fresh: [:grow(at(6, 0)), :grow(at(7, 0))] }
   loop {
     for row in draw(game, marks).runs() {

@@ -72,6 +72,10 @@ pub fn Game.next_oats(self) -> Landing? {
   Landing { turn, spots: [spot, opposite(spot)] }
 }
 
+pub fn Game.is_marked(self, spot: Spot) -> Bool {
+  @next_oats() is some(oats) and oats.spots.has(spot)
+}
+
 // The game as the molds know it, with no oats to come after those that have been shown.
 pub fn Game.as_shown(self) -> Game { Game { ..self, oat_spots: @oat_spots.first_items(1) } }
 

@@ -3,7 +3,7 @@ import extra/term_ui as ui
 import extra/tui { Run, Style }
 import ./app { App }
 import ./dish { Dish, Hunger, Mold, tubes_per_mold, turns_to_wither }
-import ./drawing { look_of }
+import ./drawing { fresh_oat_color, look_of }
 import ./game { Game, grains_per_mold, last_salt_turn, steps_per_move, turns_per_game }
 import ./grid { Spot }
 import ./price
@@ -16,14 +16,14 @@ const muted = Style { dim: true }
 pub fn show(app: App) {
   ui.label("OATS FOR THE SLIME MOLD", style: Style { bold: true })
   ui.label("Dish {app.dish_number}", style: muted)
-  ui.label("")
   show_clock(app.game)
+  ui.label(oat_forecast(app.game), style: Style { color: fresh_oat_color })
+  ui.label(oat_news(app), style: Style { color: fresh_oat_color, bold: true })
   for mold in Mold.all {
-    ui.label("")
     show_standing(app.game, mold)
+    ui.label("")
   }
 
-  ui.label("")
   ui.text(headline(app.game), style: Style { bold: true })
   if app.game.is_over() { return }
 
@@ -39,6 +39,20 @@ fn show_clock(game: Game) {
     Run { text: "▰".repeat(turns_per_game - game.turns_played), style: Style { color: :cyan } },
     Run { text: "▱".repeat(game.turns_played), style: muted },
   ])
+}
+
+fn oat_forecast(game: Game) -> Text {
+  oats = game.next_oats() else return ""
+  "»·« Oats land after turn {oats.turn}."
+}
+
+fn oat_news(app: App) -> Str {
+  oats = app.last_oats else return ""
+  match oats.spots.count(spot => app.game.dish.cells[spot] is :salt) {
+    0 => "Fresh oats have landed."
+    1 => "One oat landed, and one was lost."
+    else => "Both oats were lost on salt."
+  }
 }
 
 fn show_standing(game: Game, mold: Mold) {
@@ -118,6 +132,27 @@ table way_to_free_tubes(has_tubes: Bool, has_salt: Bool) -> Str? {
 }
 
 pub fn describe_cursor(app: App) -> Text {
+  if app.game.next_oats() is some(oats) and oats.spots.has(app.cursor) {
+    "Oats land here after turn {oats.turn}. {describe_marked_spot(app)}"
+  } else {
+    describe_spot(app)
+  }
+}
+
+// This shares its line with the oats, so it's brief.
+fn describe_marked_spot(app: App) -> Text {
+  dish = app.game.dish
+  match dish.cells[app.cursor] {
+    :salt => "They'll be lost on this salt."
+    :tube(mold, _) if dish.fed_region(mold)[app.cursor] => "{whose(mold)} tube is fed."
+    :tube(mold, hunger) if hunger == turns_to_wither - 1 =>
+      "{whose(mold)} tube withers this turn unless fed."
+    :tube(mold, hunger) => "{whose(mold)} tube withers {deadline(hunger)} unless fed."
+    :glass | :agar | :flake(_, _) => describe_spot(app)
+  }
+}
+
+fn describe_spot(app: App) -> Text {
   dish = app.game.dish
   match dish.cells[app.cursor] {
     :glass => "Glass."

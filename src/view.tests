@@ -422,6 +422,121 @@ test "x is refused anywhere but on the player's flake, and isn't a move" {
   expect screen_after("{keys}x\r").contains("You haven't moved yet.")
 }
 
+// The spots that are marked for fresh oats.
+fn oat_marks(app: App) -> List<Spot> {
+  rows = frame_of(app).text().lines().map(line => line.char_list())
+  app.game.dish.spots_where(cell => cell is not :glass).filter(spot => {
+    (row, column) = (rows[row_of(spot) + 1], 2 * column_of(spot) + 3)
+    row[column - 1] == '»' and row[column + 1] == '«'
+  })
+}
+
+// Every spot that Tab stops at.
+fn tab_stops(take app: App) -> Set<Spot> {
+  var stops = Set<Spot>()
+  for _ in 0..30 {
+    app.point_at_next_flake()
+    stops.add(app.cursor)
+  }
+
+  stops
+}
+
+fn free_flakes(app: App) -> List<Spot> {
+  app.game.dish.spots_where(cell => cell is :flake(_, none))
+}
+
+fn pointing_at(app: App, spot: Spot) -> Text {
+  frame_of(app, keys_between(app.cursor, spot)).text()
+}
+
+test "oats land on the two marked spots after turns 5, 8 and 11, and again after r" {
+  var app = App.new(1), seen = List<Spot>()
+  for (first, last) in [(1, 5), (6, 8), (9, 11)] {
+    marked = oat_marks(app)
+    flakes = free_flakes(app)
+    expect marked.size == 2 and marked[0] + marked[1] == 360 and not marked.any(s => seen.has(s))
+    for turn in first..=last {
+      screen = frame_of(app).text()
+      expect oat_marks(app) == marked and free_flakes(app) == flakes
+      expect screen.contains("Oats land after turn {last}.")
+      expect screen.contains("oats have landed") == (turn is 6 | 9)
+      for spot in marked {
+        expect pointing_at(app, spot).contains("Oats land here after turn {last}. Bare agar, ")
+        expect not tab_stops(app).has(spot)
+      }
+
+      app.finish_turn_with([])
+    }
+
+    expect frame_of(app).text().contains("Fresh oats have landed.")
+    for spot in marked {
+      expect app.game.dish.cells[spot] == :flake(5, none) and tab_stops(app).has(spot)
+    }
+
+    seen.extend(marked)
+  }
+
+  for _ in 12..=15 {
+    expect not frame_of(app).text().contains("»")
+    app.finish_turn_with([])
+  }
+
+  expect free_flakes(app).size == 25 and app_after(app, "r") == App.new(1)
+}
+
+// The player lays three tubes from its lower flake's route to a marked spot, in this turn.
+fn with_branch_to_oats(turn: Int) -> App {
+  app = after_quiet_turns(App.new(1), turn - 1)
+  app_after(app, keys_between(app.cursor, place(1, 14)) + " ")
+}
+
+test "oats on the end of an unfed branch are the player's flake, and feed it" {
+  app = with_branch_to_oats(5)
+  screen = frame_of(app).text()
+  expect screen.contains("You      2 food") and screen.contains("14 fed, 2 starving, 8 in supply")
+  expect screen.contains("Oats land here after turn 5. Your tube withers in 3 turns unless fed.")
+
+  landed = frame_of(after_quiet_turns(app, 1)).text()
+  expect landed.contains("You      7 food") and landed.contains("15 fed, 0 starving, 9 in supply")
+  expect landed.contains("Your flake, with 5 food.")
+}
+
+test "a tube that's laid on a marked spot in turn 3 and never fed withers before the oats land" {
+  app = with_branch_to_oats(3)
+  expect frame_of(after_quiet_turns(app, 2)).text().contains("tube withers this turn unless fed.")
+
+  landed = frame_of(after_quiet_turns(app, 3)).text()
+  expect landed.contains("You      2 food") and landed.contains("13 fed, 0 starving, 11 in supply")
+  expect landed.contains("A free flake with 5 food")
+}
+
+test "oats on salt are said to be lost" {
+  salted = after_typing("{then_point("", 1, 14)}s").0
+  expect frame_of(salted).text().contains("They'll be lost on this salt.")
+
+  app = after_quiet_turns(salted, 5)
+  expect app.game.dish.cells[place(1, 14)] == :salt
+  expect app.game.dish.cells[place(17, 4)] == :flake(5, none)
+  expect frame_of(app).text().contains("One oat landed, and one was lost.")
+
+  var both = after_quiet_turns(salted, 4)
+  both.finish_turn_with([:salt(place(17, 4))])
+  expect frame_of(both).text().contains("Both oats were lost on salt.")
+}
+
+test "what's said of the computer's tube on a marked spot shows whole" {
+  (picture, turns, words) = each(
+    ("P.C.C", 0, "is fed."),
+    ("P.C", 0, "withers in 2 turns unless fed."),
+    ("P.C", 1, "withers this turn unless fed."),
+  )
+  var app = after_quiet_turns(App.on_dish(0, dish_of([picture]), [at(0, 4), at(2, 4), at(3, 0)]), 8)
+  app.finish_turn_with([:grow(at(3, 0))])
+  expect pointing_at(after_quiet_turns(app, turns), at(3, 0))
+    .contains("Oats land here after turn 11. The computer's tube {words}")
+}
+
 const no_gain = "It wouldn't raise your score."
 
 test "a flake that wouldn't raise the score says so, and Space still takes it" {

@@ -15,8 +15,7 @@ pub fn new_tube_outlasts_two_turns(start: Game, spot: Spot) -> Bool {
   game.end_move()
   game.end_move()
   cell = game.dish.cells[spot]
-  has_oats = start.next_oats() is some(oats) and oats.spots.has(spot)
-  cell.is_tube_of(start.mover) or (has_oats and cell.is_flake_of(start.mover))
+  cell.is_tube_of(start.mover) or (start.is_marked(spot) and cell.is_flake_of(start.mover))
 }
 
 pub proof fn actions_follow_on(game: Game, first: [Action], second: [Action]) {
