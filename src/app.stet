@@ -3,6 +3,7 @@ import ./dish { Dish }
 import ./game { Action, Game, Landing, Refusal }
 import ./grid { Direction, Spot, neighbor }
 import ./planner
+import ./report
 import ./score { is_main_flake, main_flake }
 import ./setup
 import ./trails { Trails, is_best_join, joining_trail }
@@ -14,6 +15,8 @@ pub type App {
   // The game before each thing that the player has done in this turn.
   history: List<Game> = [],
   pub readonly last_reply: List<Action> = [],
+  // That reply in words, or nothing before the first.
+  pub readonly last_report: Text = "",
   // The oats that fell at the end of the last turn, including any that were lost.
   pub readonly last_oats: Landing? = none,
   // Why the player's last key did nothing, or only part of its job.
@@ -177,6 +180,7 @@ pub fn App.finish_turn_with(edit self, reply: [Action]) {
 
   @game = @game.after_move()
   @last_reply = reply
+  @last_report = report.of_move(@game.dish, reply)
   @game.play(reply)
   @last_oats = @game.oats_due()
   @game.end_move()

@@ -80,7 +80,7 @@ fn show_game(edit screen: Screen) {
   })
 
   ui.label(if is_over { "" } else { sidebar.describe_cursor(screen.app) })
-  ui.label(screen.app.complaint, style: Style { color: :red, bold: true })
+  show_message(screen.app)
 
   if not is_over { handle_play_keys(edit screen.app) }
 
@@ -97,6 +97,14 @@ fn show_game(edit screen: Screen) {
   if ui.is_pressed(:char('q'), help: "quit") { ask_to_exit(edit screen, :quit) }
   ui.key_help()
   confirm_exit(edit screen)
+}
+
+fn show_message(app: App) {
+  if app.complaint.is_empty() {
+    ui.label(app.last_report, style: Style { color: drawing.look_of(:computer).color })
+  } else {
+    ui.label(app.complaint, style: Style { color: :red, bold: true })
+  }
 }
 
 fn ask_to_exit(edit screen: Screen, exit: Exit) {

@@ -537,6 +537,25 @@ test "what's said of the computer's tube on a marked spot shows whole" {
     .contains("Oats land here after turn 11. The computer's tube {words}")
 }
 
+test "a turn starts with what the computer did, which stays unless a complaint covers it" {
+  var app = App.new(1)
+  expect not frame_of(app).text().contains("The computer")
+
+  app.finish_turn_with([:let_go(place(17, 8)), :grow(place(12, 9)), :grow(place(11, 9))])
+  words = "The computer let go of a flake with 1 food and laid 2 tubes."
+  expect frame_of(app, each("", "j", "j ", "sj")).text().contains(words)
+  expect not frame_of(app, "s").text().contains(words)
+  expect frame_of(after_quiet_turns(app, 1)).text().contains("The computer passed.")
+}
+
+test "a tube that oats then land on is reported as a tube, along with the oats" {
+  var app = after_quiet_turns(App.on_dish(0, dish_of(["P.C"]), [at(3, 0)]), 4)
+  app.finish_turn_with([:grow(at(3, 0))])
+  screen = frame_of(app).text()
+  expect screen.contains("The computer laid 1 tube.") and screen.contains("oats have landed")
+  expect screen.contains("Computer 6 food connected")
+}
+
 const no_gain = "It wouldn't raise your score."
 
 test "a flake that wouldn't raise the score says so, and Space still takes it" {
