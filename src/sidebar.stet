@@ -105,8 +105,8 @@ fn advice(app: App) -> Text {
     return "Your mold is in pieces. Only the richest with two or more flakes scores."
   }
 
-  if should_free_tubes(app.game)
-      and way_to_free_tubes(dish.supply(:player) > 0, has_salt) is some(way) {
+  if should_free_tubes(app.game) {
+    way = way_to_free_tubes(dish.supply(:player) > 0, has_salt)
     return "Tubes are short. {way} would starve some back."
   }
 
@@ -124,11 +124,12 @@ fn should_free_tubes(game: Game) -> Bool {
     and game.turns_played + turns_to_wither < turns_per_game
 }
 
-table way_to_free_tubes(has_tubes: Bool, has_salt: Bool) -> Str? {
-  true  | true  => "A shortcut, or salt on a branch of yours,"
-  true  | false => "A shortcut"
-  false | true  => "Salt on a branch of yours"
-  false | false => none
+// A mold whose tubes are all fed has flakes, so it can always let go.
+table way_to_free_tubes(has_tubes: Bool, has_salt: Bool) -> Str {
+  true  | true  => "A shortcut, letting go (x), or salt on a branch of yours"
+  true  | false => "A shortcut, or letting go of a flake (x),"
+  false | true  => "Letting go (x), or salt on a branch of yours,"
+  false | false => "Letting go of a flake (x)"
 }
 
 pub fn describe_cursor(app: App) -> Text {

@@ -37,9 +37,10 @@ test "advice only names what the player has the means and the time for" {
 
 test "a player who is short of tubes is told each way that's left to get some" {
   (supply, grains, remedy) = each(
-    (2, 1, "A shortcut, or salt on a branch of yours,"),
-    (1, 0, "A shortcut"),
-    (0, 1, "Salt on a branch of yours"),
+    (2, 1, "A shortcut, letting go (x), or salt on a branch of yours"),
+    (1, 0, "A shortcut, or letting go of a flake (x),"),
+    (0, 1, "Letting go (x), or salt on a branch of yours,"),
+    (0, 0, "Letting go of a flake (x)"),
   )
   expect advice(app_in_turn(11, supply, grains))
     == "Tubes are short. {remedy} would starve some back."

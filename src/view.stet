@@ -25,6 +25,7 @@ type Exit = quit | new_dish | retry
 pub type Screen {
   app: App,
   is_showing_help: Bool = true,
+  help_page: help.Page = :basics,
   // What the player is being asked to confirm.
   pending_exit: Exit? = none,
 }
@@ -60,13 +61,15 @@ fn show_too_small(edit screen: Screen) {
 }
 
 fn show_help(edit screen: Screen) {
-  help.show()
+  help.show(screen.help_page)
   ui.spacer()
   if is_enter_pressed("play") { screen.is_showing_help = false }
   for key in [Key.escape, Key.char(' '), Key.char('?')] {
     if ui.is_pressed(key) { screen.is_showing_help = false }
   }
 
+  other_page = if screen.help_page is :basics { "letting go and fresh oats" } else { "first page" }
+  if ui.is_pressed(:tab, help: other_page) { screen.help_page = screen.help_page.other() }
   if ui.is_pressed(:char('q'), help: "quit") { ask_to_exit(edit screen, :quit) }
   ui.key_help()
   confirm_exit(edit screen)
@@ -93,7 +96,11 @@ fn show_game(edit screen: Screen) {
     ask_to_exit(edit screen, :retry)
   }
 
-  if ui.is_pressed(:char('?'), help: "help") { screen.is_showing_help = true }
+  if ui.is_pressed(:char('?'), help: "help") {
+    screen.is_showing_help = true
+    screen.help_page = :basics
+  }
+
   if ui.is_pressed(:char('q'), help: "quit") { ask_to_exit(edit screen, :quit) }
   ui.key_help()
   confirm_exit(edit screen)

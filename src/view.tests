@@ -631,6 +631,23 @@ test "the rules come first, fit the screen, and can be read again" {
   expect screen_after("?") == rules and screen_after("j ??") == screen_after("j ")
 }
 
+test "Tab turns to the rules for letting go and fresh oats, which fit the screen too" {
+  expect screen_after("?").contains("x lets go") and screen_after("?").contains("tab letting go")
+
+  rules = screen_after("?\t")
+  expect rules.contains("press x.") and rules.contains("turns 5, 8 and 11")
+  expect rules.contains("On salt, it's lost.") and not rules.contains("…")
+  expect screen_after(each("?\t\t", "?\t\r?")) == screen_after("?")
+  expect screen_after("?\t\r") == screen_after("")
+}
+
+test "the longest advice shows whole" {
+  app = after_quiet_turns(App.on_dish(0, dish_of(all_tubes_fed[..2] + ["...Pppppppppp"])), 1)
+  screen = frame_of(app).text()
+  expect screen.contains("A shortcut,") and screen.contains("would starve some back.")
+  expect not screen.contains("…")
+}
+
 test "Tab goes through the free flakes from the nearest, and comes round again" {
   expect screen_after("\t").contains("A free flake with 2 food, 2 steps and 1 tube away.")
   expect Set.of(List.filled_by(19, tabs => after_typing("\t".repeat(tabs + 1)).0.cursor)).size == 19
