@@ -63,7 +63,13 @@ pub fn draw(game: Game, marks: Marks) -> Frame {
   painter.draw_agar(game.dish)
   steps_now = game.steps_along(marks.trail)
   for step, spot in marks.trail {
-    painter.put(spot, 0, "+", if step < steps_now { look_of(:player).color } else { faint })
+    style = if step < steps_now {
+      Style { color: look_of(:player).color, bold: true }
+    } else {
+      Style { color: faint }
+    }
+
+    painter.put_styled(spot, 0, "+", style)
   }
 
   for mold in Mold.all { painter.draw_tubes(game.dish, mold, marks.fresh) }
@@ -94,8 +100,12 @@ fn position(spot: Spot) -> (Int, Int) { (2 * column_of(spot) + 3, row_of(spot) +
 
 // `offset` is the number of characters to the right of the spot.
 fn Painter.put(edit self, spot: Spot, offset: Int, text: Str, color: Color) {
+  @put_styled(spot, offset, text, Style { color })
+}
+
+fn Painter.put_styled(edit self, spot: Spot, offset: Int, text: Str, style: Style) {
   (column, row) = position(spot)
-  @frame.put(column + offset, row, text, Style { color, background: @agar })
+  @frame.put(column + offset, row, text, Style { ..style, background: @agar })
 }
 
 fn Painter.enclose(edit self, spot: Spot, left: Str, right: Str, color: Color) {
@@ -128,13 +138,14 @@ fn Painter.draw_tubes(edit self, dish: Dish, mold: Mold, fresh: [Action]) {
     :tube(owner, hunger) = dish.cells[spot] else continue
     if owner != mold { continue }
 
-    (glyph, color) = if fed[spot] {
-      (look.joints[joint_index(fed, spot)], look.color)
+    (glyph, style) = if fed[spot] {
+      (look.joints[joint_index(fed, spot)], Style { color: look.color })
     } else {
-      (look.bead, starving_color(look, hunger))
+      (look.bead, starving_style(look, hunger))
     }
 
-    @put(spot, 0, glyph, if fresh.has(:grow(spot)) { bright } else { color })
+    is_fresh = fresh.has(:grow(spot))
+    @put_styled(spot, 0, glyph, if is_fresh { as_fresh(style, bright) } else { style })
     if neighbor(spot, :right) is some(next) and body[next] {
       if fed[spot] and fed[next] {
         @put(spot, 1, look.line, look.color)
@@ -145,9 +156,16 @@ fn Painter.draw_tubes(edit self, dish: Dish, mold: Mold, fresh: [Action]) {
   }
 }
 
-fn starving_color(look: Look, hunger: Hunger) -> Color {
-  if hunger == turns_to_wither - 1 { withering_color } else { look.starving_color }
+fn starving_style(look: Look, hunger: Hunger) -> Style {
+  if hunger == turns_to_wither - 1 {
+    Style { color: withering_color, bold: true }
+  } else {
+    Style { color: look.starving_color }
+  }
 }
+
+// The computer's latest move is underlined, so that it shows without color too.
+fn as_fresh(style: Style, color: Color) -> Style { Style { ..style, color, underline: true } }
 
 fn joint_index(fed: routes.Region, spot: Spot) -> Int {
   Direction.all.sum(direction => {
@@ -158,17 +176,18 @@ fn joint_index(fed: routes.Region, spot: Spot) -> Int {
 fn Painter.draw_flakes_and_salt(edit self, dish: Dish, fresh: [Action]) {
   for spot, cell in dish.cells {
     match cell {
-      :salt => @put(spot, 0, "◆", if fresh.has(:salt(spot)) { withering_color } else { bright })
+      :salt if fresh.has(:salt(spot)) =>
+        @put_styled(spot, 0, "◆", as_fresh(Style {}, withering_color))
+      :salt => @put(spot, 0, "◆", bright)
       :flake(food, none) => @put(spot, -1, "({food})", oat_color)
       :flake(food, some(mold)) => {
         look = look_of(mold)
-        (column, row) = position(spot)
-        style = Style { color: look.color, background: @agar, reverse: true, bold: true }
-        @frame.put(column - 1, row, "{look.flake_edge}{food}{look.flake_edge}", style)
+        style = Style { color: look.color, reverse: true, bold: true }
+        @put_styled(spot, -1, "{look.flake_edge}{food}{look.flake_edge}", style)
 
         // The edges keep the owner's color. The player may have stolen the flake since.
         if mold is :computer and fresh.has(:grow(spot)) {
-          @frame.put(column, row, "{food}", Style { ..style, color: bright })
+          @put_styled(spot, 0, "{food}", as_fresh(style, bright))
         }
       }
       :glass | :agar | :tube(_, _) => {}

@@ -68,6 +68,37 @@ test "a flake that the player has stolen back isn't marked as the computer's mov
   expect held_flakes(["P"], [:grow(at(0, 0))]) == [(" 1 ", look_of(:player).color)]
 }
 
+// What's left of a spot on a terminal with no colors.
+fn without_color(frame: Frame, spot: Spot) -> (Char, Style) {
+  (column, row) = position(spot)
+  frame.runs()[row]
+    .flat_map(run => {
+      run.text.char_list()
+        .map(char => (char, Style { ..run.style, color: :usual, background: :usual }))
+    })[column]
+}
+
+test "marks that have the same shape differ in more than color" {
+  var game = Game.new(dish_of(["P....", "", "CcCcC", "", "**", "", "Pp"]))
+  for _ in 0..4 { game.end_move() }
+  game.act(:grow(at(2, 6)))
+  marks = Marks {
+    trail: [at(1, 0), at(2, 0), at(3, 0)],
+    fresh: [:grow(at(3, 2)), :grow(at(4, 2)), :salt(at(1, 4))],
+  }
+
+  (first, second) = each(
+    (at(2, 0), at(3, 0)),
+    (at(1, 2), at(3, 2)),
+    (at(2, 2), at(4, 2)),
+    (at(0, 4), at(1, 4)),
+    (at(1, 6), at(2, 6)),
+  )
+  frame = draw(game, marks)
+  expect without_color(frame, first).0 == without_color(frame, second).0
+  expect without_color(frame, first).1 != without_color(frame, second).1
+}
+
 // The text as a terminal with this palette shows it, in the nearest colors that it has.
 fn as_shown(run: tui.Run, palette: ColorSupport) -> tui.Run {
   var terminal = tui.Pane.new(columns, 1, 0)
