@@ -1,5 +1,5 @@
 // A quick, greedy way to play: always grow toward the most food for each step.
-import ./dish { turns_to_wither }
+import ./dish { fresh_oat_food, turns_to_wither }
 import ./game { Action, Game, actions_follow_on, steps_per_move, turns_per_game }
 import ./grid { Spot }
 import ./score
@@ -48,13 +48,18 @@ pub fn goals(game: Game) -> List<Goal> {
   []
 }
 
-// Where there's food to be joined, and how much: the mover's own networks, and open flakes.
+// Where there's food to be joined, and how much: the mover's own networks, open flakes, and spots
+// where oats will land before a tube that's laid now would wither.
 fn prizes_for(game: Game, networks: [score.Network]) -> List<(Spot, Int)> {
   var prizes = networks.map(network => (network.flakes[0], network.food))
   for spot in game.dish.spots_where(cell => cell is :flake(_, _)) {
     if game.dish.is_flake_open_to(game.mover, spot) {
       prizes.push((spot, game.dish.cells[spot].food()))
     }
+  }
+
+  if game.next_oats() is some(oats) and oats.turn - game.turns_played < turns_to_wither {
+    for spot in oats.spots { prizes.push((spot, fresh_oat_food)) }
   }
 
   prizes

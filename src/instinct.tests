@@ -1,4 +1,4 @@
-import ./pictures { dish_of, picture_of }
+import ./pictures { at, dish_of, picture_of }
 
 fn after_move(picture: [Str], turns_passed: Int = 0) -> List<Text> {
   var game = Game.new(dish_of(picture))
@@ -26,3 +26,10 @@ test "in the last turn, it takes what it can reach" {
 }
 
 test "a mold with nothing left does nothing" { expect after_move(["C.2"]) == ["C.2"] }
+
+test "it lays a tube where oats will land, once that tube would last until they do" {
+  var game = Game.new(dish_of(["P.."]), [at(2, 0)])
+  turn = each(1..=5)
+  for _ in 0..2 * (turn - 1) { game.end_move() }
+  expect use_up_move(edit game) == if turn < 4 { [] } else { [:grow(at(1, 0)), :grow(at(2, 0))] }
+}

@@ -27,7 +27,7 @@ fn play_out(take game: Game, planning: [Mold]) -> Game {
 
 test "it beats a greedy rival from either side" {
   mold = each(Mold.all)
-  expect play_out(Game.new(setup.numbered_dish(each(1, 2, 3))), [mold]).outcome() == :win(mold)
+  expect play_out(numbered_game(each(1, 2, 3)), [mold]).outcome() == :win(mold)
 }
 
 test "it plays a whole game against itself by the rules" {
@@ -67,6 +67,19 @@ test "it takes a shortcut to free the tubes for a far flake" {
   ]))
   expect choose_move(game).has(:grow(at(0, 1)))
   expect connected_food(play_out(game, [:player]).dish, :player) == 7
+}
+
+test "it has a tube on a marked spot when the oats land" {
+  var game = Game.new(dish_of(["PP....."]), [at(6, 0)])
+  while game.turns_played < 5 {
+    if game.mover is :player {
+      for action in choose_move(game) { game.act(action) }
+    }
+
+    game.end_move()
+  }
+
+  expect connected_food(game.dish, :player) == 7
 }
 
 test "it salts a route that can't be repaired" {
