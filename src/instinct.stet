@@ -73,8 +73,8 @@ fn can_finish(game: Game, trail: [Spot]) -> Bool {
   1 <= trail.size <= steps and tubes <= game.dish.supply(game.mover)
 }
 
-// Spends what's left of the move, and returns what it did.
-pub fn use_up_move(edit game: Game) -> List<Action> {
+// Spends what's left of the move, and returns what it did. It leaves the shunned flakes alone.
+pub fn use_up_move(edit game: Game, shunned: [Spot] = []) -> List<Action> {
   proved require not game.is_over()
   claim (old game).after_actions(result) is some(after) and identical(game, after)
 
@@ -83,7 +83,7 @@ pub fn use_up_move(edit game: Game) -> List<Action> {
     decreases game.steps_left
     invariant (old game).after_actions(actions) is some(after) and identical(game, after)
 
-    options = goals(game)
+    options = goals(game).filter(goal => not goal.trail.any(spot => shunned.has(spot)))
     best = options.max_by(goal => F64(goal.food) / F64(goal.trail.size)) else break
     steps = best.first_steps(game)
     proof actions_follow_on(old game, actions, steps)

@@ -22,27 +22,40 @@ fn best_move(game: Game) -> List<Action> {
   proved require not game.is_over()
   claim game.accepts(result)
 
-  plans = openings(game).map(opening => plan_from(game, opening))
+  starts = openings(game)
+  var plans = starts.map(opening => plan_from(game, opening, []))
+
+  // A flake that was let go in an earlier turn is still beside the mold until its tubes wither.
+  nearby = game.dish
+    .spots_where(cell => cell is :flake(_, none))
+    .filter(spot => game.dish.is_beside(game.mover, spot))
+  if not nearby.is_empty() {
+    plans.append(starts.map(opening => plan_from(game, opening, nearby)))
+  }
+
   best = plans.max_by(plan => plan.value) else panic("there's always the empty opening")
   best.actions
 }
 
 data Plan { actions: List<Action>, value: Int }
 
-fn plan_from(game: Game, opening: List<Action>) -> Plan {
+fn plan_from(game: Game, opening: List<Action>, passed_over: List<Spot>) -> Plan {
   proved require not game.is_over() and game.accepts(opening)
   claim game.accepts(result.actions)
 
   mold = game.mover
   var future = after(game, opening)
-  rest = instinct.use_up_move(edit future)
+
+  // Instinct would take back a flake that's just been let go, since no other food is as near.
+  shunned = if opening is [:let_go(flake)] { passed_over + [flake] } else { passed_over }
+  rest = instinct.use_up_move(edit future, shunned)
   proof actions_follow_on(game, opening, rest)
   actions = opening + rest
   future.end_move()
   while not future.is_over() {
     decreases (turns_per_game - future.turns_played, if future.mover is :player { 1 } else { 0 })
 
-    _ = instinct.use_up_move(edit future)
+    _ = instinct.use_up_move(edit future, if future.mover == mold { shunned } else { [] })
     future.end_move()
   }
 
@@ -71,6 +84,10 @@ fn openings(game: Game) -> List<List<Action>> {
   for goal in instinct.goals(game) { found.push_unique(goal.first_steps(game)) }
 
   found.append(shortcuts(game))
+  for flake in game.dish.flakes(game.mover) {
+    if game.refusal(:let_go(flake)) is none { found.push([:let_go(flake)]) }
+  }
+
   for spot in game.dish.spots_where(cell => cell.is_tube_of(game.mover.rival())) {
     if game.refusal(:salt(spot)) is none { found.push([:salt(spot)]) }
   }

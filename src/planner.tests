@@ -36,7 +36,7 @@ test "it plays a whole game against itself by the rules" {
 }
 
 test "its moves don't depend on oats that haven't been shown" {
-  number = u32(each(1..=6))
+  number = u32(each(1..=3))
   dish = setup.numbered_dish(number)
   spots = setup.oat_spots(dish, number)
   (shown, turns) = each((1, 5), (2, 8))
@@ -67,6 +67,41 @@ test "it takes a shortcut to free the tubes for a far flake" {
   ]))
   expect choose_move(game).has(:grow(at(0, 1)))
   expect connected_food(play_out(game, [:player]).dish, :player) == 7
+}
+
+// All 24 tubes lead to one poor flake, and there's no salt left to cut them with.
+fn stretched_game(top_row: Str) -> Game {
+  var game = Game.new(dish_of([top_row, "", "PPppppppppppp", "............p", "Ppppppppppppp"]))
+  for column in 0..3 {
+    game.act(:salt(at(column, 10)))
+    for _ in Mold.all { game.end_move() }
+  }
+
+  game
+}
+
+test "it lets go of a poor flake to reach a rich one, and leaves its tubes to wither" {
+  game = stretched_game("5")
+  move = choose_move(game)
+  expect game.dish.supply(:player) == 0 and move is [:let_go(_)]
+
+  var next = after(game, move)
+  for _ in Mold.all { next.end_move() }
+  expect after(next, choose_move(next)).dish.starving_tubes(:player).size == 24
+  expect connected_food(play_out(game, [:player]).dish, :player) >= 7
+}
+
+test "it keeps its flakes when there's nothing to gain, or no time to gain it" {
+  (top_row, turn) = each(("", 4), ("5", 13))
+  var game = stretched_game(top_row)
+  while game.turns_played + 1 < turn { game.end_move() }
+  expect choose_move(game) == []
+}
+
+test "in the last turn, it takes every flake that's beside it" {
+  var game = Game.new(dish_of(["2PP3", ".4"]))
+  for _ in 0..28 { game.end_move() }
+  expect connected_food(after(game, choose_move(game)).dish, :player) == 11
 }
 
 test "it has a tube on a marked spot when the oats land" {

@@ -1,5 +1,6 @@
 // A Session runs the view with no terminal.
 import extra/tui { Color, Frame }
+import ./game { Action }
 import ./grid { Spot, column_of, row_of }
 import ./pictures { at, dish_of }
 import ./score
@@ -242,9 +243,12 @@ fn place(column: Int, row: Int) -> Spot {
 }
 
 test "a flake that the computer has just taken is white, and its older ones aren't" {
-  marked = spots_in(frame_of(App.new(1), "pp"), white).map(((spot, _)) => spot)
+  var app = App.new(1)
+  app.finish_turn_with([12, 11, 10].map(column => Action.grow(place(column, 7))))
+  app.finish_turn_with([9, 8, 7].map(column => Action.grow(place(column, 7))))
+  marked = spots_in(frame_of(app), white).map(((spot, _)) => spot)
   expect marked == [place(7, 7), place(8, 7), place(9, 7)]
-  expect spots_in(frame_of(App.new(1), "ppp"), white).all(((spot, _)) => not marked.has(spot))
+  expect spots_in(frame_of(app, "p"), white).all(((spot, _)) => not marked.has(spot))
 }
 
 test "all that the computer has just gained is white while it's the computer's, and no more" (

@@ -1,5 +1,5 @@
 // Types into the built program, PROGRAM, on a terminal of its own, and checks what it draws.
-// It plays one whole game. Whole screens are tested in src/view.tests.
+// It plays one whole game, and times the replies. Whole screens are tested in src/view.tests.
 import exec
 import net
 import settings
@@ -32,8 +32,14 @@ fn main() {
   wait_for(terminal, edit screen, "Turn 1 of 15")
   terminal.add("\t \r".bytes)
   wait_for(terminal, edit screen, "Turn 2 of 15")
-  terminal.add("p".repeat(14).bytes)
-  wait_for(terminal, edit screen, "The dish has dried out.")
+  for turn in 2..=15 {
+    start = Clock.monotonic()
+    terminal.add("p".bytes)
+    next = if turn < 15 { "Turn {turn + 1} of 15" } else { "The dish has dried out." }
+    wait_for(terminal, edit screen, next)
+    if Clock.monotonic() - start > 500ms { panic("the computer was slow to reply in turn {turn}") }
+  }
+
   terminal.add("q".bytes)
 
   // Read to the end, since it can't end while the terminal's buffer is full.
