@@ -215,6 +215,29 @@ pub fn Dish.starve(edit self) {
   }
 }
 
+// Whether `landed` is the dish after fresh oats have landed on any number of its spots.
+pub spec fn has_had_oats(dish: Dish, landed: Dish) -> Bool {
+  every spot: Spot {
+    landed.cells[spot] == dish.cells[spot] or landed.cells[spot] == dish.cells[spot].under_oats()
+  }
+}
+
+// Wherever oats land, what was joined is still joined, and what was fed is still fed.
+pub proof fn oats_part_and_starve_nothing(dish: Dish, landed: Dish, mold: Mold) {
+  require has_had_oats(dish, landed)
+  claim identical(landed.body(mold), dish.body(mold))
+  claim every start: Spot {
+    every end: Spot {
+      routes.are_joined(landed.body(mold), start, end)
+        == routes.are_joined(dish.body(mold), start, end)
+    }
+  }
+
+  claim every spot: Spot {
+    if dish.feeds(mold, spot) { landed.feeds(mold, spot) }
+  }
+}
+
 // However much a shortcut withers, flakes that were joined before a starving are joined after it.
 pub proof fn starving_never_parts_flakes(
   dish: Dish,

@@ -67,6 +67,12 @@ pub fn Game.grains_left(self, mold: Mold) -> Size { @grains[Int(mold)] }
 
 // The fresh oats that both molds have been shown, or none if no more will land.
 pub fn Game.next_oats(self) -> Landing? {
+  claim (result is none) == (@turns_played >= 11 or @oat_spots.is_empty())
+  claim if result is some(oats) {
+    oats.turn == (if @turns_played < 5 { 5 } else if @turns_played < 8 { 8 } else { 11 })
+      and oats.spots[0] + oats.spots[1] == 360
+  }
+
   turn = try oat_turns.first_where(turn => turn > @turns_played)
   spot = try @oat_spots.first()
   Landing { turn, spots: [spot, opposite(spot)] }
@@ -77,7 +83,15 @@ pub fn Game.is_marked(self, spot: Spot) -> Bool {
 }
 
 // The game as the molds know it, with no oats to come after those that have been shown.
-pub fn Game.as_shown(self) -> Game { Game { ..self, oat_spots: @oat_spots.first_items(1) } }
+pub fn Game.as_shown(self) -> Game {
+  Game { ..self, oat_spots: if @next_oats() is some(oats) { [oats.spots[0]] } else { [] } }
+}
+
+// Whether two games differ in nothing but oats that haven't been shown.
+pub spec fn Game.looks_like(self, other: Game) -> Bool {
+  identical(Game { ..self, oat_spots: other.oat_spots }, other)
+    and @next_oats() == other.next_oats()
+}
 
 // The oats that will land at the end of this turn.
 pub fn Game.oats_due(self) -> Landing? {
@@ -142,7 +156,7 @@ pub fn Game.act(edit self, action: Action) {
   claim succeeds == (old self).allows(action)
   claim if fails { self == old self }
   claim @mover == old @mover and @turns_played == old @turns_played
-  claim @oat_spots == old @oat_spots
+  claim identical(@oat_spots, old @oat_spots)
   claim every spot: Spot {
     spot == action.spot() or @dish.cells[spot] == old @dish.cells[spot]
   }
@@ -270,6 +284,11 @@ pub fn Game.end_move(edit self) {
   claim if old @mover is :computer {
     @turns_played == old @turns_played + 1
       and every spot: Spot { @dish.cells[spot] == (old self).cell_after_turn(spot) }
+  }
+
+  // The marks stay where they are, with the same date, until the turn that they name has ended.
+  claim if (old self).next_oats() is some(oats) and oats.turn > @turns_played {
+    @next_oats() == oats
   }
 
   if @mover is :computer {

@@ -1,6 +1,8 @@
 // The computer's play. It tries each promising way to begin a move, plays the rest of the game by
 // instinct for both molds, and keeps the move that ends best.
-import ./game { Action, Game, actions_follow_on, last_salt_turn, turns_per_game }
+import ./game {
+  Action, Game, actions_follow_on, hidden_oats_allow_the_same, last_salt_turn, turns_per_game,
+}
 import ./grid { Direction, Spot, area, neighbor }
 import ./instinct
 import ./score { connected_food }
@@ -15,7 +17,14 @@ pub fn choose_move(game: Game) -> List<Action> uses nothing {
   claim game.accepts(result)
   claim terminates
 
-  best_move(game.as_shown())
+  move = best_move(game.as_shown())
+  proof hidden_oats_allow_the_same(game, game.as_shown(), move)
+  move
+}
+
+pub proof fn hidden_oats_never_change_its_move(game: Game, other: Game) {
+  require not game.is_over(), game.looks_like(other)
+  claim choose_move(game) == choose_move(other)
 }
 
 fn best_move(game: Game) -> List<Action> {

@@ -1,7 +1,9 @@
 // How much food a mold has connected.
 part proofs/score
 
-import ./dish { Dish, Mold, starving_never_parts_flakes }
+import ./dish {
+  Dish, Mold, has_had_oats, oats_part_and_starve_nothing, starving_never_parts_flakes,
+}
 import ./grid { Spot }
 import ./routes { are_joined }
 
@@ -135,5 +137,27 @@ pub proof fn starving_keeps_the_score(dish: Dish, starved: Dish, mold: Mold) {
     worth_of_network(starved, mold, flake) == worth_of_network(dish, mold, flake)
   } by {
     starving_keeps_a_network(dish, starved, mold, flake)
+  }
+}
+
+// Wherever oats land, they never cost a mold any of its score.
+pub proof fn oats_never_lower_a_score(dish: Dish, landed: Dish, mold: Mold) {
+  require has_had_oats(dish, landed)
+  claim if connected_food(dish, mold) returns before
+      and connected_food(landed, mold) returns after {
+    after >= before
+  }
+
+  prove every flake in dish.flakes(mold) {
+    landed.flakes(mold).has(flake)
+      and worth_of_network(landed, mold, flake) >= worth_of_network(dish, mold, flake)
+  } by {
+    oats_part_and_starve_nothing(dish, landed, mold)
+    more_flakes_have_more_food(
+      dish,
+      landed,
+      flakes_joined_to(dish, mold, flake),
+      flakes_joined_to(landed, mold, flake),
+    )
   }
 }

@@ -29,3 +29,15 @@ pub proof fn actions_follow_on(game: Game, first: [Action], second: [Action]) {
     actions_follow_on(next, first[1..], second)
   }
 }
+
+pub proof fn hidden_oats_allow_the_same(game: Game, other: Game, actions: [Action]) {
+  require game.looks_like(other)
+  claim game.accepts(actions) == other.accepts(actions)
+  decreases actions.size
+
+  if actions.size > 0
+      and game.after_action(actions[0]) is some(next)
+      and other.after_action(actions[0]) is some(other_next) {
+    hidden_oats_allow_the_same(next, other_next, actions[1..])
+  }
+}

@@ -162,3 +162,22 @@ proof fn starving_keeps_a_network(dish: Dish, starved: Dish, mold: Mold, start: 
     flake => are_joined(after, start, flake),
   )
 }
+
+proof fn more_flakes_have_more_food(dish: Dish, landed: Dish, some_flakes: [Spot], more: [Spot]) {
+  require every spot in some_flakes { more.has(spot) and landed.cells[spot] == dish.cells[spot] }
+  require every j in 0..some_flakes.size {
+    every i in 0..j { some_flakes[i] < some_flakes[j] }
+  }
+
+  require every j in 0..more.size {
+    every i in 0..j { more[i] < more[j] }
+  }
+
+  claim some_flakes.size <= more.size and food_in(dish, some_flakes) <= food_in(landed, more)
+  decreases more.size
+
+  if more.size > 0 {
+    rest = if some_flakes.first() == more[0] { some_flakes[1..] } else { some_flakes }
+    more_flakes_have_more_food(dish, landed, rest, more[1..])
+  }
+}
