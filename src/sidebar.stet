@@ -134,18 +134,20 @@ table way_to_free_tubes(has_tubes: Bool, has_salt: Bool) -> Str {
 
 pub fn describe_cursor(app: App) -> Text {
   if app.game.next_oats() is some(oats) and oats.spots.has(app.cursor) {
-    "Oats land here after turn {oats.turn}. {describe_marked_spot(app)}"
+    "Oats land here after turn {oats.turn}. {describe_marked_spot(app, oats.turn)}"
   } else {
     describe_spot(app)
   }
 }
 
 // This shares its line with the oats, so it's brief.
-fn describe_marked_spot(app: App) -> Text {
+fn describe_marked_spot(app: App, landing_turn: Size) -> Text {
   dish = app.game.dish
   match dish.cells[app.cursor] {
     :salt => "They'll be lost on this salt."
     :tube(mold, _) if dish.fed_region(mold)[app.cursor] => "{whose(mold)} tube is fed."
+    :tube(mold, hunger) if app.game.turns_played + turns_to_wither - hunger > landing_turn =>
+      "{whose(mold)} tube is starving, but will last."
     :tube(mold, hunger) if hunger == turns_to_wither - 1 =>
       "{whose(mold)} tube withers this turn unless fed."
     :tube(mold, hunger) => "{whose(mold)} tube withers {deadline(hunger)} unless fed."

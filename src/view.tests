@@ -499,7 +499,7 @@ test "oats on the end of an unfed branch are the player's flake, and feed it" {
   app = with_branch_to_oats(5)
   screen = frame_of(app).text()
   expect screen.contains("You      2 food") and screen.contains("14 fed, 2 starving, 8 in supply")
-  expect screen.contains("Oats land here after turn 5. Your tube withers in 3 turns unless fed.")
+  expect screen.contains("Oats land here after turn 5. Your tube is starving, but will last.")
 
   landed = frame_of(after_quiet_turns(app, 1)).text()
   expect landed.contains("You      7 food") and landed.contains("15 fed, 0 starving, 9 in supply")
@@ -508,6 +508,8 @@ test "oats on the end of an unfed branch are the player's flake, and feed it" {
 
 test "a tube that's laid on a marked spot in turn 3 and never fed withers before the oats land" {
   app = with_branch_to_oats(3)
+  expect frame_of(app).text().contains("Your tube withers in 3 turns unless fed.")
+  expect frame_of(with_branch_to_oats(4)).text().contains("Your tube is starving, but will last.")
   expect frame_of(after_quiet_turns(app, 2)).text().contains("tube withers this turn unless fed.")
 
   landed = frame_of(after_quiet_turns(app, 3)).text()
