@@ -31,7 +31,7 @@ None.
 - x anywhere but on your own flake says "You can only let go of your own flake." With no steps left it says "Your move is used up.", wherever the cursor is.
 - The price of letting go is how much your score would fall, and how many tubes that are fed now would starve. Starving tubes that it would feed aren't set against those. It's shown even when you have no steps left.
 - The dish's number alone decides the six spots for fresh oats. They're all different, bare at the start, and not beside each other or any starting flake, even diagonally.
-- The next two spots are marked from turn 1, also under a tube, a trail or salt. The sidebar says when they land, and so does pointing at one. Until then they're ordinary spots, and Tab skips them.
+- The next two spots are marked from turn 1, also under a tube, a trail or salt. The sidebar says when they land, and so does pointing at one, which also says whether a starving tube there will last. Until then they're ordinary spots, and Tab skips them.
 - When your turn starts, the screen says what the computer did: tubes laid, flakes taken or let go with their food, salt, or a pass. It also says when oats have landed or been lost. Both stay for the whole turn, except while a complaint covers the first.
 - The screen shows what would starve as soon as you act, before you end the turn. The computer's latest tubes are white, as is the number on a flake that it has just taken and still holds, and its latest salt is red.
 - Every mark can be told apart without colors. The computer's latest move is also underlined, and the yellow `+` marks and red beads are also bold.

@@ -1,6 +1,6 @@
 # Oats for the Slime Mold
 
-A network contest for the terminal. You and a computer mold spread across a dish of oat flakes, but only the tubes on your shortest routes between flakes survive. Starved tubes come back to you, so a shortcut is how you move your body somewhere better.
+A network contest for the terminal. You and a computer mold spread across a dish of oat flakes, but only the tubes on your shortest routes between flakes survive. Starved tubes come back to you, so shortcuts and letting go of poor flakes are how you move your body somewhere better.
 
     stet build
     tmp/main             # a random dish
@@ -11,7 +11,7 @@ It needs a UTF-8 terminal of at least 80 by 24.
 ## Rules
 - Each mold has 24 tubes and 3 grains of salt. It starts as two flakes with a long way round between them.
 - In a turn you move, the computer moves, and then both molds starve.
-- A move is up to 3 steps from your own body, or one grain of salt. A step lays a tube on bare agar, or takes a flake, which needs no tube.
+- A move is up to 3 steps, or one grain of salt. A step lays a tube on bare agar beside your body, takes a flake that's beside it, or lets go of a flake of yours. Only laying uses a tube.
 - A tube is fed if it lies on any shortest route between two of your flakes, including ties. After 3 unfed turns in a row, it goes back to your supply.
 - Salt blocks a spot for good, and sends a tube that's there back to its owner. It can't go on a flake, or be used after turn 12.
 - A flake with no part of its owner beside it can be stolen.
@@ -19,41 +19,52 @@ It needs a UTF-8 terminal of at least 80 by 24.
 
 Keep a few tubes in supply, or one grain of salt may cut you in two for longer than you can afford. To mend a cut, point at the lost piece and press Space. You grow to it from your main piece, which is the network that scores, or else the piece with the richest flake. Of equals, it's the one whose top flake is highest, and then farthest left.
 
+**Letting go.** Point at your flake and press x. It's free at once, with the same food, so it no longer scores or carries a route, and either mold may take it. You may let go of any flake, even your last. The tubes that it kept fed starve as usual, and come back no sooner. Pointing at your flake gives the price first: how much your score would fall, and how many tubes that are fed now would starve.
+
+**Fresh oats.** Just after the starving that ends turns 5, 8 and 11, two flakes with 5 food each land on opposite spots. The next two spots are marked from turn 1, and the computer knows no more of them than you do.
+- On bare agar the flake is free, even where a tube has just withered.
+- On a tube, fed or not, it belongs to that tube's mold, and the tube goes back to its supply.
+- On salt it's lost, and the other of the pair still lands.
+
 | Key | What it does |
 |-|-|
 | Arrows, or h j k l | Move the cursor |
 | Tab | Aim at the next flake, from the nearest outward |
 | Space | Grow toward the cursor, along the yellow `+` marks. On a piece of yours that's cut off, rejoin it to your main piece |
 | s | Drop salt at the cursor |
+| x | Let go of your flake at the cursor |
 | u or Backspace | Undo, within this turn |
 | Enter or Ctrl-J | End your turn |
 | p | Pass |
 | n, r | Start a new dish, or retry this one |
-| ?, q | Show the rules, or quit |
+| ?, q | Show the rules, where Tab turns the page, or quit |
 
-You're the yellow `━` and the computer is the pink `═`. Starving tubes are beads, `●` or `○`, which turn red in their last turn. `(3)` is a free flake with 3 food, and `◆` is salt.
+You're the yellow `━` and the computer is the pink `═`. Starving tubes are beads, `●` or `○`, which turn red in their last turn. `(3)` is a free flake with 3 food, and `◆` is salt. Oats will land on `»·«`, which is `{·}` under the cursor. The computer's latest move is underlined, and told in words below the dish.
 
 ## What's proved
 These hold for every call that returns. It isn't proved that the program as a whole never crashes. The numbers 24, 15 and 12, and the 3 steps and 3 grains, are constants that the claims share with the code, so tests check their values.
 
 - **Feeding.** A tube is fed exactly when it lies on a shortest route between two different flakes of its owner, including ties.
 - **Tubes.** Each mold's tubes in the dish and in supply always add up to 24.
-- **Starving.** Both molds starve once, after the computer's move, judged on the same dish by the same rule. A new tube starts with no hunger, a fed one stays, an unfed one withers in its third turn, and nothing else changes. Starving never parts two flakes that were joined, and never changes a score.
-- **Moves.** A step or a grain of salt is accepted exactly when the rules above allow it, whichever mold is moving. It changes only its own spot, and one that's refused changes nothing. Your salt lands at the cursor, and ending a turn never skips the next one.
+- **Starving.** Both molds starve once, after the computer's move, judged on the same dish by the same rule. A new tube starts with no hunger, a fed one stays, an unfed one withers in its third turn, and nothing else changes but where oats land. Starving never parts two flakes that were joined, and never changes a score.
+- **Moves.** A step or a grain of salt is accepted exactly when the rules above allow it, whichever mold is moving. It changes only its own spot, and one that's refused changes nothing. Your salt lands at the cursor, that's also where you let go, and ending a turn never skips the next one.
+- **Letting go.** It frees that flake with the same food, for one step, and changes no other spot, supply or grain. The score falls by exactly the price's food, and exactly its number of fed tubes stop being fed. That the screen prints that price is only tested.
+- **Fresh oats.** They land just after the starving of turn 5, 8 or 11, on the two opposite spots that the game has announced, and nowhere else. No move changes those spots or their turn. What they leave on agar, a tube or salt is as described above. They never lower a score, part two flakes or starve a tube that was fed. That the screen marks the announced spots, and that a dish has all three pairs, are only tested.
 - **The score.** It's exactly the food in the mold's richest network of two or more flakes, or 0 if there's none. The game ends after 15 turns, and the higher score wins.
 - **Trails.** There's a trail to a spot exactly when a way leads there over bare agar, flakes that can be taken and the mold's own body. No such way takes fewer steps. The rules accept a trail's steps in order until the move or the tubes run out. That Space and the `+` marks follow the trail to the cursor is only tested.
 - **Rejoining.** The main piece is chosen as described above. If there's any way from it to the piece that you point at, there's a trail, no way takes fewer steps, and having all of that trail's spots joins the two.
-- **The computer.** The rules accept every action in the move that it chooses, and in the games that it plays out to choose it. It uses no chance. That it plays well, or does anything but pass, is only tested.
+- **The computer.** The rules accept every action in the move that it chooses, and in the games that it plays out to choose it. It uses no chance, and oats that haven't been shown never change its move. That it plays well, or does anything but pass, is only tested.
 - **Searches.** The searches for routes, networks, trails and the computer's move always come to an end. How long they take isn't proved.
-- **Undo.** Each undo puts the game back exactly as it was before the latest growing or salting that changed it and hasn't been undone. It never reaches an earlier turn, and nothing else in a turn loses an undo.
+- **Undo.** Each undo puts the game back exactly as it was before the latest growing, letting go or salting that changed it and hasn't been undone. It never reaches an earlier turn, and nothing else in a turn loses an undo.
 - **Quitting.** At any window size, the screen only quits a game that's under way while it's asking whether to. Ctrl-C is handled apart from the screen, and quits at once. That the question can be read, that only y agrees, and that no other key restarts the game unasked, are only tested.
-- **Food.** On every numbered dish, the center is a free flake with 5 food. Any other free flake has 2 to 4 in the middle seven columns, and 1 to 3 at the sides. That there are 19 of them in all is only tested, by sampling dishes and by searching for any way to run out of room.
+- **Food.** At the start of every numbered dish, the center is a free flake with 5 food. Any other free flake has 2 to 4 in the middle seven columns, and 1 to 3 at the sides. That there are 19 of them in all is only tested, by sampling dishes and by searching for any way to run out of room.
 
 ## What's only tested
 - That a dish is the same for both molds, and that each starts joined up and fed.
-- The computer's play, in about 400 whole games on numbered dishes and scrambled ones. Most only check that it gets to the end by legal moves, and ten check that it wins. Others check that it plays on once it's been cut up.
+- That a dish's six spots for oats are bare, apart from each other and from its flakes, and vary from dish to dish.
+- The computer's play, in about 450 whole games on numbered dishes and scrambled ones. Most only check that it gets to the end by legal moves, and ten check that it wins. Forty more, against a player who just presses Tab, Space and Enter, check that it does nothing in at most 3 turns a game on average, and wins at least 38. Others check that it plays on once it's been cut up, lets go for richer food and goes after oats. One game times its replies against half a second.
 - Which key does what, and that ending a turn plays the computer's reply.
-- The screen, including each ending, both standings, the advice, why Space stopped, the distance to a lost piece, the marks on the computer's latest move, and the dish on a terminal with few colors.
+- The screen, including each ending, both standings, the advice, why Space stopped, the distance to a lost piece, the marks and words for the computer's latest move, the news of oats, and the dish on a terminal with few colors or none.
 - The command line, and putting the terminal back.
 
 The tests also compare feeding, the score, whether a flake would raise it, trails and undo with plain models.
