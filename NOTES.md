@@ -34,7 +34,7 @@ None.
 - The next two spots are marked from turn 1, also under a tube, a trail or salt. The sidebar says when they land, and so does pointing at one, which also says whether a starving tube there will last. Until then they're ordinary spots, and Tab skips them.
 - When your turn starts, the screen says what the computer did: tubes laid, flakes taken or let go with their food, salt, or a pass. It also says when oats have landed or been lost. Both stay for the whole turn, except while a complaint covers the first.
 - The screen shows what would starve as soon as you act, before you end the turn. The computer's latest tubes are white, as is the number on a flake that it has just taken and still holds, and its latest salt is red.
-- Every mark can be told apart without colors. The computer's latest move is also underlined, and the yellow `+` marks and red beads are also bold.
+- Every mark can be told apart without colors. The computer's latest tubes, flakes and salt are also underlined, and the yellow `+` marks and red beads are also bold.
 - Advice only names a shortcut while you have a tube to lay, and salt while you can still use it. Whenever it says that tubes are short, it offers letting go. After turn 12 it doesn't suggest starving tubes, which would come back too late.
 - Enter does nothing until you've moved, so that a double press can't waste a turn.
 - In a window that's too small, q asks its question in 20 columns by 2 rows. y quits, and n or Escape goes on, even if the question is cut off.

@@ -39,7 +39,7 @@ Keep a few tubes in supply, or one grain of salt may cut you in two for longer t
 | n, r | Start a new dish, or retry this one |
 | ?, q | Show the rules, where Tab turns the page, or quit |
 
-You're the yellow `━` and the computer is the pink `═`. Starving tubes are beads, `●` or `○`, which turn red in their last turn. `(3)` is a free flake with 3 food, and `◆` is salt. Oats will land on `»·«`, which is `{·}` under the cursor. The computer's latest move is underlined, and told in words below the dish.
+You're the yellow `━` and the computer is the pink `═`. Starving tubes are beads, `●` or `○`, which turn red in their last turn. `(3)` is a free flake with 3 food, and `◆` is salt. Oats will land on `»·«`, which is `{·}` under the cursor. What the computer has just grown or salted is underlined, and its whole move is told in words below the dish.
 
 ## What's proved
 These hold for every call that returns. It isn't proved that the program as a whole never crashes. The numbers 24, 15 and 12, and the 3 steps and 3 grains, are constants that the claims share with the code, so tests check their values.
