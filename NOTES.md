@@ -1,7 +1,7 @@
 # Notes
 
 ## Open questions about the spec
-None.
+- Should `[` and `]` give up a game that's under way without asking? Their ticket says that they go straight to the dish and that every press counts, but it doesn't name rule 8 below. So in a game that's under way, and only there, they ask first, as n and r do.
 
 ## Rules that must always hold
 1. My tube is fed exactly when it lies on a shortest route between two of my flakes, and ties count.
@@ -14,6 +14,7 @@ None.
 8. No key but Ctrl-C throws away a game that's under way without asking, whatever the window's size.
 9. Fresh oats land only where and when they were shown. They never lower a score, part two flakes, starve a tube that was fed, or change a mold's total of 24 tubes.
 10. Letting go changes only that flake, and costs exactly what the screen said.
+11. A dish that I reach by `[` or `]` is exactly the one that `--dish` gives for its number, with the same fresh oats, and the same replies to the same moves.
 
 ## Other rules
 - The computer's half of a dish is the player's, turned around. There are 19 free flakes: one with 5 food in the center, and the others with 2 to 4 in the middle seven columns and 1 to 3 at the sides.
@@ -37,6 +38,9 @@ None.
 - Every mark can be told apart without colors. The computer's latest tubes, flakes and salt are also underlined, and the yellow `+` marks and red beads are also bold.
 - Advice only names a shortcut while you have a tube to lay, and salt while you can still use it. Whenever it says that tubes are short, it offers letting go. After turn 12 it doesn't suggest starving tubes, which would come back too late.
 - Enter does nothing until you've moved, so that a double press can't waste a turn.
+- A game is under way from your first move or pass until the dish dries out. Moving the cursor, a refused key, or a first move that you've undone doesn't count.
+- `[` and `]` count from the number on the screen, and every press counts, however quick. The dish opens at turn 1 with nothing left of the last one, and r then retries it. They work on the dish, on the ending and on either page of the help, which they close. In a window that's too small they do nothing.
+- While "Give up this game?" is showing, `[` and `]` do nothing, so holding one down stops at the question, and y then moves by one dish. If it was asked from the help, n or Escape goes back to that page.
 - In a window that's too small, q asks its question in 20 columns by 2 rows. y quits, and n or Escape goes on, even if the question is cut off.
 - Nothing is saved.
 - When the computer's richest piece has no food within reach, it grows from another, if that would raise its score.
