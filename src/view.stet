@@ -20,7 +20,7 @@ const min_rows = drawing.rows + 3
 
 const exit_question = "Give up this game?"
 
-type Exit = quit | new_dish | retry
+type Exit = quit | new_dish | retry | previous_dish | next_dish
 
 pub type Screen {
   app: App,
@@ -70,6 +70,7 @@ fn show_help(edit screen: Screen) {
 
   other_page = if screen.help_page is :basics { "letting go and fresh oats" } else { "first page" }
   if ui.is_pressed(:tab, help: other_page) { screen.help_page = screen.help_page.other() }
+  handle_flip_keys(edit screen)
   if ui.is_pressed(:char('q'), help: "quit") { ask_to_exit(edit screen, :quit) }
   ui.key_help()
   confirm_exit(edit screen)
@@ -96,6 +97,8 @@ fn show_game(edit screen: Screen) {
     ask_to_exit(edit screen, :retry)
   }
 
+  handle_flip_keys(edit screen)
+
   if ui.is_pressed(:char('?'), help: "help") {
     screen.is_showing_help = true
     screen.help_page = :basics
@@ -112,6 +115,11 @@ fn show_message(app: App) {
   } else {
     ui.label(app.complaint, style: Style { color: :red, bold: true })
   }
+}
+
+fn handle_flip_keys(edit screen: Screen) {
+  if ui.is_pressed(:char('[')) { ask_to_exit(edit screen, :previous_dish) }
+  if ui.is_pressed(:char(']')) { ask_to_exit(edit screen, :next_dish) }
 }
 
 fn ask_to_exit(edit screen: Screen, exit: Exit) {
@@ -142,9 +150,16 @@ fn leave_game(edit screen: Screen, exit: Exit) {
   screen.pending_exit = none
   match exit {
     :quit => ui.quit()
-    :new_dish => screen.app = App.new(setup.random_number())
-    :retry => screen.app = App.new(screen.app.dish_number)
+    :new_dish => open_dish(edit screen, setup.random_number())
+    :retry => open_dish(edit screen, screen.app.dish_number)
+    :previous_dish => open_dish(edit screen, screen.app.dish_number -% 1)
+    :next_dish => open_dish(edit screen, screen.app.dish_number +% 1)
   }
+}
+
+// Starts over as `--dish` would, but with the help closed.
+fn open_dish(edit screen: Screen, number: u32) {
+  screen = Screen { ..Screen.new(number), is_showing_help: false }
 }
 
 fn show_dish(app: App) {

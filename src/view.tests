@@ -1,13 +1,17 @@
 // A Session runs the view with no terminal.
-import extra/tui { Color, Frame }
+import extra/tui { Color, Frame, Run }
 import ./game { Action }
 import ./grid { Spot, column_of, row_of }
 import ./pictures { at, dish_of }
 import ./score
 import ./scrambles { playable_dish }
 
+fn render_frame(edit session: ui.Session, edit screen: Screen) -> Frame {
+  session.render((edit provider) => with ui.View = edit provider { show(edit screen) })
+}
+
 fn render(edit session: ui.Session, edit screen: Screen) -> Text {
-  session.render((edit provider) => with ui.View = edit provider { show(edit screen) }).text()
+  render_frame(edit session, edit screen).text()
 }
 
 // Returns the state and the text on the screen after these keys are typed on dish 1.
@@ -28,7 +32,7 @@ fn frame_after(picture: [Str], keys: Str) -> Frame {
 fn frame_of(app: App, keys: Str = "") -> Frame {
   var screen = Screen { app }, session = ui.Session.new((80, 24))
   session.send_keys("\r{keys}")
-  session.render((edit provider) => with ui.View = edit provider { show(edit screen) })
+  render_frame(edit session, edit screen)
 }
 
 fn app_after(app: App, keys: Str) -> App {
@@ -714,7 +718,7 @@ test "in a small window q asks first, n or Escape goes on, and y quits" {
 
 test "q and y quit from a window that was shrunk while it asked about another dish" {
   var screen = Screen.new(1), session = ui.Session.new((80, 24))
-  _ = type_at_size(edit session, edit screen, (80, 24), each("\rpn", "\rpr"))
+  _ = type_at_size(edit session, edit screen, (80, 24), each("\rpn", "\rpr", "\rp[", "\rp]"))
   _ = type_at_size(edit session, edit screen, (20, 2), "y")
   expect screen.app.game.turns_played == 1
 
@@ -733,6 +737,118 @@ test "at any size, no one key throws away a game that's under way" {
     _ = type_at_size(edit session, edit screen, size, "{Char(u8(byte))}")
     expect screen.app.is_mid_game() and not session.has_quit()
   }
+}
+
+// Returns the state and the frame after these keys are typed, starting on this dish's opening help.
+fn from_dish(number: u32, keys: Str) -> (Screen, Frame) {
+  var screen = Screen.new(number), session = ui.Session.new((80, 24))
+  session.send_keys(keys)
+  frame = render_frame(edit session, edit screen)
+  (screen, frame)
+}
+
+// Both the state and all that's drawn, including its colors and underlining.
+fn outcome_of(number: u32, keys: Str) -> (Screen, List<List<Run>>) {
+  (screen, frame) = from_dish(number, keys)
+  (screen, frame.runs())
+}
+
+test "] opens the next dish, and [ the one before" {
+  (next, frame) = from_dish(1, "\r]")
+  expect frame.text().contains("Dish 2\n") and frame.text().contains("Turn 1 of 15")
+  expect standing(frame, "You")[2] == "11 fed, 0 starving, 13 in supply"
+  expect next.app.cursor == place(1, 7) and oat_marks(next.app) == [place(6, 8), place(12, 10)]
+  expect outcome_of(1, "\r]") == outcome_of(2, "\r")
+
+  back = after_typing("][").0
+  expect back.cursor == place(2, 7) and oat_marks(back) == [place(17, 4), place(1, 14)]
+  expect outcome_of(1, "\r][") == outcome_of(1, "\r")
+}
+
+test "[ and ] close either page of the help, which then opens at its first" {
+  expect outcome_of(1, each("]", "\t]")) == outcome_of(2, "\r")
+  expect outcome_of(1, each("]?[", "]?\t[")) == outcome_of(1, "\r")
+  expect from_dish(1, "]?\t[?").1.text().contains("page 1 of 2")
+}
+
+test "the dishes' numbers go round, and go past those that n draws" {
+  (last, frame) = from_dish(0, "[")
+  expect frame.text().contains("Dish 4294967295\n")
+  expect last.app.cursor == place(1, 8) and oat_marks(last.app) == [place(5, 7), place(13, 11)]
+  expect outcome_of(0, "[]") == outcome_of(0, "\r")
+  expect outcome_of(99_999, "]") == outcome_of(100_000, "\r")
+}
+
+test "nothing is left of a finished game, and the next dish plays as a fresh one does" {
+  var flipped = Screen.new(1), flipped_session = ui.Session.new((80, 24))
+  flipped_session.send_keys("\rjs\r{"p".repeat(14)}")
+  ending = render(edit flipped_session, edit flipped)
+  expect ending.contains("The dish has dried out.") and ending.contains("Salt ◆◆◇")
+
+  flipped_session.send_keys("]")
+  opening = render_frame(edit flipped_session, edit flipped)
+  expect (flipped, opening.runs()) == outcome_of(2, "\r")
+  expect opening.text().count("Salt ◆◆◆") == 2 and not opening.text().contains("The computer")
+  expect opening.runs().all(row => row.all(run => not run.style.underline))
+
+  var fresh = from_dish(2, "\r").0, fresh_session = ui.Session.new((80, 24))
+  for _ in 1..=15 {
+    flipped_session.send_keys("p")
+    fresh_session.send_keys("p")
+    expect render_frame(edit flipped_session, edit flipped).runs()
+      == render_frame(edit fresh_session, edit fresh).runs()
+  }
+
+  expect flipped.app.game.is_over() and app_after(flipped.app, "[") == App.new(1)
+}
+
+test "every press in a burst counts, no complaint or undo is left, and r retries the new dish" {
+  expect screen_after("jx").contains("You can only let go")
+
+  (app, screen) = after_typing("jx]]]")
+  expect screen.contains("Dish 4\n") and app.cursor == place(1, 8)
+  expect not screen.contains("You can only let go")
+  expect screen_after("jx]]]u").contains("There's nothing to undo")
+  expect outcome_of(1, each("\rjx]]]", "\rjx]]]ur", "\rjx]]]pry")) == outcome_of(4, "\r")
+}
+
+test "] counts from the dish that n drew" {
+  Random.below.answer_next(77)
+  expect outcome_of(1, "\rn]") == outcome_of(78, "\r")
+}
+
+test "any run of [ and ] leads to the dish that --dish gives" (start: u32, forward: [Bool; 5]) {
+  keys = forward.map(is_forward => if is_forward { "]" } else { "[" }).join("")
+  number = (Int(start) + keys.count("]") - keys.count("[")).floor_mod(4_294_967_296)
+  expect outcome_of(start, keys) == outcome_of(u32(number), "\r")
+}
+
+test "[ and ] do nothing in a window that's too small" {
+  var screen = Screen.new(1), session = ui.Session.new((80, 24))
+  before = type_at_size(edit session, edit screen, (80, 24), each("", "\r", "\rp"))
+  state = copy screen
+  _ = type_at_size(edit session, edit screen, each((60, 20), (79, 24), (80, 23)), each("[", "]"))
+  expect type_at_size(edit session, edit screen, (80, 24), "") == before and screen == state
+  expect type_at_size(edit session, edit screen, (80, 24), "\r").contains("Dish 1\n")
+}
+
+test "[ and ] ask before they give up a game that's under way, also from the help" {
+  playing = "\r{each("p", "j ", "js", "x")}{each("", "?", "?\t")}"
+  (key, number) = each(("[", u32(0)), ("]", u32(2)))
+  expect from_dish(1, playing + key).1.text().contains("Give up this game?")
+  expect outcome_of(1, "{playing}{key}y") == outcome_of(number, "\r")
+  for refusal in ["n", "\x1b"] {
+    expect outcome_of(1, playing + key + refusal) == outcome_of(1, playing)
+  }
+}
+
+test "] doesn't ask once the only move has been undone" {
+  expect outcome_of(1, "\rjsu]") == outcome_of(2, "\r")
+}
+
+test "[ and ] neither answer a question nor change it" {
+  asking = "\rp{each("[", "]", "?]", "r", "q")}"
+  expect outcome_of(1, asking + each("]]]", "[[[")) == outcome_of(1, asking)
 }
 
 test "whatever keys are pressed, everything fits on the screen" (dish: u32, choices: [u8; 24]) {
