@@ -37,6 +37,7 @@ Keep a few tubes in supply, or one grain of salt may cut you in two for longer t
 | Enter or Ctrl-J | End your turn |
 | p | Pass |
 | n, r | Start a new dish, or retry this one |
+| `[`, `]` | Go to the dish whose number is one lower, or one higher, even from the help. After 4294967295 comes 0. Like n, r and q, they ask before giving up a game that's under way |
 | ?, q | Show the rules, where Tab turns the page, or quit |
 
 You're the yellow `━` and the computer is the pink `═`. Starving tubes are beads, `●` or `○`, which turn red in their last turn. `(3)` is a free flake with 3 food, and `◆` is salt. Oats will land on `»·«`, which is `{·}` under the cursor. What the computer has just grown or salted is underlined, and its whole move is told in words below the dish.

@@ -83,6 +83,12 @@ fn show_moving_on() {
       On bare agar, the flake is free. On a tube, fed or not, it belongs to that tube's mold, and the tube goes back to its supply. But a tube that withers in that turn is gone first. On salt, it's lost.
       """,
   )
+  section(
+    "Dishes",
+    """
+      ] goes to the dish whose number is one higher, and [ to the one that's one lower. In the middle of a game, they ask first.
+      """,
+  )
 }
 
 fn section(title: Str, text: Str) {

@@ -70,7 +70,7 @@ fn show_help(edit screen: Screen) {
 
   other_page = if screen.help_page is :basics { "letting go and fresh oats" } else { "first page" }
   if ui.is_pressed(:tab, help: other_page) { screen.help_page = screen.help_page.other() }
-  handle_flip_keys(edit screen)
+  handle_flip_keys(edit screen, are_listed: true)
   if ui.is_pressed(:char('q'), help: "quit") { ask_to_exit(edit screen, :quit) }
   ui.key_help()
   confirm_exit(edit screen)
@@ -88,7 +88,7 @@ fn show_game(edit screen: Screen) {
 
   if not is_over { handle_play_keys(edit screen.app) }
 
-  // These two always work, but there's only room to list them once the game is over.
+  // These four always work, but there's only room to list them once the game is over.
   if ui.is_pressed(:char('n'), help: if is_over { "new dish" } else { "" }) {
     ask_to_exit(edit screen, :new_dish)
   }
@@ -97,7 +97,7 @@ fn show_game(edit screen: Screen) {
     ask_to_exit(edit screen, :retry)
   }
 
-  handle_flip_keys(edit screen)
+  handle_flip_keys(edit screen, are_listed: is_over)
 
   if ui.is_pressed(:char('?'), help: "help") {
     screen.is_showing_help = true
@@ -117,9 +117,14 @@ fn show_message(app: App) {
   }
 }
 
-fn handle_flip_keys(edit screen: Screen) {
-  if ui.is_pressed(:char('[')) { ask_to_exit(edit screen, :previous_dish) }
-  if ui.is_pressed(:char(']')) { ask_to_exit(edit screen, :next_dish) }
+fn handle_flip_keys(edit screen: Screen, are_listed: Bool) {
+  if ui.is_pressed(:char('['), help: if are_listed { "previous dish" } else { "" }) {
+    ask_to_exit(edit screen, :previous_dish)
+  }
+
+  if ui.is_pressed(:char(']'), help: if are_listed { "next dish" } else { "" }) {
+    ask_to_exit(edit screen, :next_dish)
+  }
 }
 
 fn ask_to_exit(edit screen: Screen, exit: Exit) {

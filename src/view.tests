@@ -851,6 +851,20 @@ test "[ and ] neither answer a question nor change it" {
   expect outcome_of(1, asking + each("]]]", "[[[")) == outcome_of(1, asking)
 }
 
+test "[ and ] are listed once the dish has dried out" {
+  expect frame_of(after_quiet_turns(App.new(1), 15)).text().lines().last()
+    == "n new dish  r retry this dish  [ previous dish  ] next dish  ? help  q quit"
+}
+
+test "[ and ] are listed on both pages of the help, and explained on the second" {
+  expect screen_after("?").lines().last()
+    == "enter play  tab letting go and fresh oats  [ previous dish  ] next dish  q quit"
+
+  second = screen_after("?\t")
+  expect second.lines().last() == "enter play  tab first page  [ previous dish  ] next dish  q quit"
+  expect second.contains("] goes to the dish") and second.contains("they ask first.")
+}
+
 test "whatever keys are pressed, everything fits on the screen" (dish: u32, choices: [u8; 24]) {
   var screen = Screen.new(dish), session = ui.Session.new((80, 24))
   _ = render(edit session, edit screen)
