@@ -57,7 +57,8 @@ These hold for every call that returns. It isn't proved that the program as a wh
 - **The computer.** The rules accept every action in the move that it chooses, and in the games that it plays out to choose it. It uses no chance, and oats that haven't been shown never change its move. That it plays well, or does anything but pass, is only tested.
 - **Searches.** The searches for routes, networks, trails and the computer's move always come to an end. How long they take isn't proved.
 - **Undo.** Each undo puts the game back exactly as it was before the latest growing, letting go or salting that changed it and hasn't been undone. It never reaches an earlier turn, and nothing else in a turn loses an undo.
-- **Quitting.** At any window size, the screen only quits a game that's under way while it's asking whether to. Ctrl-C is handled apart from the screen, and quits at once. That the question can be read, that only y agrees, and that no other key restarts the game unasked, are only tested.
+- **Quitting.** At any window size, the screen only quits a game that's under way, or starts a dish in its place, while it's asking whether to. Ctrl-C is handled apart from the screen, and quits at once. That the question can be read, and that only y agrees, are only tested.
+- **Flipping through the dishes.** Going to the next or the previous dish changes the number by one, and goes round between 4294967295 and 0. It closes the help, and leaves the game at turn 1, exactly as the screen starts it for that number: the same dish, oats and cursor, and nothing of the last one. That `]` and `[` do so at every press, that `--dish` hands the screen its number, and that the same moves then get the same replies, are only tested.
 - **Food.** At the start of every numbered dish, the center is a free flake with 5 food. Any other free flake has 2 to 4 in the middle seven columns, and 1 to 3 at the sides. That there are 19 of them in all is only tested, by sampling dishes and by searching for any way to run out of room.
 
 ## What's only tested

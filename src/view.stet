@@ -30,12 +30,17 @@ pub type Screen {
   pending_exit: Exit? = none,
 }
 
-pub fn Screen.new(dish_number: u32) -> Screen { Screen { app: App.new(dish_number) } }
+pub fn Screen.new(dish_number: u32) -> Screen {
+  claim result.app.dish_number == dish_number and result.app.game.turns_played == 0
+
+  Screen { app: App.new(dish_number) }
+}
 
 // This runs again after every key, so it changes the state only inside a handler.
 pub fn show(edit screen: Screen) {
-  // No key quits except by `leave_game`, which insists on the question.
+  // No key quits or opens a dish except by `leave_game`, which insists on the question.
   claim never uses ui.quit except [leave_game]
+  claim never uses App.on_dish except [leave_game]
 
   ui.with_size((columns, rows) => {
     if columns < min_columns or rows < min_rows {
@@ -152,6 +157,9 @@ fn leave_game(edit screen: Screen, exit: Exit) {
   // A game that's under way is only left in the way that the player has been asked about.
   proved require not screen.app.is_mid_game() or screen.pending_exit == exit
 
+  claim if exit is :previous_dish { has_just_opened(screen, old screen.app.dish_number - 1) }
+  claim if exit is :next_dish { has_just_opened(screen, old screen.app.dish_number + 1) }
+
   screen.pending_exit = none
   match exit {
     :quit => ui.quit()
@@ -160,6 +168,14 @@ fn leave_game(edit screen: Screen, exit: Exit) {
     :previous_dish => open_dish(edit screen, screen.app.dish_number -% 1)
     :next_dish => open_dish(edit screen, screen.app.dish_number +% 1)
   }
+}
+
+// The game is just as `--dish` starts it, with nothing in front of it. The numbers go round.
+spec fn has_just_opened(screen: Screen, number: Int) -> Bool {
+  screen.app.dish_number == number.floor_mod(4_294_967_296)
+    and identical(screen.app, Screen.new(screen.app.dish_number).app)
+    and not screen.is_showing_help
+    and screen.pending_exit is none
 }
 
 // Starts over as `--dish` would, but with the help closed.
