@@ -1,5 +1,6 @@
 // Types into the built program, PROGRAM, on a terminal of its own, and checks what it draws.
-// It plays one whole game, and times the replies. Whole screens are tested in src/view.tests.
+// It plays one whole game, times the replies, and leafs through the dishes. Whole screens are
+// tested in src/view.tests.
 import exec
 import net
 import settings
@@ -12,6 +13,12 @@ fn wait_for(terminal: net.Conn, edit screen: tui.Pane, text: Str) {
     output = tasks.limit_waits(10s, () => terminal.next()) catch _ { none }
     _ = screen.push(output else panic("it didn't show {text}, but {screen.frame(0).text()}"))
   }
+}
+
+fn dish_number(screen: tui.Pane) -> Int? {
+  text = screen.frame(0).text()
+  rest = try text.cut_text("Dish ").1
+  rest.cut('\n').0.to_int()
 }
 
 fn main() {
@@ -39,6 +46,12 @@ fn main() {
     wait_for(terminal, edit screen, next)
     if Clock.monotonic() - start > 500ms { panic("the computer was slow to reply in turn {turn}") }
   }
+
+  number = dish_number(screen) else panic("it didn't show the dish's number")
+  terminal.add("]".repeat(500).bytes)
+  wait_for(terminal, edit screen, "Dish {number + 500}\n")
+  terminal.add("[".repeat(500).bytes)
+  wait_for(terminal, edit screen, "Dish {number}\n")
 
   terminal.add("q".bytes)
 
