@@ -43,22 +43,22 @@ Keep a few tubes in supply, or one grain of salt may cut you in two for longer t
 You're the yellow `━` and the computer is the pink `═`. Starving tubes are beads, `●` or `○`, which turn red in their last turn. `(3)` is a free flake with 3 food, and `◆` is salt. Oats will land on `»·«`, which is `{·}` under the cursor. What the computer has just grown or salted is underlined, and its whole move is told in words below the dish.
 
 ## What's proved
-These hold for every call that returns. It isn't proved that the program as a whole never crashes. The numbers 24, 15 and 12, and the 3 steps and 3 grains, are constants that the claims share with the code, so tests check their values.
+These are proved of the game behind the screen. Which key does what, and what the screen shows, such as the scores, prices, trails and marks for oats, are only tested. So are the numbers themselves: 24 tubes, 15 turns, 3 steps, 3 grains, and no salt after turn 12. It isn't proved that the program never crashes.
 
 - **Feeding.** A tube is fed exactly when it lies on a shortest route between two different flakes of its owner, including ties.
 - **Tubes.** Each mold's tubes in the dish and in supply always add up to 24.
 - **Starving.** Both molds starve once, after the computer's move, judged on the same dish by the same rule. A new tube starts with no hunger, a fed one stays, an unfed one withers in its third turn, and nothing else changes but where oats land. Starving never parts two flakes that were joined, and never changes a score.
-- **Moves.** A step or a grain of salt is accepted exactly when the rules above allow it, whichever mold is moving. It changes only its own spot, and one that's refused changes nothing. Your salt lands at the cursor, that's also where you let go, and ending a turn never skips the next one.
-- **Letting go.** It frees that flake with the same food, for one step, and changes no other spot, supply or grain. The score falls by exactly the price's food, and exactly its number of fed tubes stop being fed. That the screen prints that price is only tested.
-- **Fresh oats.** They land just after the starving of turn 5, 8 or 11, on the two opposite spots that the game has announced, and nowhere else. No move changes those spots or their turn. What they leave on agar, a tube or salt is as described above. They never lower a score, part two flakes or starve a tube that was fed. That the screen marks the announced spots, and that a dish has all three pairs, are only tested.
+- **Moves.** A step or a grain of salt is accepted exactly when the rules above allow it, whichever mold is moving. It changes only its own spot, and one that's refused changes nothing. You drop salt and let go at the cursor. Ending a turn never skips the next one.
+- **Letting go.** It frees that flake with the same food, for one step, and changes no other spot, supply or grain. Its price is exact: your score falls by that much, and that many tubes stop being fed.
+- **Fresh oats.** They land just after the starving of turn 5, 8 or 11, on the two opposite spots that the game has announced, and nowhere else. No move changes those spots or their turn. What they leave on agar, a tube or salt is as described above. They never lower a score, part two flakes or starve a tube that was fed. That a game announces three different pairs is only tested.
 - **The score.** It's exactly the food in the mold's richest network of two or more flakes, or 0 if there's none. The game ends after 15 turns, and the higher score wins.
-- **Trails.** There's a trail to a spot exactly when a way leads there over bare agar, flakes that can be taken and the mold's own body. No such way takes fewer steps. The rules accept a trail's steps in order until the move or the tubes run out. That Space and the `+` marks follow the trail to the cursor is only tested.
-- **Rejoining.** The main piece is chosen as described above. If there's any way from it to the piece that you point at, there's a trail, no way takes fewer steps, and having all of that trail's spots joins the two.
-- **The computer.** The rules accept every action in the move that it chooses, and in the games that it plays out to choose it. It uses no chance, and oats that haven't been shown never change its move. That it plays well, or does anything but pass, is only tested.
+- **Trails.** There's a trail to a spot exactly when a way leads there over bare agar, flakes that can be taken and the mold's own body. No such way takes fewer steps. The rules accept a trail's steps in order until the move or the tubes run out. That Space follows the trail to the cursor is only tested.
+- **Rejoining.** The main piece is chosen as described above. If there's any way from it to the piece that you point at, there's a trail, no way takes fewer steps, and the two are joined once the whole trail is yours.
+- **The computer.** It only chooses moves that the rules allow. It uses no chance, and oats that haven't been shown never change its move. That it plays well, or does anything but pass, is only tested.
 - **Searches.** The searches for routes, networks, trails and the computer's move always come to an end. How long they take isn't proved.
-- **Undo.** Each undo puts the game back exactly as it was before the latest growing, letting go or salting that changed it and hasn't been undone. It never reaches an earlier turn, and nothing else in a turn loses an undo.
-- **Quitting.** At any window size, the screen only quits a game that's under way, or starts a dish in its place, while it's asking whether to. Ctrl-C is handled apart from the screen, and quits at once. That the question can be read, and that only y agrees, are only tested.
-- **Flipping through the dishes.** Going to the next or the previous dish changes the number by one, and goes round between 4294967295 and 0. It closes the help, and leaves the game at turn 1, exactly as the screen starts it for that number: the same dish, oats and cursor, and nothing of the last one. That `]` and `[` do so at every press, that `--dish` hands the screen its number, and that the same moves then get the same replies, are only tested.
+- **Undo.** Each undo takes back your latest growing, letting go or salting, and leaves the game exactly as it was before that. It never reaches an earlier turn, and nothing else in a turn loses an undo.
+- **Quitting.** At any window size, a game that's under way is only quit, or replaced by another, while you're being asked whether to give it up. The exception is Ctrl-C, which quits at once. Which games count as under way is only tested, as is that the question appears and waits for y.
+- **Flipping through the dishes.** Going to the next or the previous dish changes the number by one, and goes round between 4294967295 and 0. It closes the help, and leaves the game at turn 1, exactly like a new game with that number: the same dish, oats and cursor, and nothing of the last one. That quick presses all count, that `--dish` starts the number that you give it, and that the same moves then get the same replies, are only tested.
 - **Food.** At the start of every numbered dish, the center is a free flake with 5 food. Any other free flake has 2 to 4 in the middle seven columns, and 1 to 3 at the sides. That there are 19 of them in all is only tested, by sampling dishes and by searching for any way to run out of room.
 
 ## What's only tested
