@@ -1,5 +1,36 @@
 # Reviews
 
+## 2027-01-08, of f3bd09f
+The code is the same as in the review below, so this one looked elsewhere, and that review's bug and questions still stand. It found one more bug, also in the computer's play. A spot is (column, row), counted from 0 at the top left.
+
+### Bug: a computer with tubes but no flake passes and dies, with food in reach
+**Input.** Run `tmp/main --dish 358`, close the help, and type these six turns. `_` is Space, and Enter follows each.
+
+    xllllljj_l_   k_l_l_   hhk_k_k_   hhhhhjjjjjxlllll_j_   kkkkkkk_k_k_   lljjjjj_l_l_
+
+The computer lets go of both its starting flakes, and your sixth move steals its only other one. That leaves it 21 tubes in supply, and three in their last turn, on (8, 5), (9, 5) and (9, 6). Fresh oats with 5 food lie free on (11, 6), two steps away.
+
+**The right answer.** It should stay alive, as by growing on (10, 6) and (11, 6). NOTES.md says that a mold may grow from any part of itself, even one that's starving, and that the computer goes after fresh oats. Given those two steps in a test, it went on to score 15.
+
+**What it did.** The screen says "The computer passed." Its last tubes wither, so it has no mold from turn 7 to turn 15, and scores 0.
+
+**The smallest case.** In a test, draw `3c3` with `dish_of`, and let the player pass. Two steps would score 6. The computer passes, and ends with 0.
+
+It's rare. The computer lost every flake in 1 of 400 games against a player who uses its own planner, and in none of 3,200 against simpler players.
+
+### For the owner to decide
+- "It wouldn't raise your score." can put you off a flake that would. It judges only the trail from the nearest piece, as NOTES.md says. Draw `PP..1.P` and press Tab: the screen says so, yet three steps from the left raise your score from 2 to 3. In 150 games, it was said 19 times of a flake that the scoring piece could reach in as few steps, and in no more than three. Should the trail prefer the main piece, or the words say "this way"?
+- If a slow link delays the rest of an arrow key by 60 ms after its Escape byte, the key is read as `[`. At the start of dish 1, Right then opens dish 0. With 30 ms it moves the cursor.
+- A lone flake of the computer's that's walled in by salt reads "You can steal this flake with 1 food, out of your reach."
+
+### What else was tried
+- Those 3,600 games, against players who pass, go for the nearest flake, play greedily, salt at random, or use the planner. None panicked, and no report of the computer's move was over 77 columns. Its last move was compared with every way to grow three steps: it scored less than it could have just once, which didn't change who won. Against the nearest-flake player on dishes 1 to 800, it won 799 and passed 0.6 times a game.
+- 150 of those games typed into the built program with no colors. In every turn, each spot, the bold beads, the underlines and the words for the computer's move were checked against the game's record. A whole round of Tab, with its order and distances, was checked against a separate model. All agreed.
+- About 30 kinds of input that take several bytes, such as keypad, function and Alt keys, pasted text, mouse and focus reports, CR LF and broken UTF-8. None made a stray move.
+- Ten settings of TERM, the colors and the locale, output sent to a file, a terminal that closes while SIGHUP is ignored, and 20,000 presses of `]`, which all counted and took under 3 MB.
+
+README.md's list of what's proved wasn't checked again, as the issue asked.
+
 ## 2027-01-07, of 8cfccb1
 One small bug, in the computer's play. None was found in the rules, the score or the keys. A spot is (column, row), counted from 0 at the top left.
 
