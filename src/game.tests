@@ -5,6 +5,11 @@ import ./scrambles { scrambled_dish }
 
 fn game_of(picture: [Str]) -> Game { Game.new(dish_of(picture)) }
 
+// The dish is just as given, and it's the computer's move in this turn.
+pub fn computer_to_move(dish: Dish, turn: Size) -> Game {
+  Game { ..Game.new(dish), turns_played: turn - 1, mover: :computer }
+}
+
 fn Game.pass_turns(edit self, turns: Int) {
   for _ in 0..2 * turns { @end_move() }
 }

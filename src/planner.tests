@@ -1,5 +1,6 @@
 import random
 import ./dish { Dish, Food, Mold }
+import ./game { computer_to_move }
 import ./pictures { at, dish_of }
 import ./scrambles { scrambled_dish }
 import ./setup
@@ -162,6 +163,24 @@ test "however it's been cut up, it adds to its score if any piece can" (pens: [P
   for action in move { game.act(action) }
   expect (connected_food(game.dish, :player) > before) == can_gain
   expect move.is_empty() == not can_gain
+}
+
+// What the computer ends with, if the player only passes.
+fn final_score(take game: Game) -> Int {
+  while not game.is_over() {
+    if game.mover is :computer { game = after(game, choose_move(game)) }
+    game.end_move()
+  }
+
+  connected_food(game.dish, :computer)
+}
+
+test "with no flake, it grows from its tubes to food" {
+  expect final_score(computer_to_move(dish_of(["3c3"]), turn: each(1, 15))) == 6
+}
+
+test "with no flake, it crawls to food that's too far for a whole trail to last" {
+  expect final_score(computer_to_move(dish_of(["c..........33"]), turn: each(1, 12))) == 6
 }
 
 test "it plays legally against a rival that grows and salts at random" {

@@ -876,3 +876,33 @@ test "whatever keys are pressed, everything fits on the screen" (dish: u32, choi
     if session.has_quit() { return }
   }
 }
+
+// Plays each turn's keys and then its reply, whatever the computer would choose today.
+fn replayed(number: u32, turns: [(Str, List<Action>)]) -> App {
+  var app = App.new(number)
+  for (keys, reply) in turns {
+    app = app_after(app, keys)
+    app.finish_turn_with(reply)
+  }
+
+  app
+}
+
+fn growing(places: [(Int, Int)]) -> List<Action> {
+  places.map(((column, row)) => Action.grow(place(column, row)))
+}
+
+test "the computer plays on when its only flake is stolen" {
+  start = replayed(358, [
+    ("xllllljj l ", [Action.let_go(place(17, 10))] + growing([(12, 8), (11, 8)])),
+    ("k l l ", growing([(11, 7), (10, 7), (9, 7)])),
+    ("hhk k k ", [Action.let_go(place(16, 7))] + growing([(11, 6), (11, 5)])),
+    ("hhhhhjjjjjxlllll j ", growing([(9, 6), (9, 5), (8, 5)])),
+    ("kkkkkkk k k ", [:salt(place(7, 12))]),
+  ])
+  robbed = app_after(start, "lljjjjj l l ")
+  expect robbed.game.dish.spots_where(cell => cell.owner() == :computer)
+    == [place(8, 5), place(9, 5), place(9, 6)]
+  expect app_after(robbed, "\r").game.dish.body(:computer).has(true)
+  expect score.connected_food(app_after(robbed, "\r{"p".repeat(9)}").game.dish, :computer) > 0
+}
