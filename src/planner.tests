@@ -2,7 +2,7 @@ import random
 import ./dish { Dish, Food, Mold }
 import ./game { computer_to_move }
 import ./pictures { at, dish_of }
-import ./scrambles { scrambled_dish }
+import ./scrambles { penned_dish, scrambled_dish }
 import ./setup
 import ./trails { Trails }
 
@@ -181,6 +181,32 @@ test "with no flake, it grows from its tubes to food" {
 
 test "with no flake, it crawls to food that's too far for a whole trail to last" {
   expect final_score(computer_to_move(dish_of(["c..........33"]), turn: each(1, 12))) == 6
+}
+
+// Every dish that the mover could leave by growing, found by offering the rules each spot in turn.
+fn every_growth(game: Game) -> List<Dish> {
+  var found: List<Dish> = [game.dish]
+  if game.steps_left == 0 { return found }
+
+  for spot in 0..area {
+    if game.refusal(:grow(spot)) is none { found.append(every_growth(after(game, [:grow(spot)]))) }
+  }
+
+  found
+}
+
+type Turn = Size where 1 <= it <= 15
+
+test "it never lets its whole mold wither when it could have a flake" (seed: u32, turn: Turn) {
+  var dish = penned_dish(seed, each("........**ccpP13", "........**ccCpP"))
+  for _ in 0..=2 {
+    game = computer_to_move(dish, turn)
+    if every_growth(game).any(grown => not grown.flakes(:computer).is_empty()) {
+      expect after(game, choose_move(game)).after_move().dish.body(:computer).has(true)
+    }
+
+    dish.starve()
+  }
 }
 
 test "it plays legally against a rival that grows and salts at random" {

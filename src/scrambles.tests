@@ -2,6 +2,7 @@
 import random { Rng }
 import ./dish { Dish, Mold }
 import ./grid { Direction, Spot, area, neighbor }
+import ./pictures { dish_of }
 
 pub fn scrambled_dish(seed: u32) -> Dish {
   var rng = random.new(seed), dish = Dish.new()
@@ -32,6 +33,19 @@ pub fn scrambled_dish(seed: u32) -> Dish {
 pub fn playable_dish(seed: u32) -> Dish {
   dish = scrambled_dish(seed)
   if dish.flakes(:player).is_empty() { playable_dish(seed +% 1) } else { dish }
+}
+
+// A patch that's filled from `marks`, as pictures have them. Salt pens it in, so that a test can
+// afford to try every move.
+pub fn penned_dish(seed: u32, marks: Str) -> Dish {
+  var rng = random.new(seed), picture: List<Text> = ["*******"]
+  for _ in 0..5 {
+    row = List.filled_by(5, _ => "{Char(marks[rng.below(marks.size)])}").join("")
+    picture.push("*{row}*")
+  }
+
+  picture.push("*******")
+  dish_of(picture.map(row => row[..]))
 }
 
 fn add_part(edit dish: Dish, edit rng: Rng, mold: Mold, spot: Spot) {
