@@ -24,28 +24,36 @@ pub fn Goal.first_steps(self, game: Game) -> List<Action> {
 
 // The food that the mover could add to its richest network. If that has nothing within reach, as
 // when it's walled in, the next richest takes its place, but only for food that would raise the
-// score.
+// score. A mold with no flake goes for any food that its tubes can get to.
 pub fn goals(game: Game) -> List<Goal> {
   claim every goal in result { goal.is_within_reach(game) }
 
   networks = score.networks(game.dish, game.mover)
   prizes = prizes_for(game, networks)
+  if networks.is_empty() {
+    // It has nothing to stay joined to, so the trail may wither behind it.
+    return goals_along(game, Trails.from_body(game.dish, game.mover), prizes, turns_per_game)
+  }
+
   to_beat = score.connected_food(game.dish, game.mover)
   for network in networks.sorted_by(candidate => -candidate.food) {
     trails = Trails.new(game.dish, game.mover, network.flakes)
-    found = prizes.filter_map(((spot, food)) => {
-      trail = try trails.to(spot)
-      if network.food + food > to_beat and can_finish(game, trail) {
-        Goal { trail, food }
-      } else {
-        none
-      }
-    })
-
+    gains = prizes.filter(((_, food)) => network.food + food > to_beat)
+    found = goals_along(game, trails, gains, turns_to_wither)
     if not found.is_empty() { return found }
   }
 
   []
+}
+
+fn goals_along(game: Game, trails: Trails, prizes: [(Spot, Int)], max_turns: Size) -> List<Goal> {
+  proved require identical(trails.search.dish, game.dish) and trails.search.mold == game.mover
+  claim every goal in result { goal.is_within_reach(game) }
+
+  prizes.filter_map(((spot, food)) => {
+    trail = try trails.to(spot)
+    if can_finish(game, trail, max_turns) { Goal { trail, food } } else { none }
+  })
 }
 
 // Where there's food to be joined, and how much: the mover's own networks, open flakes, and spots
@@ -65,9 +73,9 @@ fn prizes_for(game: Game, networks: [score.Network]) -> List<(Spot, Int)> {
   prizes
 }
 
-// Whether there are enough tubes, and enough time before the trail withers or the dish dries out.
-fn can_finish(game: Game, trail: [Spot]) -> Bool {
-  turns = min(turns_to_wither, turns_per_game - game.turns_played)
+// Whether there are enough tubes, and time to finish within `max_turns` and before the game ends.
+fn can_finish(game: Game, trail: [Spot], max_turns: Size) -> Bool {
+  turns = min(max_turns, turns_per_game - game.turns_played)
   steps = game.steps_left + (turns - 1) * steps_per_move
   tubes = trail.count(spot => game.dish.cells[spot] is :agar)
   1 <= trail.size <= steps and tubes <= game.dish.supply(game.mover)

@@ -42,11 +42,18 @@ fn best_move(game: Game) -> List<Action> {
     plans.append(starts.map(opening => plan_from(game, opening, nearby)))
   }
 
-  best = plans.max_by(plan => plan.value) else panic("there's always the empty opening")
+  best =
+    plans.max_by(plan => (plan.lives_on, plan.value)) else panic("there's always the empty opening")
   best.actions
 }
 
-data Plan { actions: List<Action>, value: Int }
+data Plan {
+  actions: List<Action>,
+  // Whether it leaves the mold a flake or a new tube. That counts for more than the value, since a
+  // mold that's losing can seem to lose no worse by dying.
+  lives_on: Bool,
+  value: Int,
+}
 
 fn plan_from(game: Game, opening: List<Action>, passed_over: List<Spot>) -> Plan {
   proved require not game.is_over() and game.accepts(opening)
@@ -60,6 +67,7 @@ fn plan_from(game: Game, opening: List<Action>, passed_over: List<Spot>) -> Plan
   rest = instinct.use_up_move(edit future, shunned)
   proof actions_follow_on(game, opening, rest)
   actions = opening + rest
+  lives_on = not future.dish.flakes(mold).is_empty() or actions.any(action => action is :grow(_))
   future.end_move()
   while not future.is_over() {
     decreases (turns_per_game - future.turns_played, if future.mover is :player { 1 } else { 0 })
@@ -69,7 +77,7 @@ fn plan_from(game: Game, opening: List<Action>, passed_over: List<Spot>) -> Plan
   }
 
   lead = connected_food(future.dish, mold) - connected_food(future.dish, mold.rival())
-  Plan { actions, value: lead + worth_of_a_grain(game) * future.grains_left(mold) }
+  Plan { actions, lives_on, value: lead + worth_of_a_grain(game) * future.grains_left(mold) }
 }
 
 // Salt is saved until it seems to gain more than this much food. Instinct is poor at repairs, so an
@@ -93,8 +101,11 @@ fn openings(game: Game) -> List<List<Action>> {
   for goal in instinct.goals(game) { found.push_unique(goal.first_steps(game)) }
 
   found.append(shortcuts(game))
-  for flake in game.dish.flakes(game.mover) {
-    if game.refusal(:let_go(flake)) is none { found.push([:let_go(flake)]) }
+
+  // A last flake feeds no tubes, so letting go of it would free none.
+  flakes = game.dish.flakes(game.mover)
+  for flake in flakes {
+    if flakes.size > 1 and game.refusal(:let_go(flake)) is none { found.push([:let_go(flake)]) }
   }
 
   for spot in game.dish.spots_where(cell => cell.is_tube_of(game.mover.rival())) {

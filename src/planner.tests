@@ -209,6 +209,15 @@ test "it never lets its whole mold wither when it could have a flake" (seed: u32
   }
 }
 
+test "it keeps its last flake" (seed: u32, turn: Turn) {
+  var dish = penned_dish(seed, "........*ccCpP135")
+  for flake in dish.flakes(:computer) {
+    if dish.flakes(:computer).size > 1 { dish.free_flake(flake) }
+  }
+
+  expect not choose_move(computer_to_move(dish, turn)).any(action => action is :let_go(_))
+}
+
 test "it plays legally against a rival that grows and salts at random" {
   number = u32(each(0..4))
   var game = numbered_game(number), rng = random.new(number)
