@@ -183,6 +183,32 @@ test "with no flake, it crawls to food that's too far for a whole trail to last"
   expect final_score(computer_to_move(dish_of(["c..........33"]), turn: each(1, 12))) == 6
 }
 
+// The computer's richest piece scores 4 and is walled in. These rows are below it.
+fn below_a_walled_piece(rows: [Str]) -> Dish {
+  var dish = dish_of(["****", "*22*", "****"][..] + rows)
+  for column in 1..=2 { dish.take_flake(:computer, at(column, 1)) }
+  dish
+}
+
+test "it grows from another piece, though it takes two flakes to raise its score" {
+  expect final_score(computer_to_move(below_a_walled_piece(["C.33"]), turn: each(1, 13, 15))) == 7
+}
+
+test "it grows from another piece, though it takes several turns to raise its score" {
+  (row, turn, food) = each(("C..2..2", 1, 5), ("C..2..2", 14, 5), ("c..2...2....2", 1, 6))
+  expect final_score(computer_to_move(below_a_walled_piece([row]), turn)) == food
+}
+
+test "in the last turn, it lays the one tube that two flakes are beside" {
+  dish = below_a_walled_piece(each(["C..", ".3.", "3.."], ["C.3", ".3.", "..."]))
+  expect final_score(computer_to_move(dish, turn: 15)) == 7
+}
+
+test "it grows from the piece that can score most, though its richest could grow too" {
+  dish = dish_of(["CCC1*", "*****", "C.55*"])
+  expect final_score(computer_to_move(dish, turn: 15)) == 11
+}
+
 // Every dish that the mover could leave by growing, found by offering the rules each spot in turn.
 fn every_growth(game: Game) -> List<Dish> {
   var found: List<Dish> = [game.dish]

@@ -906,3 +906,23 @@ test "the computer plays on when its only flake is stolen" {
   expect app_after(robbed, "\r").game.dish.body(:computer).has(true)
   expect score.connected_food(app_after(robbed, "\r{"p".repeat(9)}").game.dish, :computer) > 0
 }
+
+test "the computer waits for the tubes to rejoin its pieces, though it could gain at once" {
+  start = replayed(7103, [
+    ("klll k jjjjll ", growing([(12, 9), (11, 9), (10, 9)])),
+    ("l l l ", growing([(14, 12), (14, 13), (10, 8)])),
+    ("kkkkkhhhhh h h ", growing([(10, 7), (10, 6), (10, 5)])),
+    ("jjjjllllll k jjjl ", [Action.let_go(place(17, 7))] + growing([(10, 10), (10, 11)])),
+    ("kkkkh k k ", growing([(9, 11), (8, 11), (7, 11)])),
+    ("jjjjjjjjhhhhh j j ", growing([(7, 12), (6, 12), (5, 12)])),
+    ("kkkkkklll ", growing([(12, 10), (11, 7), (8, 12)])),
+    ("", growing([(8, 13), (10, 12), (10, 13)])),
+    ("", growing([(10, 14), (16, 12), (16, 13)])),
+    ("jjlllls", growing([(11, 10), (11, 11), (16, 14)])),
+    ("jls", [:let_go(place(16, 14))]),
+    ("klls", []),
+  ])
+  waiting = app_after(start, "jjjjhhhhhhhhhhh h \r")
+  expect waiting.game.turns_played == 13 and waiting.last_reply == []
+  expect score.connected_food(app_after(waiting, "pp").game.dish, :computer) == 30
+}
