@@ -244,6 +244,34 @@ test "it keeps its last flake" (seed: u32, turn: Turn) {
   expect not choose_move(computer_to_move(dish, turn)).any(action => action is :let_go(_))
 }
 
+test "in the last turn, no way to grow would score more than its move" (seed: u32) {
+  marks = each(".........**cCCpP1235", "......*****cCC135", "..........*ccP123")
+  game = computer_to_move(penned_dish(seed, marks), turn: 15)
+  expect every_growth(game).map(grown => connected_food(grown, :computer)).max()
+    == final_score(game)
+}
+
+// A row between walls of salt, which begins with a flake or a tube of the computer's.
+data Corridor { has_flake: Bool, food: [Food?; 8] }
+
+test "it ends with as much as any one piece had the time to gather" (
+  corridors: [Corridor; 3],
+  turn: Turn,
+) {
+  var rows: List<Text> = ["***********"], best = 4
+  for corridor in corridors {
+    marks = corridor.food.map(food => food.map(amount => "{amount}") else ".").join("")
+    rows.append(["*{if corridor.has_flake { "C" } else { "c" }}{marks}*", "***********"])
+
+    var flakes = corridor.food.first_items(3 * (16 - turn)).filter_map(food => food)
+    if corridor.has_flake { flakes.push(1) }
+    if flakes.size >= 2 { best = max(best, flakes.sum()) }
+  }
+
+  dish = below_a_walled_piece(rows.map(row => row[..]))
+  expect final_score(computer_to_move(dish, turn)) == best
+}
+
 test "it plays legally against a rival that grows and salts at random" {
   number = u32(each(0..4))
   var game = numbered_game(number), rng = random.new(number)
