@@ -15,7 +15,7 @@
 9. Fresh oats land only where and when they were shown. They never lower a score, part two flakes, starve a tube that was fed, or change a mold's total of 24 tubes.
 10. Letting go changes only that flake, and costs exactly what the screen said.
 11. A dish that I reach by `[` or `]` is exactly the one that `--dish` gives for its number, with the same fresh oats, and the same replies to the same moves.
-12. Before turn 15, the computer never lets its whole mold wither in a turn when it could have taken a flake.
+12. Before turn 15, the computer never lets its whole mold wither in a turn when it could have taken a flake. In turn 15, it never passes if growing would raise its score.
 
 ## Other rules
 - The computer's half of a dish is the player's, turned around. There are 19 free flakes: one with 5 food in the center, and the others with 2 to 4 in the middle seven columns and 1 to 3 at the sides.
@@ -44,7 +44,7 @@
 - While "Give up this game?" is showing, `[` and `]` do nothing, so holding one down stops at the question, and y then moves by one dish. If it was asked from the help, n or Escape goes back to that page.
 - In a window that's too small, q asks its question in 20 columns by 2 rows. y quits, and n or Escape goes on, even if the question is cut off.
 - Nothing is saved.
-- When the computer's richest piece has no food within reach, it grows from another, if that would raise its score.
+- The computer grows from whichever piece it expects to end best with, even if that takes several flakes or turns to raise its score. When a move could raise its score at once, it only passes if it expects waiting to end better.
 - The computer never lets go of its last flake. With no flake, it grows from its tubes toward any food that it has the tubes and the turns to reach, even if that won't score.
 - The computer uses no chance, so the same moves on the same dish get the same replies.
 - The computer lets go of poor flakes to reach richer ones, goes after fresh oats, and replies within half a second. Against a player who just presses Tab, Space and Enter on dishes 1 to 40, it does nothing in at most 3 turns a game on average, and wins at least 38.

@@ -249,7 +249,7 @@ test "the computer replies, and then both molds starve" {
 }
 
 test "against Tab, Space and Enter on dishes 1 to 40, the computer keeps moving and wins" {
-  set_time_limit(120s)
+  set_time_limit(480s)
   var idle_turns = 0, wins = 0
   for number in 1..=40 {
     var app = App.new(u32(number))

@@ -166,6 +166,13 @@ pub fn Dish.flakes(self, mold: Mold) -> List<Spot> {
   @spots_where(cell => cell.is_flake_of(mold))
 }
 
+// The first spot of each piece that the mold is in, including those with no flake.
+pub fn Dish.tops_of_pieces(self, mold: Mold) -> List<Spot> {
+  body = @body(mold)
+  @spots_where(cell => cell.owner() == mold)
+    .filter(spot => routes.distances(body, spot).find_where(steps => steps is not none) == spot)
+}
+
 pub spec fn Dish.feeds(self, mold: Mold, spot: Spot) -> Bool {
   routes.is_fed(@body(mold), @flakes(mold), spot)
 }

@@ -7,6 +7,8 @@ import ./trails { Trails, can_grow_along, steps_are_accepted }
 
 pub data Goal { trail: List<Spot>, food: Int }
 
+pub fn Goal.food_per_step(self) -> F64 { F64(@food) / F64(@trail.size) }
+
 pub spec fn Goal.is_within_reach(self, game: Game) -> Bool {
   @trail.size > 0
     and can_grow_along(game.dish, game.mover, @trail)
@@ -46,6 +48,17 @@ pub fn goals(game: Game) -> List<Goal> {
   []
 }
 
+// The food within reach of any of these spots that are the mover's, whether or not it would score.
+pub fn goals_from(game: Game, roots: [Spot]) -> List<Goal> {
+  claim every goal in result { goal.is_within_reach(game) }
+
+  starts = roots.filter(spot => game.dish.cells[spot].owner() == game.mover)
+  if starts.is_empty() { return [] }
+
+  prizes = prizes_for(game, score.networks(game.dish, game.mover))
+  goals_along(game, Trails.new(game.dish, game.mover, starts), prizes, turns_to_wither)
+}
+
 fn goals_along(game: Game, trails: Trails, prizes: [(Spot, Int)], max_turns: Size) -> List<Goal> {
   proved require identical(trails.search.dish, game.dish) and trails.search.mold == game.mover
   claim every goal in result { goal.is_within_reach(game) }
@@ -81,8 +94,9 @@ fn can_finish(game: Game, trail: [Spot], max_turns: Size) -> Bool {
   1 <= trail.size <= steps and tubes <= game.dish.supply(game.mover)
 }
 
-// Spends what's left of the move, and returns what it did. It leaves the shunned flakes alone.
-pub fn use_up_move(edit game: Game, shunned: [Spot] = []) -> List<Action> {
+// Spends what's left of the move, and returns what it did. It leaves the shunned flakes alone,
+// and grows from the roots for as long as they have food within reach.
+pub fn use_up_move(edit game: Game, shunned: [Spot] = [], roots: [Spot] = []) -> List<Action> {
   proved require not game.is_over()
   claim (old game).after_actions(result) is some(after) and identical(game, after)
 
@@ -91,8 +105,10 @@ pub fn use_up_move(edit game: Game, shunned: [Spot] = []) -> List<Action> {
     decreases game.steps_left
     invariant (old game).after_actions(actions) is some(after) and identical(game, after)
 
-    options = goals(game).filter(goal => not goal.trail.any(spot => shunned.has(spot)))
-    best = options.max_by(goal => F64(goal.food) / F64(goal.trail.size)) else break
+    var options = goals_from(game, roots)
+    if options.is_empty() { options = goals(game) }
+    options.retain(goal => not goal.trail.any(spot => shunned.has(spot)))
+    best = options.max_by(goal => goal.food_per_step()) else break
     steps = best.first_steps(game)
     proof actions_follow_on(old game, actions, steps)
     game.play(steps)

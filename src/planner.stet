@@ -4,10 +4,14 @@ import ./game {
   Action, Game, actions_follow_on, hidden_oats_allow_the_same, last_salt_turn, turns_per_game,
 }
 import ./grid { Direction, Spot, area, neighbor }
+import ./harvest
 import ./instinct
 import ./score { connected_food }
 
 const shortcuts_to_try = 6
+
+// The pieces of a mold share these, so that a reply is still quick when there are dozens of them.
+const piece_goals_to_try = 48
 
 // Returns a whole move for the mold whose move it is, which may be to do nothing. It can't use
 // chance or a clock, so the same game always gets the same move. Nor can it see oats that haven't
@@ -42,6 +46,7 @@ fn best_move(game: Game) -> List<Action> {
     plans.append(starts.map(opening => plan_from(game, opening, nearby)))
   }
 
+  plans.append(plans_for_each_piece(game))
   best =
     plans.max_by(plan => (plan.lives_on, plan.value)) else panic("there's always the empty opening")
   best.actions
@@ -55,7 +60,31 @@ data Plan {
   value: Int,
 }
 
-fn plan_from(game: Game, opening: List<Action>, passed_over: List<Spot>) -> Plan {
+// Instinct keeps to the richest piece, but another may overtake it, given a few flakes and turns.
+fn plans_for_each_piece(game: Game) -> List<Plan> {
+  proved require not game.is_over()
+  claim every plan in result { game.accepts(plan.actions) }
+
+  tops = game.dish.tops_of_pieces(game.mover)
+  if tops.size < 2 { return [] }
+
+  var plans = List<Plan>()
+  for top in tops {
+    goals = instinct.goals_from(game, [top]).sorted_by(goal => -goal.food_per_step())
+    for goal in goals.first_items(piece_goals_to_try.ceil_div(tops.size)) {
+      plans.push(plan_from(game, goal.first_steps(game), [], roots: goal.trail))
+    }
+  }
+
+  plans
+}
+
+fn plan_from(
+  game: Game,
+  opening: List<Action>,
+  passed_over: List<Spot>,
+  roots: [Spot] = [],
+) -> Plan {
   proved require not game.is_over() and game.accepts(opening)
   claim game.accepts(result.actions)
 
@@ -64,7 +93,7 @@ fn plan_from(game: Game, opening: List<Action>, passed_over: List<Spot>) -> Plan
 
   // Instinct would take back a flake that's just been let go, since no other food is as near.
   shunned = if opening is [:let_go(flake)] { passed_over + [flake] } else { passed_over }
-  rest = instinct.use_up_move(edit future, shunned)
+  rest = instinct.use_up_move(edit future, shunned, roots)
   proof actions_follow_on(game, opening, rest)
   actions = opening + rest
   lives_on = not future.dish.flakes(mold).is_empty() or actions.any(action => action is :grow(_))
@@ -72,7 +101,12 @@ fn plan_from(game: Game, opening: List<Action>, passed_over: List<Spot>) -> Plan
   while not future.is_over() {
     decreases (turns_per_game - future.turns_played, if future.mover is :player { 1 } else { 0 })
 
-    _ = instinct.use_up_move(edit future, if future.mover == mold { shunned } else { [] })
+    if future.mover == mold {
+      _ = instinct.use_up_move(edit future, shunned, roots)
+    } else {
+      _ = instinct.use_up_move(edit future)
+    }
+
     future.end_move()
   }
 
@@ -97,9 +131,15 @@ fn openings(game: Game) -> List<List<Action>> {
   proved require not game.is_over()
   claim every opening in result { game.accepts(opening) }
 
-  var found: List<List<Action>> = [[]]
-  for goal in instinct.goals(game) { found.push_unique(goal.first_steps(game)) }
+  goals = instinct.goals(game)
+  richest = harvest.best(game)
 
+  // With no goal, the empty opening is a pass, which has to end better than scoring now.
+  var found: List<List<Action>> = if goals.is_empty() { [richest] } else { [] }
+  found.push_unique([])
+  for goal in goals { found.push_unique(goal.first_steps(game)) }
+
+  found.push_unique(richest)
   found.append(shortcuts(game))
 
   // A last flake feeds no tubes, so letting go of it would free none.
