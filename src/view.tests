@@ -183,13 +183,19 @@ test "each ending is announced with both scores, and not a turn early" {
   expect last.contains("Computer {computers} food connected")
 }
 
-// The sidebar's four lines about a mold.
-fn standing(frame: Frame, name: Str) -> List<Text> {
-  lines = frame.text().lines().map(line => {
+fn sidebar_lines(frame: Frame) -> List<Text> {
+  frame.text().lines().first_items(drawing.rows).map(line => {
     chars = line.char_list()
     copy chars[min(drawing.columns, chars.size)..].map(char => "{char}").join("").trim()
   })
+}
 
+// All that the sidebar says, on one line, so that a sentence can be found even if it wraps.
+fn sidebar_text(frame: Frame) -> Text { sidebar_lines(frame).join(" ") }
+
+// The sidebar's four lines about a mold.
+fn standing(frame: Frame, name: Str) -> List<Text> {
+  lines = sidebar_lines(frame)
   first = lines.find_where(line => line.starts_with("{name} ")) else panic("there's no such mold")
   copy lines[first..first + 4]
 }
@@ -595,6 +601,18 @@ test "only a flake that isn't the player's and has a trail is said not to score"
     ("PP.p..", false),
   )
   expect frame_after([row], "lllll").text().contains(no_gain) == is_warned
+}
+
+// On dish 5, these take the 4 on (7, 8), and then cut the player's own mold in two.
+const cut_on_dish_5 = "llllll \rhhhks\r"
+
+test "a flake that's as near the main piece as a lost one is grown to from the main piece" {
+  app = app_after(App.new(5), "{cut_on_dish_5}llk")
+  frame = frame_of(app)
+  expect app.cursor == place(6, 6) and frame.text().contains("2 steps and 1 tube away")
+  expect yellow_marks(frame) == [place(6, 7)] and not frame.text().contains("wouldn't")
+  expect frame.text().contains("You      5 food")
+  expect frame_of(app, " ").text().contains("You      7 food")
 }
 
 test "wherever the cursor is on a dish in pieces, every message shows whole" (
