@@ -1,7 +1,7 @@
 import random
 import ./dish { Mold }
 import ./pictures { at, dish_of, picture_of }
-import ./scrambles { scrambled_dish }
+import ./scrambles { playable_dish, scrambled_dish }
 
 fn app_of(picture: [Str], cursor: Spot) -> App {
   App { dish_number: 0, game: Game.new(dish_of(picture)), cursor }
@@ -104,6 +104,25 @@ test "every spot of a piece has the same trail" (seed: u32) {
   for i, spot in body {
     for j, other in body {
       if grid.steps_between(spot, other) == 1 { expect found[i] == found[j] }
+    }
+  }
+}
+
+test "a trail raises the score if the main piece is as near the flake, or else is the nearest's" (
+  seed: u32,
+) {
+  dish = playable_dish(seed)
+  from_main = Trails.new(dish, :player, [main_flake(dish, :player) else panic("it has a flake")])
+  from_body = Trails.from_body(dish, :player)
+  for cursor in dish.spots_where(cell => cell.owner() != :player) {
+    trail = App { dish_number: 0, game: Game.new(dish), cursor }.trail()
+    if dish.cells[cursor] is :flake(_, _)
+        and from_body.to(cursor) is some(nearest)
+        and from_main.to(cursor)?.size == nearest.size {
+      expect trail is some(spots) and spots.size == nearest.size and spots.last() == cursor
+      expect score.would_rise(dish, :player, trail else [])
+    } else {
+      expect trail == from_body.to(cursor)
     }
   }
 }
