@@ -16,6 +16,7 @@
 10. Letting go changes only that flake, and costs exactly what the screen said.
 11. A dish that I reach by `[` or `]` is exactly the one that `--dish` gives for its number, with the same fresh oats, and the same replies to the same moves.
 12. Before turn 15, the computer never lets its whole mold wither in a turn when it could have taken a flake. In turn 15, it never passes if growing would raise its score.
+13. I'm never warned off a flake that my main piece reaches in as few steps as any other part of me.
 
 ## Other rules
 - The computer's half of a dish is the player's, turned around. There are 19 free flakes: one with 5 food in the center, and the others with 2 to 4 in the middle seven columns and 1 to 3 at the sides.
@@ -26,8 +27,8 @@
 - Equal scores are a draw.
 - A piece is a set of your tubes and flakes that are joined to each other and to no others. Your main piece is the network that scores, or if none does, the piece with the richest flake. Of equals, it's the one whose top flake is highest, and then farthest left.
 - A trail to another piece is laid from the main piece outward, and crosses your other pieces at no cost. It's the same for every spot of that piece, and growing part of it leaves the rest where it was. The screen gives its steps and tubes, or says that the piece is out of reach. Space on your own body is refused on the main piece, or if you have no flake.
-- A trail to agar or an open flake starts from any part of your mold. Of trails with equally few steps, none is preferred for taking fewer tubes.
-- A flake that isn't yours and has a trail says "It wouldn't raise your score." if growing all of that trail at once wouldn't. That's judged on the dish as it stands, whatever steps and tubes are left, and Space still grows there.
+- A trail to agar or an open flake starts from the nearest part of your mold. If your main piece is as near a flake as another piece, the trail is worth at least as much as the main piece's own. Of trails with equally few steps, none is preferred for taking fewer tubes.
+- A flake that isn't yours and has a trail says "This trail wouldn't raise your score." if growing all of that trail at once wouldn't. That's judged on the dish as it stands, whatever steps and tubes are left, and Space still grows there.
 - Space goes as far as the move and the supply allow, and says why at once if it stops partway. The `+` marks are yellow just where the next press would lay a tube.
 - One undo takes back one press of Space, s or x, however many steps that took.
 - x anywhere but on your own flake says "You can only let go of your own flake." With no steps left it says "Your move is used up.", wherever the cursor is.

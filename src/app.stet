@@ -6,7 +6,7 @@ import ./planner
 import ./report
 import ./score { is_main_flake, main_flake }
 import ./setup
-import ./trails { Trails, is_best_join, joining_trail }
+import ./trails { Trails, is_best_join, joining_trail, taking_trail }
 
 pub type App {
   pub readonly dish_number: u32,
@@ -63,6 +63,8 @@ pub fn App.trail(self) -> List<Spot>? {
   dish = @game.dish
   if dish.cells[@cursor].owner() == :player and main_flake(dish, :player) is some(main) {
     joining_trail(dish, :player, main, @cursor)
+  } else if dish.is_flake_open_to(:player, @cursor) {
+    taking_trail(dish, :player, @cursor)
   } else {
     Trails.from_body(dish, :player).to(@cursor)
   }

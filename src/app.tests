@@ -127,6 +127,13 @@ test "a trail raises the score if the main piece is as near the flake, or else i
   }
 }
 
+test "of two equal trails that both raise the score, Space takes the one that raises it more" {
+  (before, after) = each(("PP..2..PPP", "PP..PppPPP"), (".P5.2..PPP", ".PPpP..PPP"))
+  var app = app_of([before], at(4, 0))
+  app.grow()
+  expect picture_of(app.game.dish, 10, 1) == [after]
+}
+
 test "a piece with no flake can be rejoined, by way of a free flake" {
   var app = app_of(["P2p"], at(2, 0))
   app.grow()

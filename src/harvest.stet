@@ -1,8 +1,7 @@
 // The most that a mold could score in one move. Instinct can miss it, since it follows one trail to
 // each flake, and the best tube may be one that serves two.
 import ./game { Action, Game }
-import ./grid { Direction, Spot, area, neighbor }
-import ./routes
+import ./grid { Direction, Spot, neighbor }
 import ./score { connected_food }
 
 data Harvest { actions: List<Action>, food: Int }
@@ -29,7 +28,7 @@ fn best_from(game: Game, spots: [Spot]) -> Harvest {
 
     var grown = copy game
     grown.play([:grow(spot)])
-    rest = best_from(grown, if is_gain { around_piece(grown, spot) } else { neighbors(spot) })
+    rest = best_from(grown, if is_gain { beside_piece(grown, spot) } else { neighbors(spot) })
     if (rest.food, -rest.actions.size - 1) > (richest.food, -richest.actions.size) {
       richest = Harvest { actions: [Action.grow(spot)] + rest.actions, food: rest.food }
     }
@@ -42,19 +41,13 @@ fn is_between_pieces(game: Game, spot: Spot) -> Bool {
   parts = neighbors(spot).filter(next => game.dish.cells[next].owner() == game.mover)
   if parts.size < 2 { return false }
 
-  distances = routes.distances(game.dish.body(game.mover), parts[0])
-  parts.any(part => distances[part] is none)
+  piece = game.dish.piece_around(game.mover, parts[0])
+  not parts.all(part => piece.has(part))
 }
 
-// The spots beside the mover's piece that has this part.
-fn around_piece(game: Game, part: Spot) -> List<Spot> {
-  distances = routes.distances(game.dish.body(game.mover), part)
-  var around = Set<Spot>()
-  for spot in 0..area {
-    if distances[spot] is not none { around.extend(neighbors(spot)) }
-  }
-
-  around.keys()
+// The neighbors of each spot in the mover's piece that has this part.
+fn beside_piece(game: Game, part: Spot) -> List<Spot> {
+  Set.of(game.dish.piece_around(game.mover, part).flat_map(spot => neighbors(spot))).keys()
 }
 
 fn neighbors(spot: Spot) -> List<Spot> {

@@ -83,14 +83,19 @@ pub fn connected_food(dish: Dish, mold: Mold) -> Int {
 // Whether growing all of an unbroken trail would raise the mold's score, however many steps and
 // tubes that took. Only the network that it ends in can gain.
 pub fn would_rise(dish: Dish, mold: Mold, trail: [Spot]) -> Bool {
-  end = trail.last() else return false
+  worth_with(dish, mold, trail) > connected_food(dish, mold)
+}
+
+// What the network at the end of the trail would be worth, once all of that was grown.
+pub fn worth_with(dish: Dish, mold: Mold, trail: [Spot]) -> Int {
+  end = trail.last() else return 0
   var grown = dish.body(mold)
   for spot in trail { grown[spot] = true }
 
   distances = routes.distances(grown, end)
   flakes =
     dish.spots_where(cell => cell is :flake(_, _)).filter(flake => distances[flake] is not none)
-  flakes.size >= 2 and flakes.sum(flake => dish.cells[flake].food()) > connected_food(dish, mold)
+  if flakes.size >= 2 { flakes.sum(flake => dish.cells[flake].food()) } else { 0 }
 }
 
 // Whether this is the top flake of the mold's main piece. The lower of two spots' numbers is the

@@ -182,7 +182,7 @@ fn note_on_trail(app: App) -> Text {
       return "This piece is cut off.\nIt's {length(dish, trail)} away."
     }
   } else if cell is :flake(_, _) and app.trail() is some(trail) {
-    if not score.would_rise(dish, :player, trail) { return "It wouldn't raise your score." }
+    if not score.would_rise(dish, :player, trail) { return "This trail wouldn't raise your score." }
   }
 
   ""

@@ -5,6 +5,7 @@ import ./dish { Dish, Mold }
 import ./game { Action, Game }
 import ./grid { Direction, Spot, area, neighbor, touches }
 import ./routes { Region, Route, are_joined }
+import ./score { main_flake, worth_with }
 
 // What a search is asked: where this mold can get to from these parts of itself.
 pub spec data Search { dish: Dish, mold: Mold, starts: List<Spot> }
@@ -223,6 +224,16 @@ pub fn joining_trail(dish: Dish, mold: Mold, start: Spot, goal: Spot) -> List<Sp
   trail = try back
   proof trail_turns_round(dish, mold, start, goal, top, trail)
   trail.reversed()
+}
+
+// The spots to grow on to take an open flake, from whichever part of the mold is nearest. If the
+// main piece is as near, its trail is chosen wherever that's worth more.
+pub fn taking_trail(dish: Dish, mold: Mold, flake: Spot) -> List<Spot>? {
+  nearest = try Trails.from_body(dish, mold).to(flake)
+  main = main_flake(dish, mold) else return nearest
+  from_main = Trails.new(dish, mold, dish.piece_around(mold, main)).to(flake) else return nearest
+  is_richer = worth_with(dish, mold, from_main) > worth_with(dish, mold, nearest)
+  if from_main.size <= nearest.size and is_richer { from_main } else { nearest }
 }
 
 // The rules refuse no step of a trail, until the move or the mold's supply runs out.

@@ -193,6 +193,8 @@ fn sidebar_lines(frame: Frame) -> List<Text> {
 // All that the sidebar says, on one line, so that a sentence can be found even if it wraps.
 fn sidebar_text(frame: Frame) -> Text { sidebar_lines(frame).join(" ") }
 
+fn sidebar_after(keys: Str) -> Text { sidebar_text(frame_of(App.new(1), keys)) }
+
 // The sidebar's four lines about a mold.
 fn standing(frame: Frame, name: Str) -> List<Text> {
   lines = sidebar_lines(frame)
@@ -572,24 +574,24 @@ test "a tube that oats then land on is reported as a tube, along with the oats" 
   expect screen.contains("Computer 6 food connected")
 }
 
-const no_gain = "It wouldn't raise your score."
+const no_gain = "This trail wouldn't raise your score."
 
 test "a flake that wouldn't raise the score says so, and Space still takes it" {
   keys = each(cut_and_point(4, 14), cut_and_point(6, 13))
-  expect screen_after(keys).contains(no_gain) and screen_after(keys).contains("A free flake with")
+  expect sidebar_after(keys).contains(no_gain) and screen_after(keys).contains("A free flake with")
 
-  (app, screen) = after_typing("{keys} ")
+  (app, screen) = (after_typing("{keys} ").0, sidebar_after("{keys} "))
   expect app.game.dish.cells[app.cursor].is_flake_of(:player) and not screen.contains(no_gain)
   expect screen.contains("You      3 food connected")
 }
 
 test "a flake is judged by its whole trail, whatever steps and tubes are left" {
-  far = screen_after(cut_and_point(8, 12))
-  expect far.contains("4 steps") and not far.contains(no_gain)
+  far = cut_and_point(8, 12)
+  expect screen_after(far).contains("4 steps") and not sidebar_after(far).contains(no_gain)
 
-  spent = frame_after(all_tubes_fed[..] + ["", "...2"], "\t").text()
-  expect spent.contains(" 0 in supply") and spent.contains("2 steps and 1 tube away")
-  expect not spent.contains(no_gain)
+  spent = frame_after(all_tubes_fed[..] + ["", "...2"], "\t")
+  expect spent.text().contains(" 0 in supply") and spent.text().contains("2 steps and 1 tube away")
+  expect not sidebar_text(spent).contains(no_gain)
 }
 
 test "only a flake that isn't the player's and has a trail is said not to score" {
@@ -600,7 +602,7 @@ test "only a flake that isn't the player's and has a trail is said not to score"
     ("PP.p.P", false),
     ("PP.p..", false),
   )
-  expect frame_after([row], "lllll").text().contains(no_gain) == is_warned
+  expect sidebar_text(frame_after([row], "lllll")).contains(no_gain) == is_warned
 }
 
 // On dish 5, these take the 4 on (7, 8), and then cut the player's own mold in two.
@@ -613,6 +615,21 @@ test "a flake that's as near the main piece as a lost one is grown to from the m
   expect yellow_marks(frame) == [place(6, 7)] and not frame.text().contains("wouldn't")
   expect frame.text().contains("You      5 food")
   expect frame_of(app, " ").text().contains("You      7 food")
+}
+
+test "a flake that's nearer a lost piece is grown to from there, with a warning" {
+  app = app_after(App.new(5), "{cut_on_dish_5}hkkk")
+  frame = frame_of(app)
+  expect app.cursor == place(3, 4) and yellow_marks(frame) == [place(3, 5)]
+  for shown in [frame, frame_after(["PP..1.P"], "\t")] {
+    expect shown.text().contains("2 steps and 1 tube away")
+    expect sidebar_text(shown).contains(no_gain)
+    expect sidebar_text(shown)
+      .contains("Your mold is in pieces. Only the richest with two or more flakes scores.")
+  }
+
+  expect app_after(app, " ").game.dish.cells[app.cursor] == :flake(1, :player)
+  expect frame_of(app, " ").text().contains("You      5 food")
 }
 
 test "wherever the cursor is on a dish in pieces, every message shows whole" (
