@@ -438,6 +438,25 @@ test "x is refused anywhere but on the player's flake, and isn't a move" {
   expect screen_after("{keys}x\r").contains("You haven't moved yet.")
 }
 
+const no_flake = "You have no flake. Take one before your tubes wither."
+const has_died = "Your mold has died, and can't grow again."
+
+test "the player is warned before letting go of the last flake, and told what follows" {
+  expect screen_after("xhjjj")
+    .contains("\nYour last flake, with 1 food. With no flake, your whole mold withers away.\n")
+  for keys in ["xhjjjx", "xhjjjx\r", "xhjjjx\rp"] { expect sidebar_after(keys).contains(no_flake) }
+
+  dead = sidebar_after("xhjjjx\rpp")
+  expect dead.contains("Turn 4 of") and dead.contains(" 24 in supply") and dead.contains(has_died)
+}
+
+test "taking the last flake back in time ends those warnings" {
+  saved = "xhjjjx\rp "
+  expect sidebar_after(saved).contains("13 of your tubes will wither at the end of this turn.")
+  expect after_typing("{saved}\r").0.game.dish.flakes(:player) == [place(1, 10)]
+  expect not sidebar_after("{saved}\r").contains(each(no_flake, has_died))
+}
+
 // The spots that are marked for fresh oats.
 fn oat_marks(app: App) -> List<Spot> {
   rows = frame_of(app).text().lines().map(line => line.char_list())
