@@ -1,4 +1,5 @@
 import ./pictures { dish_of }
+import ./scrambles { penned_dish }
 
 // The player starts this turn with these tubes and grains left, and all its other tubes are fed.
 fn app_in_turn(turn: Size, supply: Size, grains: Size) -> App {
@@ -44,4 +45,61 @@ test "a player who is short of tubes is told each way that's left to get some" {
   )
   expect advice(app_in_turn(11, supply, grains))
     == "Tubes are short. {remedy} would starve some back."
+}
+
+fn point_at(edit app: App, spot: Spot) {
+  while grid.row_of(app.cursor) != grid.row_of(spot) {
+    app.move_cursor(if app.cursor < spot { :down } else { :up })
+  }
+
+  while app.cursor != spot {
+    app.move_cursor(if app.cursor < spot { :right } else { :left })
+  }
+}
+
+type Deed = let_go | take_flake | undo | end_turn
+
+test "however flakes come and go, the player is told just how near the mold is to dying" (
+  seed: u32,
+  deeds: [Deed; 60],
+) {
+  start = penned_dish(seed, "..........pppPC24")
+  if start.flakes(:player).is_empty() { return }
+
+  var app = App.on_dish(0, start)
+  for deed in deeds {
+    if app.game.is_over() { break }
+
+    flakes = app.game.dish.flakes(:player)
+    has_tubes = app.game.dish.supply(:player) < 24
+    expect advice(app).starts_with("You have no flake.") == (flakes.is_empty() and has_tubes)
+    expect advice(app).starts_with("Your mold has died") == (flakes.is_empty() and not has_tubes)
+    for flake in flakes {
+      point_at(edit app, flake)
+      words = describe_cursor(app)
+      food = app.game.dish.cells[flake].food()
+      expect words.starts_with("Your last flake, with {food} food.") == (flakes.size == 1)
+      expect words.contains("Letting go costs") == (flakes.size > 1)
+    }
+
+    match deed {
+      :let_go => app.let_go()
+      :take_flake => {
+        app.point_at_next_flake()
+        app.grow()
+      }
+      :undo => app.undo()
+      :end_turn => if app.game.steps_left < 3 { app.end_turn() } else { app.pass() }
+    }
+  }
+}
+
+test "a player whose last flake is stolen is told so, even in the last turn for salt" {
+  (row, words) = each(("P.C", "Your mold has died"), ("P.C.p", "You have no flake."))
+  var app = App.on_dish(0, dish_of([row]))
+  app.pass()
+  expect advice(app).starts_with(words)
+
+  for _ in 2..12 { app.pass() }
+  expect advice(app).starts_with("Your mold has died")
 }
