@@ -32,7 +32,8 @@
 - Space goes as far as the move and the supply allow, and says why at once if it stops partway. The `+` marks are yellow just where the next press would lay a tube.
 - One undo takes back one press of Space, s or x, however many steps that took.
 - x anywhere but on your own flake says "You can only let go of your own flake." With no steps left it says "Your move is used up.", wherever the cursor is.
-- The price of letting go is how much your score would fall, and how many tubes that are fed now would starve. Starving tubes that it would feed aren't set against those. It's shown even when you have no steps left.
+- The price of letting go is how much your score would fall, and how many tubes that are fed now would starve. Starving tubes that it would feed aren't set against those. It's shown even when you have no steps left. Your only flake has a warning in place of its price, and x still lets go of it at once.
+- While you have tubes but no flake, however you lost it, the advice is to take one. With nothing left in the dish, it's that your mold has died. These come before all other advice.
 - The dish's number alone decides the six spots for fresh oats. They're all different, bare at the start, and not beside each other or any starting flake, even diagonally.
 - The next two spots are marked from turn 1, also under a tube, a trail or salt. The sidebar says when they land, and so does pointing at one, which also says whether a starving tube there will last. Until then they're ordinary spots, and Tab skips them.
 - When your turn starts, the screen says what the computer did: tubes laid, flakes taken or let go with their food, salt, or a pass. It also says when oats have landed or been lost. Both stay for the whole turn, except while a complaint covers the first.

@@ -19,7 +19,7 @@ It needs a UTF-8 terminal of at least 80 by 24.
 
 Keep a few tubes in supply, or one grain of salt may cut you in two for longer than you can afford. To mend a cut, point at the lost piece and press Space. You grow to it from your main piece, which is the network that scores, or else the piece with the richest flake. Of equals, it's the one whose top flake is highest, and then farthest left.
 
-**Letting go.** Point at your flake and press x. It's free at once, with the same food, so it no longer scores or carries a route, and either mold may take it. You may let go of any flake, even your last. The tubes that it kept fed starve as usual, and come back no sooner. Pointing at your flake gives the price first: how much your score would fall, and how many tubes that are fed now would starve.
+**Letting go.** Point at your flake and press x. It's free at once, with the same food, so it no longer scores or carries a route, and either mold may take it. The tubes that it kept fed starve as usual, and come back no sooner. Pointing at your flake gives the price first: how much your score would fall, and how many tubes that are fed now would starve. You may let go even of your last flake, but with none your whole mold withers away, so that one has a warning in place of a price.
 
 **Fresh oats.** Just after the starving that ends turns 5, 8 and 11, two flakes with 5 food each land on opposite spots. The next two spots are marked from turn 1, and the computer knows no more of them than you do.
 - On bare agar the flake is free, even where a tube has just withered.

@@ -90,6 +90,11 @@ fn headline(game: Game) -> Text {
 // The most pressing thing that the player may not have noticed.
 fn advice(app: App) -> Text {
   dish = app.game.dish
+  if not dish.body(:player).has(true) { return "Your mold has died, and can't grow again." }
+  if dish.flakes(:player).is_empty() {
+    return "You have no flake. Take one before your tubes wither."
+  }
+
   withering = dish.starving_tubes(:player)
     .count(spot => { dish.cells[spot] == :tube(:player, turns_to_wither - 1) })
   if withering > 0 {
@@ -165,6 +170,8 @@ fn describe_spot(app: App) -> Text {
     :flake(food, some(:computer)) if dish.is_flake_open_to(:player, app.cursor) =>
       "You can steal this flake with {food} food, {distance(app)}."
     :flake(food, some(:computer)) => "The computer's flake, with {food} food."
+    :flake(food, some(:player)) if dish.flakes(:player).size == 1 =>
+      "Your last flake, with {food} food. With no flake, your whole mold withers away."
     :flake(food, some(:player)) => "Your flake, with {food} food. {price_tag(dish, app.cursor)}"
     :tube(mold, _) if dish.fed_region(mold)[app.cursor] =>
       "{whose(mold)} tube. It's on a shortest route, so it's fed."
