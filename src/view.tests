@@ -687,6 +687,12 @@ test "a player isn't told to use salt once the dish is too dry for it" {
   expect screen.contains("too dry for salt") and not screen.contains("a branch")
 }
 
+test "the last turn for salt is only announced until the player has moved" {
+  (keys, is_announced) = each(("", true), ("js", false), ("jsu", true), ("jsu ", false))
+  screen = frame_of(after_quiet_turns(App.new(1), 11), keys).text()
+  expect screen.contains("This is the last turn for salt.") == is_announced
+}
+
 test "the rules come first, fit the screen, and can be read again" {
   var screen = Screen.new(1), session = ui.Session.new((80, 24))
   rules = render(edit session, edit screen)
