@@ -1,4 +1,4 @@
-import ./pictures { dish_of }
+import ./pictures { at, dish_of }
 import ./scrambles { penned_dish }
 
 // The player starts this turn with these tubes and grains left, and all its other tubes are fed.
@@ -55,6 +55,24 @@ fn point_at(edit app: App, spot: Spot) {
   while app.cursor != spot {
     app.move_cursor(if app.cursor < spot { :right } else { :left })
   }
+}
+
+test "a player who is short of tubes hears of salt just while the rules will still accept some" {
+  var app = App.on_dish(0, dish_of(["PPppppppppppp", "............p", ".Pppppppppppp"]))
+  for _ in 1..each(1..=14) { app.finish_turn_with([]) }
+  for key in each("", "x", "s", "su", "x ", "x u", "x uu").bytes {
+    point_at(edit app, at(0, if key == 's' { 1 } else { 0 }))
+    match key {
+      'x' => app.let_go()
+      's' => app.drop_salt()
+      ' ' => app.grow()
+      else => app.undo()
+    }
+  }
+
+  next_turn = app.game.after_move().after_move()
+  can_salt = [app.game, next_turn].any(game => game.refusal(:salt(grid.center)) is none)
+  expect advice(app).contains("salt") == can_salt
 }
 
 type Deed = let_go | take_flake | undo | end_turn
