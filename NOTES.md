@@ -39,7 +39,7 @@
 - When your turn starts, the screen says what the computer did: tubes laid, flakes taken or let go with their food, salt, or a pass. It also says when oats have landed or been lost. Both stay for the whole turn, except while a complaint covers the first.
 - The screen shows what would starve as soon as you act, before you end the turn. The computer's latest tubes are white, as is the number on a flake that it has just taken and still holds, and its latest salt is red.
 - Every mark can be told apart without colors. The computer's latest tubes, flakes and salt are also underlined, and the yellow `+` marks and red beads are also bold.
-- Advice only names a shortcut while you have a tube to lay, and salt while you can still use it. Whenever it says that tubes are short, it offers letting go. After turn 12 it doesn't suggest starving tubes, which would come back too late.
+- Advice only names a shortcut while you have a tube to lay, and salt while you can still use it, which in turn 12 is until you've moved. Whenever it says that tubes are short, it offers letting go. After turn 12 it doesn't suggest starving tubes, which would come back too late.
 - Enter does nothing until you've moved, so that a double press can't waste a turn.
 - A game is under way from your first move or pass until the dish dries out. Moving the cursor, a refused key, or a first move that you've undone doesn't count.
 - `[` and `]` count from the number on the screen, and every press counts, however quick. The dish opens at turn 1 with nothing left of the last one, and r then retries it. They work on the dish, on the ending and on either page of the help, which they close. In a window that's too small they do nothing.

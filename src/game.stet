@@ -61,7 +61,7 @@ pub fn Game.new(take dish: Dish, take oat_spots: List<Spot> = []) -> Game {
 
 pub fn Game.is_over(self) -> Bool { @turns_played >= turns_per_game }
 
-pub fn Game.is_too_dry_for_salt(self) -> Bool { @turns_played >= last_salt_turn }
+fn Game.is_too_dry_for_salt(self) -> Bool { @turns_played >= last_salt_turn }
 
 pub fn Game.grains_left(self, mold: Mold) -> Size { @grains[Int(mold)] }
 

@@ -101,7 +101,7 @@ fn advice(app: App) -> Text {
     return "{withering} of your tubes will wither at the end of this turn."
   }
 
-  has_salt = app.game.grains_left(:player) > 0 and not app.game.is_too_dry_for_salt()
+  has_salt = can_still_salt(app.game)
   if has_salt and app.game.turns_played + 1 == last_salt_turn {
     return "This is the last turn for salt."
   }
@@ -120,6 +120,13 @@ fn advice(app: App) -> Text {
   } else {
     ""
   }
+}
+
+// Salt takes a whole move, so once the player has moved, the next chance is in the next turn.
+fn can_still_salt(game: Game) -> Bool {
+  turn = game.turns_played + 1
+  next_chance = if game.steps_left == steps_per_move { turn } else { turn + 1 }
+  game.grains_left(:player) > 0 and next_chance <= last_salt_turn
 }
 
 // Tubes are short and none are on their way back, but any that starved now could still be used.
