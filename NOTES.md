@@ -1,7 +1,7 @@
 # Notes
 
 ## Open questions about the spec
-- Should `[` and `]` give up a game that's under way without asking? Their ticket says that they go straight to the dish and that every press counts, but it doesn't name rule 8 below. So in a game that's under way, and only there, they ask first, as n and r do.
+None.
 
 ## Rules that must always hold
 1. My tube is fed exactly when it lies on a shortest route between two of my flakes, and ties count.
