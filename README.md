@@ -17,7 +17,7 @@ It needs a UTF-8 terminal of at least 80 by 24.
 - A flake with no part of its owner beside it can be stolen.
 - The dish dries out after 15 turns. You score the food in your richest network of two or more flakes.
 
-Keep a few tubes in supply, or one grain of salt may cut you in two for longer than you can afford. To mend a cut, point at the lost piece and press Space. You grow to it from your main piece, which is the network that scores, or else the piece with the richest flake. Of equals, it's the one whose top flake is highest, and then farthest left.
+Keep a few tubes in supply, or one grain of salt may cut you in two for longer than you can afford. To mend a cut, point at the lost piece and press Space. You grow to it from your main piece, which is the network that scores, or else the piece with the richest flake. Of equals, it's the one whose top flake is highest, and then farthest left. You grow to a flake from whichever piece is nearest, or from your main piece if that's as near and would score more. The screen warns of a trail to a flake that wouldn't raise your score.
 
 **Letting go.** Point at your flake and press x. It's free at once, with the same food, so it no longer scores or carries a route, and either mold may take it. The tubes that it kept fed starve as usual, and come back no sooner. Pointing at your flake gives the price first: how much your score would fall, and how many tubes that are fed now would starve. You may let go even of your last flake, but with none your whole mold withers away, so that one has a warning in place of a price.
 
@@ -53,6 +53,7 @@ These are proved of the game behind the screen. Which key does what, and what th
 - **Fresh oats.** They land just after the starving of turn 5, 8 or 11, on the two opposite spots that the game has announced, and nowhere else. No move changes those spots or their turn. What they leave on agar, a tube or salt is as described above. They never lower a score, part two flakes or starve a tube that was fed. That a game announces three different pairs is only tested.
 - **The score.** It's exactly the food in the mold's richest network of two or more flakes, or 0 if there's none. The game ends after 15 turns, and the higher score wins.
 - **Trails.** There's a trail to a spot exactly when a way leads there over bare agar, flakes that can be taken and the mold's own body. No such way takes fewer steps. The rules accept a trail's steps in order until the move or the tubes run out. That Space follows the trail to the cursor is only tested.
+- **The warning on a trail.** If your main piece can reach an open flake in as few steps as any other part of you, the trail to it takes that many steps, and is judged to raise your score. That this judgment matches the score you'd get, and that the screen follows it, are only tested.
 - **Rejoining.** The main piece is chosen as described above. If there's any way from it to the piece that you point at, there's a trail, no way takes fewer steps, and the two are joined once the whole trail is yours.
 - **The computer.** It only chooses moves that the rules allow. It uses no chance, and oats that haven't been shown never change its move. That it plays well, or does anything but pass, is only tested.
 - **Searches.** The searches for routes, networks, trails and the computer's move always come to an end. How long they take isn't proved.

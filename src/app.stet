@@ -60,6 +60,10 @@ pub fn App.trail(self) -> List<Spot>? {
     }
   }
 
+  claim if @game.dish.is_flake_open_to(:player, @cursor) {
+    result == taking_trail(@game.dish, :player, @cursor)
+  }
+
   dish = @game.dish
   if dish.cells[@cursor].owner() == :player and main_flake(dish, :player) is some(main) {
     joining_trail(dish, :player, main, @cursor)

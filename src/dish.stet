@@ -149,6 +149,11 @@ pub fn Dish.body(self, mold: Mold) -> Region {
 }
 
 pub fn Dish.spots_where(self, is_wanted: fn(Cell) -> Bool) -> List<Spot> {
+  claim every spot: Spot { result.has(spot) == is_wanted(@cells[spot]) }
+  claim every j in 0..result.size {
+    every i in 0..j { result[i] < result[j] }
+  }
+
   var spots = List<Spot>()
   for spot in 0..area {
     if is_wanted(@cells[spot]) { spots.push(spot) }
@@ -168,6 +173,12 @@ pub fn Dish.flakes(self, mold: Mold) -> List<Spot> {
 
 // The mold's tubes and flakes that are joined to this one, in order.
 pub fn Dish.piece_around(self, mold: Mold, part: Spot) -> List<Spot> {
+  claim every spot: Spot {
+    result.has(spot) == routes.are_joined(@body(mold), part, spot)
+  }
+
+  claim result.has(part)
+
   distances = routes.distances(@body(mold), part)
   var piece = List<Spot>()
   for spot in 0..area {

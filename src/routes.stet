@@ -46,6 +46,12 @@ pub spec fn are_joined(body: Region, start: Spot, end: Spot) -> Bool {
   any route: Route { is_route(body, route.spots, start, end) }
 }
 
+pub spec fn includes(grown: Region, body: Region, trail: [Spot]) -> Bool {
+  every spot: Spot {
+    if body[spot] or trail.has(spot) { grown[spot] }
+  }
+}
+
 // Searches outward from `start`, one ring of spots at a time.
 pub fn distances(body: Region, start: Spot) -> Distances {
   require body[start]

@@ -5,7 +5,7 @@ import ./dish {
   Dish, Mold, has_had_oats, oats_part_and_starve_nothing, starving_never_parts_flakes,
 }
 import ./grid { Spot }
-import ./routes { are_joined }
+import ./routes { Region, are_joined, includes }
 
 // Flakes of one mold that are joined to each other, and to no others. It may be just one flake.
 pub data Network { flakes: List<Spot>, food: Int }
@@ -86,8 +86,23 @@ pub fn would_rise(dish: Dish, mold: Mold, trail: [Spot]) -> Bool {
   worth_with(dish, mold, trail) > connected_food(dish, mold)
 }
 
+// The trail ends on a flake that isn't the mold's, and growing it would join that to `start`.
+pub spec fn adds_a_flake(dish: Dish, mold: Mold, trail: [Spot], start: Spot) -> Bool {
+  trail.last() is some(end)
+    and dish.cells[end] is :flake(_, owner)
+    and owner != mold
+    and every grown: Region {
+      if includes(grown, dish.body(mold), trail) { are_joined(grown, start, end) }
+    }
+}
+
 // What the network at the end of the trail would be worth, once all of that was grown.
 pub fn worth_with(dish: Dish, mold: Mold, trail: [Spot]) -> Int {
+  // A trail that brings a network another flake makes it worth more.
+  claim every flake in dish.flakes(mold) {
+    if adds_a_flake(dish, mold, trail, flake) { result > worth_of_network(dish, mold, flake) }
+  }
+
   end = trail.last() else return 0
   var grown = dish.body(mold)
   for spot in trail { grown[spot] = true }
@@ -95,6 +110,15 @@ pub fn worth_with(dish: Dish, mold: Mold, trail: [Spot]) -> Int {
   distances = routes.distances(grown, end)
   flakes =
     dish.spots_where(cell => cell is :flake(_, _)).filter(flake => distances[flake] is not none)
+  prove includes(grown, dish.body(mold), trail)
+  prove every flake in dish.flakes(mold) {
+    if adds_a_flake(dish, mold, trail, flake) {
+      flakes.size >= 2 and food_in(dish, flakes) > worth_of_network(dish, mold, flake)
+    }
+  } by {
+    another_flake_adds_food(dish, mold, grown, flake, end, flakes)
+  }
+
   if flakes.size >= 2 { flakes.sum(flake => dish.cells[flake].food()) } else { 0 }
 }
 

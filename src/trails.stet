@@ -4,8 +4,8 @@ part proofs/trails
 import ./dish { Dish, Mold }
 import ./game { Action, Game }
 import ./grid { Direction, Spot, area, neighbor, touches }
-import ./routes { Region, Route, are_joined }
-import ./score { main_flake, worth_with }
+import ./routes { Region, Route, are_joined, includes }
+import ./score { is_main_flake, main_flake, worth_with, would_rise }
 
 // What a search is asked: where this mold can get to from these parts of itself.
 pub spec data Search { dish: Dish, mold: Mold, starts: List<Spot> }
@@ -152,6 +152,10 @@ pub fn Trails.to(self, goal: Spot) -> List<Spot>? {
 
   claim if result is some(trail) { can_grow_along(@search.dish, @search.mold, trail) }
 
+  claim if result is some(trail) and has_room(@search.dish, @search.mold, goal) {
+    trail.last() == goal
+  }
+
   var trail = List<Spot>(), spot = goal, arrival = try @arrivals[goal]
   spec total = arrival.steps
   spec var rest: [Spot] = []
@@ -203,12 +207,6 @@ spec fn joins(dish: Dish, mold: Mold, start: Spot, goal: Spot, trail: [Spot]) ->
   }
 }
 
-spec fn includes(grown: Region, body: Region, trail: [Spot]) -> Bool {
-  every spot: Spot {
-    if body[spot] or trail.has(spot) { grown[spot] }
-  }
-}
-
 // The spots to grow on to join two parts of the mold, from `start` outward.
 pub fn joining_trail(dish: Dish, mold: Mold, start: Spot, goal: Spot) -> List<Spot>? {
   proved require dish.cells[start].owner() == mold and dish.cells[goal].owner() == mold
@@ -229,11 +227,40 @@ pub fn joining_trail(dish: Dish, mold: Mold, start: Spot, goal: Spot) -> List<Sp
 // The spots to grow on to take an open flake, from whichever part of the mold is nearest. If the
 // main piece is as near, its trail is chosen wherever that's worth more.
 pub fn taking_trail(dish: Dish, mold: Mold, flake: Spot) -> List<Spot>? {
+  proved require dish.is_flake_open_to(mold, flake)
+  claim if result is some(trail) { can_grow_along(dish, mold, trail) and trail.last() == flake }
+
+  // No way from any part is shorter, and if one from the main piece is as short, the score rises.
+  claim every start: Spot {
+    every way: Route {
+      search = Search { dish, mold, starts: [start] }
+      if dish.cells[start].owner() == mold and search.is_way(way.spots, flake) {
+        steps = search.spots_to_grow(way.spots).size
+        result is some(trail)
+          and trail.size <= steps
+          and if is_main_flake(dish, mold, start) and trail.size == steps {
+            would_rise(dish, mold, trail)
+          }
+      }
+    }
+  }
+
   nearest = try Trails.from_body(dish, mold).to(flake)
   main = main_flake(dish, mold) else return nearest
-  from_main = Trails.new(dish, mold, dish.piece_around(mold, main)).to(flake) else return nearest
+  from_main = trail_from_piece(dish, mold, main, flake) else return nearest
   is_richer = worth_with(dish, mold, from_main) > worth_with(dish, mold, nearest)
   if from_main.size <= nearest.size and is_richer { from_main } else { nearest }
+}
+
+fn trail_from_piece(dish: Dish, mold: Mold, part: Spot, flake: Spot) -> List<Spot>? {
+  proved require dish.cells[part].owner() == mold and dish.is_flake_open_to(mold, flake)
+  claim is_best_join(dish, mold, part, flake, result)
+  claim if result is some(trail) { trail.last() == flake }
+
+  trails = Trails.new(dish, mold, dish.piece_around(mold, part))
+  found = trails.to(flake)
+  proof ways_from_a_piece_join_it(trails.search, part, flake)
+  found
 }
 
 // The rules refuse no step of a trail, until the move or the mold's supply runs out.

@@ -181,3 +181,38 @@ proof fn more_flakes_have_more_food(dish: Dish, landed: Dish, some_flakes: [Spot
     more_flakes_have_more_food(dish, landed, rest, more[1..])
   }
 }
+
+proof fn another_flake_adds_food(
+  dish: Dish,
+  mold: Mold,
+  grown: Region,
+  start: Spot,
+  end: Spot,
+  flakes: [Spot],
+) {
+  require includes(grown, dish.body(mold), []), are_joined(grown, start, end)
+  require dish.flakes(mold).has(start), dish.cells[end] is :flake(_, owner) and owner != mold
+  require every spot: Spot {
+    flakes.has(spot) == (dish.cells[spot] is :flake(_, _) and are_joined(grown, end, spot))
+  }
+
+  require every j in 0..flakes.size {
+    every i in 0..j { flakes[i] < flakes[j] }
+  }
+
+  claim flakes.size >= 2 and food_in(dish, flakes) > worth_of_network(dish, mold, start)
+
+  had = flakes_joined_to(dish, mold, start)
+  others = flakes.filter(flake => flake != end)
+  prove every flake in had { others.has(flake) } by {
+    prove are_joined(grown, start, flake)
+    routes.joined_spots_reach_the_same(grown, start, end, flake)
+  }
+
+  routes.joined_spots_reach_the_same(grown, start, end, end)
+  prove flakes.has(end)
+  first_flake_is_on_top(dish, mold, start)
+  more_flakes_have_more_food(dish, dish, had, others)
+  prove others.size < flakes.size
+  prove food_in(dish, others) < food_in(dish, flakes)
+}

@@ -328,3 +328,21 @@ proof fn steps_follow_on(search: Search, way: [Spot], goal: Spot) {
     steps_follow_on(search, way[..way.size - 1], way[way.size - 2])
   }
 }
+
+proof fn ways_from_a_piece_join_it(search: Search, part: Spot, goal: Spot) {
+  spec body = search.dish.body(search.mold)
+
+  require every start in search.starts { are_joined(body, part, start) }
+
+  claim every way: Route {
+    every grown: Region {
+      if search.is_way(way.spots, goal) and includes(grown, body, search.spots_to_grow(way.spots)) {
+        are_joined(grown, part, goal)
+      }
+    }
+  } by {
+    prove routes.is_route(grown, way.spots, way.spots[0], goal)
+    prove are_joined(grown, part, way.spots[0])
+    routes.joined_spots_reach_the_same(grown, part, way.spots[0], goal)
+  }
+}
