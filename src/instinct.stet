@@ -103,6 +103,8 @@ pub fn use_up_move(edit game: Game, shunned: [Spot] = [], roots: [Spot] = []) ->
   var actions = List<Action>()
   while game.steps_left > 0 {
     decreases game.steps_left
+
+    // Replaying the actions so far leads to this very game.
     invariant (old game).after_actions(actions) is some(after) and identical(game, after)
 
     var options = goals_from(game, roots)

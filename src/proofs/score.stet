@@ -182,6 +182,7 @@ proof fn more_flakes_have_more_food(dish: Dish, landed: Dish, some_flakes: [Spot
   }
 }
 
+// The grown network's `flakes` are all that it had, the one at `end`, and perhaps more.
 proof fn another_flake_adds_food(
   dish: Dish,
   mold: Mold,
@@ -204,15 +205,9 @@ proof fn another_flake_adds_food(
 
   had = flakes_joined_to(dish, mold, start)
   others = flakes.filter(flake => flake != end)
-  prove every flake in had { others.has(flake) } by {
-    prove are_joined(grown, start, flake)
-    routes.joined_spots_reach_the_same(grown, start, end, flake)
-  }
+  prove every flake in had { others.has(flake) } by { prove are_joined(grown, start, flake) }
 
   routes.joined_spots_reach_the_same(grown, start, end, end)
-  prove flakes.has(end)
-  first_flake_is_on_top(dish, mold, start)
   more_flakes_have_more_food(dish, dish, had, others)
-  prove others.size < flakes.size
   prove food_in(dish, others) < food_in(dish, flakes)
 }

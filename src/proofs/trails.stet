@@ -329,6 +329,7 @@ proof fn steps_follow_on(search: Search, way: [Spot], goal: Spot) {
   }
 }
 
+// Wherever in a piece a way starts, growing it joins the goal to all of that piece.
 proof fn ways_from_a_piece_join_it(search: Search, part: Spot, goal: Spot) {
   spec body = search.dish.body(search.mold)
 
@@ -341,7 +342,6 @@ proof fn ways_from_a_piece_join_it(search: Search, part: Spot, goal: Spot) {
       }
     }
   } by {
-    prove routes.is_route(grown, way.spots, way.spots[0], goal)
     prove are_joined(grown, part, way.spots[0])
     routes.joined_spots_reach_the_same(grown, part, way.spots[0], goal)
   }
