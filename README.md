@@ -65,7 +65,7 @@ These are proved of the game behind the screen. Which key does what, and what th
 ## What's only tested
 - That a dish is the same for both molds, and that each starts joined up and fed.
 - That a dish's six spots for oats are bare, apart from each other and from its flakes, and vary from dish to dish.
-- The computer's play, in about 450 whole games on numbered dishes and scrambled ones. Most only check that it gets to the end by legal moves, and ten check that it wins. Forty more, against a player who just presses Tab, Space and Enter, check that it does nothing in at most 3 turns a game on average, and wins at least 38. Others check that it plays on once it's been cut up, lets go for richer food and goes after oats. One game times its replies against half a second.
+- The computer's play, in about 450 whole games on numbered dishes and scrambled ones. Most only check that it gets to the end by legal moves, and ten check that it wins. Forty more, against a player who just presses Tab, Space and Enter, check that it does nothing in at most 3 turns a game on average, and wins at least 38. Others check that it plays on once it's been cut up or has no flake, grows from the piece that ends best, waits where that ends better, lets go for richer food and goes after oats. On small dishes, its move is compared with every way to grow: it never withers away when it could have a flake, and in the last turn no way scores more. One game times its replies against half a second.
 - Which key does what, and that ending a turn plays the computer's reply.
 - The screen, including each ending, both standings, the advice, why Space stopped, the distance to a lost piece, the marks and words for the computer's latest move, the news of oats, and the dish on a terminal with few colors or none.
 - The command line, and putting the terminal back.
