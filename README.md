@@ -1,23 +1,53 @@
 # Oats for the Slime Mold
 
-A network contest for the terminal. You and a computer mold spread across a dish of oat flakes, but only the tubes on your shortest routes between flakes survive. Starved tubes come back to you, so shortcuts and letting go of poor flakes are how you move your body somewhere better.
+This is a short strategy game for the terminal. You and the computer are two slime molds that spread across a dish of oat flakes, and the one with more food connected after 15 turns wins. You have only 24 tubes, and only those on your shortest routes between flakes survive. Starved tubes come back to you, so taking shortcuts and letting go of poor flakes are how you move your body somewhere better.
+
+It needs a UTF-8 terminal of at least 80 by 24, and it saves nothing.
 
     stet build
     tmp/main             # a random dish
     tmp/main --dish 1    # a dish by its number, which is shown as you play
 
-It needs a UTF-8 terminal of at least 80 by 24.
+## A first turn
+Run `tmp/main --dish 1`. It opens on the help.
+
+1. Press Enter to close the help. You're the yellow mold on the left, and the sidebar says "2 food connected" and "Your move: 3 steps left".
+2. Press Tab to point at the nearest flake. The line below the dish says "A free flake with 2 food, 2 steps and 1 tube away."
+3. Press Space to grow there. The sidebar now says "4 food connected" and "Your move: 1 step left".
+4. Press Enter to end your turn. The clock says "Turn 2 of 15", and below the dish you read "The computer let go of a flake with 1 food and laid 2 tubes."
+
+## Keys
+| Key | What it does |
+|-|-|
+| Arrows, or h j k l | Move the cursor. |
+| Tab | Point at the next flake, from the nearest outward. |
+| Space | Grow toward the cursor, as far as your steps and tubes allow. |
+| s | Drop salt at the cursor. |
+| x | Let go of your flake at the cursor. |
+| u or Backspace | Undo, within this turn. |
+| Enter or Ctrl-J | End your turn. It waits until you've moved, so that a double press can't waste a turn. |
+| p | Pass. |
+| n, r | Start a new dish, or retry this one. |
+| `[`, `]` | Go to the dish whose number is one lower, or one higher. After 4294967295 comes 0. |
+| ? | Show the help, where Tab turns the page. |
+| q | Quit. |
+
+The keys n, r, `[`, `]` and q ask before they give up a game that's under way.
+
+## Reading the dish
+Your tubes are the yellow `━`, and the computer's are the pink `═`. Starving tubes are beads, `●` or `○`, which turn red in their last turn. A flake shows its food, in its owner's color, or as `(3)` if it's free. Salt is `◆`, and the `+` marks are the trail that Space would grow along. Oats will land on `»·«`, which is `{·}` under the cursor. What the computer has just grown or salted is underlined.
 
 ## Rules
-- Each mold has 24 tubes and 3 grains of salt. It starts as two flakes with a long way round between them.
+- Each mold has 24 tubes and 3 grains of salt. It starts as two flakes with a long way round between them. There are 19 free flakes, which are richer toward the middle, and the computer's half of the dish is yours, turned around.
 - In a turn you move, the computer moves, and then both molds starve.
-- A move is up to 3 steps, or one grain of salt. A step lays a tube on bare agar beside your body, takes a flake that's beside it, or lets go of a flake of yours. Only laying uses a tube.
-- A tube is fed if it lies on any shortest route between two of your flakes, including ties. After 3 unfed turns in a row, it goes back to your supply.
-- Salt blocks a spot for good, and sends a tube that's there back to its owner. It can't go on a flake, or be used after turn 12.
-- A flake with no part of its owner beside it can be stolen.
-- The dish dries out after 15 turns. You score the food in your richest network of two or more flakes.
+- A move is up to 3 steps, or one grain of salt. A step lays a tube on bare agar beside your body, takes a free flake that's beside it, or lets go of a flake of yours. Only laying uses a tube.
+- A flake with no part of its owner beside it can be stolen, just as if it were free.
+- A tube is fed if it lies on any shortest route between two of your flakes, including ties. A route runs up, down, left and right through your own tubes and flakes, and each of those counts as one step.
+- After 3 unfed turns in a row, which can include the turn that it's laid in, a tube withers and goes back to your supply.
+- Salt blocks a spot for good, and sends either mold's tube that's there back to its owner. It can't go on a flake, or be dropped after turn 12.
+- The dish dries out after 15 turns. Flakes of yours that are joined to each other are a network, and you score the food in your richest network of two or more. The higher score wins, and equal scores are a draw.
 
-Keep a few tubes in supply, or one grain of salt may cut you in two for longer than you can afford. To mend a cut, point at the lost piece and press Space. You grow to it from your main piece, which is the network that scores, or else the piece with the richest flake. Of equals, it's the one whose top flake is highest, and then farthest left. You grow to a flake from whichever piece is nearest, or from your main piece if that's as near and would score more. The screen warns of a trail to a flake that wouldn't raise your score.
+**Being cut.** Keep a few tubes in supply, or one grain of salt may cut you into pieces for longer than you can afford. To mend a cut, point at the lost piece and press Space. You grow to it from your main piece, which is the one that scores, or else the one with the richest flake. Of equals, it's the one whose top flake is highest, and then farthest left. You grow to any other spot from whichever piece is nearest, but to a flake from your main piece if that's as near and would score more. The screen warns of a trail to a flake that wouldn't raise your score.
 
 **Letting go.** Point at your flake and press x. It's free at once, with the same food, so it no longer scores or carries a route, and either mold may take it. The tubes that it kept fed starve as usual, and come back no sooner. Pointing at your flake gives the price first: how much your score would fall, and how many tubes that are fed now would starve. You may let go even of your last flake, but with none your whole mold withers away, so that one has a warning in place of a price.
 
@@ -25,22 +55,6 @@ Keep a few tubes in supply, or one grain of salt may cut you in two for longer t
 - On bare agar the flake is free, even where a tube has just withered.
 - On a tube, fed or not, it belongs to that tube's mold, and the tube goes back to its supply.
 - On salt it's lost, and the other of the pair still lands.
-
-| Key | What it does |
-|-|-|
-| Arrows, or h j k l | Move the cursor |
-| Tab | Aim at the next flake, from the nearest outward |
-| Space | Grow toward the cursor, along the yellow `+` marks. On a piece of yours that's cut off, rejoin it to your main piece |
-| s | Drop salt at the cursor |
-| x | Let go of your flake at the cursor |
-| u or Backspace | Undo, within this turn |
-| Enter or Ctrl-J | End your turn |
-| p | Pass |
-| n, r | Start a new dish, or retry this one |
-| `[`, `]` | Go to the dish whose number is one lower, or one higher, even from the help. After 4294967295 comes 0. Like n, r and q, they ask before giving up a game that's under way |
-| ?, q | Show the rules, where Tab turns the page, or quit |
-
-You're the yellow `━` and the computer is the pink `═`. Starving tubes are beads, `●` or `○`, which turn red in their last turn. `(3)` is a free flake with 3 food, and `◆` is salt. Oats will land on `»·«`, which is `{·}` under the cursor. What the computer has just grown or salted is underlined, and its whole move is told in words below the dish.
 
 ## What's proved
 These are proved of the game behind the screen. Which key does what, and what the screen shows, such as the scores, prices, trails and marks for oats, are only tested. So are the numbers themselves: 24 tubes, 15 turns, 3 steps, 3 grains, and no salt after turn 12. It isn't proved that the program never crashes.
