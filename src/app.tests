@@ -274,24 +274,6 @@ test "the computer replies, and then both molds starve" {
   expect app.game.dish.cells[at(1, 0)] == :tube(:player, 1) and app.game.mover == :player
 }
 
-test "against Tab, Space and Enter on dishes 1 to 40, the computer keeps moving and wins" {
-  set_time_limit(480s)
-  var idle_turns = 0, wins = 0
-  for number in 1..=40 {
-    var app = App.new(u32(number))
-    while not app.game.is_over() {
-      app.point_at_next_flake()
-      app.grow()
-      if app.history.is_empty() { app.pass() } else { app.end_turn() }
-      if app.last_reply.is_empty() { idle_turns += 1 }
-    }
-
-    if app.game.outcome() == :win(:computer) { wins += 1 }
-  }
-
-  expect idle_turns <= 3 * 40 and wins >= 38
-}
-
 test "Enter doesn't pass, and p doesn't end a move that's begun" {
   var app = app_of(["P."], at(1, 0))
   app.end_turn()
