@@ -5,6 +5,14 @@ import ./grid { Spot }
 import ./score
 import ./trails { Trails, can_grow_along, steps_are_accepted }
 
+// How a plan steers instinct. The default leaves it to itself.
+pub data Bias {
+  // Flakes that it won't take, even on the way to another.
+  shunned: List<Spot> = [],
+  // It goes on from what it has grown of this trail, for as long as that has food within reach.
+  favored_trail: List<Spot> = [],
+}
+
 pub data Goal { trail: List<Spot>, food: Int }
 
 pub fn Goal.food_per_step(self) -> F64 { F64(@food) / F64(@trail.size) }
@@ -48,15 +56,15 @@ pub fn goals(game: Game) -> List<Goal> {
   []
 }
 
-// The food within reach of any of these spots that are the mover's, whether or not it would score.
-pub fn goals_from(game: Game, roots: [Spot]) -> List<Goal> {
+// The food within reach of these parts of the mover, whether or not it would score.
+pub fn goals_from(game: Game, parts: [Spot]) -> List<Goal> {
+  proved require every part in parts { game.dish.cells[part].owner() == game.mover }
   claim every goal in result { goal.is_within_reach(game) }
 
-  starts = roots.filter(spot => game.dish.cells[spot].owner() == game.mover)
-  if starts.is_empty() { return [] }
+  if parts.is_empty() { return [] }
 
   prizes = prizes_for(game, score.networks(game.dish, game.mover))
-  goals_along(game, Trails.new(game.dish, game.mover, starts), prizes, turns_to_wither)
+  goals_along(game, Trails.new(game.dish, game.mover, parts), prizes, turns_to_wither)
 }
 
 fn goals_along(game: Game, trails: Trails, prizes: [(Spot, Int)], max_turns: Size) -> List<Goal> {
@@ -94,9 +102,18 @@ fn can_finish(game: Game, trail: [Spot], max_turns: Size) -> Bool {
   1 <= trail.size <= steps and tubes <= game.dish.supply(game.mover)
 }
 
-// Spends what's left of the move, and returns what it did. It leaves the shunned flakes alone,
-// and grows from the roots for as long as they have food within reach.
-pub fn use_up_move(edit game: Game, shunned: [Spot] = [], roots: [Spot] = []) -> List<Action> {
+fn best_goal(game: Game, bias: Bias) -> Goal? {
+  claim if result is some(goal) { goal.is_within_reach(game) }
+
+  grown = bias.favored_trail.filter(spot => game.dish.cells[spot].owner() == game.mover)
+  var options = goals_from(game, grown)
+  if options.is_empty() { options = goals(game) }
+  options.retain(goal => not goal.trail.any(spot => bias.shunned.has(spot)))
+  options.max_by(goal => goal.food_per_step())
+}
+
+// Spends what's left of the move, and returns what it did.
+pub fn use_up_move(edit game: Game, bias: Bias = Bias {}) -> List<Action> {
   proved require not game.is_over()
   claim (old game).after_actions(result) is some(after) and identical(game, after)
 
@@ -107,11 +124,8 @@ pub fn use_up_move(edit game: Game, shunned: [Spot] = [], roots: [Spot] = []) ->
     // Replaying the actions so far leads to this very game.
     invariant (old game).after_actions(actions) is some(after) and identical(game, after)
 
-    var options = goals_from(game, roots)
-    if options.is_empty() { options = goals(game) }
-    options.retain(goal => not goal.trail.any(spot => shunned.has(spot)))
-    best = options.max_by(goal => goal.food_per_step()) else break
-    steps = best.first_steps(game)
+    goal = best_goal(game, bias) else break
+    steps = goal.first_steps(game)
     proof actions_follow_on(old game, actions, steps)
     game.play(steps)
     actions.append(steps)

@@ -5,13 +5,25 @@ import ./game {
 }
 import ./grid { Direction, Spot, area, neighbor }
 import ./harvest
-import ./instinct
+import ./instinct { Bias }
 import ./score { connected_food }
 
 const shortcuts_to_try = 6
 
 // The pieces of a mold share these, so that a reply is still quick when there are dozens of them.
 const piece_goals_to_try = 48
+
+// A way to begin a move, and how instinct is to go on from there until the game ends.
+data Plan { opening: List<Action>, bias: Bias = Bias {} }
+
+// What would come of a plan.
+data Forecast {
+  move: List<Action>,
+  // Whether the move leaves the mold a flake or a new tube. That counts for more than the value,
+  // since a mold that's losing can seem to lose no worse by dying.
+  lives_on: Bool,
+  value: Int,
+}
 
 // Returns a whole move for the mold whose move it is, which may be to do nothing. It can't use
 // chance or a clock, so the same game always gets the same move. Nor can it see oats that haven't
@@ -35,121 +47,85 @@ fn best_move(game: Game) -> List<Action> {
   proved require not game.is_over()
   claim game.accepts(result)
 
-  starts = openings(game)
-  var plans = starts.map(opening => plan_from(game, opening, []))
+  forecasts = plans(game).map(plan => forecast_of(game, plan))
+  best = forecasts.max_by(forecast => (forecast.lives_on, forecast.value))
+  best?.move else panic("there's always the empty opening")
+}
 
-  // A flake that was let go in an earlier turn is still beside the mold until its tubes wither.
-  nearby = game.dish
+// All that's worth trying. The order matters, since of plans that end equally well, the earliest is
+// chosen.
+fn plans(game: Game) -> List<Plan> {
+  proved require not game.is_over()
+  claim every plan in result { game.accepts(plan.opening) }
+
+  usual = plans_to_grow(game) + plans_to_let_go(game) + plans_to_salt(game)
+  usual + shunning_adjacent_flakes(game, usual) + plans_for_each_piece(game)
+}
+
+fn plans_to_grow(game: Game) -> List<Plan> {
+  proved require not game.is_over()
+  claim every plan in result { game.accepts(plan.opening) }
+
+  goals = instinct.goals(game)
+  var openings = goals.map(goal => goal.first_steps(game))
+  openings.push(harvest.best(game))
+
+  // The empty opening leaves the whole move to instinct, and goes first. But with no goal that's a
+  // pass, which has to end better than scoring now.
+  openings.insert(if goals.is_empty() { openings.size } else { 0 }, [])
+  (Set.of(openings).keys() + shortcuts(game)).map(opening => Plan { opening })
+}
+
+// Each shuns its flake, or instinct would take that straight back, since no other food is as near.
+fn plans_to_let_go(game: Game) -> List<Plan> {
+  claim every plan in result { game.accepts(plan.opening) }
+
+  // A last flake feeds no tubes, so letting go of it would free none.
+  flakes = game.dish.flakes(game.mover)
+  if flakes.size < 2 { return [] }
+
+  flakes
+    .filter(flake => game.refusal(:let_go(flake)) is none)
+    .map(flake => Plan { opening: [:let_go(flake)], bias: Bias { shunned: [flake] } })
+}
+
+fn plans_to_salt(game: Game) -> List<Plan> {
+  claim every plan in result { game.accepts(plan.opening) }
+
+  game.dish
+    .spots_where(cell => cell.is_tube_of(game.mover.rival()))
+    .filter(tube => game.refusal(:salt(tube)) is none)
+    .map(tube => Plan { opening: [:salt(tube)] })
+}
+
+// The same plans again, leaving alone every free flake that's beside the mold. The planner doesn't
+// remember what it let go of in earlier turns, and any of these might be such a flake.
+fn shunning_adjacent_flakes(game: Game, usual: [Plan]) -> List<Plan> {
+  adjacent = game.dish
     .spots_where(cell => cell is :flake(_, none))
-    .filter(spot => game.dish.is_beside(game.mover, spot))
-  if not nearby.is_empty() {
-    plans.append(starts.map(opening => plan_from(game, opening, nearby)))
-  }
+    .filter(flake => game.dish.is_beside(game.mover, flake))
+  if adjacent.is_empty() { return [] }
 
-  plans.append(plans_for_each_piece(game))
-  best =
-    plans.max_by(plan => (plan.lives_on, plan.value)) else panic("there's always the empty opening")
-  best.actions
+  usual.map(plan => {
+    Plan { ..plan, bias: Bias { ..plan.bias, shunned: plan.bias.shunned + adjacent } }
+  })
 }
 
-data Plan {
-  actions: List<Action>,
-  // Whether it leaves the mold a flake or a new tube. That counts for more than the value, since a
-  // mold that's losing can seem to lose no worse by dying.
-  lives_on: Bool,
-  value: Int,
-}
-
-// Instinct keeps to the richest piece, but another may overtake it, given a few flakes and turns.
+// Left to itself, instinct grows from the richest network that can raise the score with a single
+// trail. Another piece may end better, given a few flakes and turns.
 fn plans_for_each_piece(game: Game) -> List<Plan> {
   proved require not game.is_over()
-  claim every plan in result { game.accepts(plan.actions) }
+  claim every plan in result { game.accepts(plan.opening) }
 
   tops = game.dish.tops_of_pieces(game.mover)
   if tops.size < 2 { return [] }
 
-  var plans = List<Plan>()
+  var found = List<Plan>()
   for top in tops {
     goals = instinct.goals_from(game, [top]).sorted_by(goal => -goal.food_per_step())
     for goal in goals.first_items(piece_goals_to_try.ceil_div(tops.size)) {
-      plans.push(plan_from(game, goal.first_steps(game), [], roots: goal.trail))
+      found.push(Plan { opening: goal.first_steps(game), bias: Bias { favored_trail: goal.trail } })
     }
-  }
-
-  plans
-}
-
-fn plan_from(
-  game: Game,
-  opening: List<Action>,
-  passed_over: List<Spot>,
-  roots: [Spot] = [],
-) -> Plan {
-  proved require not game.is_over() and game.accepts(opening)
-  claim game.accepts(result.actions)
-
-  mold = game.mover
-  var future = after(game, opening)
-
-  // Instinct would take back a flake that's just been let go, since no other food is as near.
-  shunned = if opening is [:let_go(flake)] { passed_over + [flake] } else { passed_over }
-  rest = instinct.use_up_move(edit future, shunned, roots)
-  proof actions_follow_on(game, opening, rest)
-  actions = opening + rest
-  lives_on = not future.dish.flakes(mold).is_empty() or actions.any(action => action is :grow(_))
-  future.end_move()
-  while not future.is_over() {
-    decreases (turns_per_game - future.turns_played, if future.mover is :player { 1 } else { 0 })
-
-    if future.mover == mold {
-      _ = instinct.use_up_move(edit future, shunned, roots)
-    } else {
-      _ = instinct.use_up_move(edit future)
-    }
-
-    future.end_move()
-  }
-
-  lead = connected_food(future.dish, mold) - connected_food(future.dish, mold.rival())
-  Plan { actions, lives_on, value: lead + worth_of_a_grain(game) * future.grains_left(mold) }
-}
-
-// Salt is saved until it seems to gain more than this much food. Instinct is poor at repairs, so an
-// early cut looks better than it is.
-fn worth_of_a_grain(game: Game) -> Int { max(last_salt_turn - game.turns_played, 0) }
-
-fn after(take game: Game, actions: [Action]) -> Game {
-  proved require game.accepts(actions)
-  claim (old game).after_actions(actions) is some(next) and identical(result, next)
-
-  game.play(actions)
-  game
-}
-
-// Of plans that end equally well, the earlier one is chosen.
-fn openings(game: Game) -> List<List<Action>> {
-  proved require not game.is_over()
-  claim every opening in result { game.accepts(opening) }
-
-  goals = instinct.goals(game)
-  richest = harvest.best(game)
-
-  // With no goal, the empty opening is a pass, which has to end better than scoring now.
-  var found: List<List<Action>> = if goals.is_empty() { [richest] } else { [] }
-  found.push_unique([])
-  for goal in goals { found.push_unique(goal.first_steps(game)) }
-
-  found.push_unique(richest)
-  found.append(shortcuts(game))
-
-  // A last flake feeds no tubes, so letting go of it would free none.
-  flakes = game.dish.flakes(game.mover)
-  for flake in flakes {
-    if flakes.size > 1 and game.refusal(:let_go(flake)) is none { found.push([:let_go(flake)]) }
-  }
-
-  for spot in game.dish.spots_where(cell => cell.is_tube_of(game.mover.rival())) {
-    if game.refusal(:salt(spot)) is none { found.push([:salt(spot)]) }
   }
 
   found
@@ -194,3 +170,59 @@ fn add_runs(
 }
 
 fn fed_count(game: Game) -> Int { game.dish.fed_region(game.mover).count(is_fed => is_fed) }
+
+fn forecast_of(game: Game, plan: Plan) -> Forecast {
+  proved require not game.is_over() and game.accepts(plan.opening)
+  claim game.accepts(result.move)
+
+  (move, moved) = whole_move(game, plan)
+  Forecast {
+    move,
+    lives_on: not moved.dish.flakes(game.mover).is_empty() or move.any(step => step is :grow(_)),
+    value: value_of_ending(game, played_by_instinct(moved, plan.bias)),
+  }
+}
+
+// The plan's opening with the steps that instinct adds to it, and the game that they leave.
+fn whole_move(game: Game, plan: Plan) -> (List<Action>, Game) {
+  proved require not game.is_over() and game.accepts(plan.opening)
+  claim game.accepts(result.0)
+
+  var moved = after(game, plan.opening)
+  rest = instinct.use_up_move(edit moved, plan.bias)
+  proof actions_follow_on(game, plan.opening, rest)
+  (plan.opening + rest, moved)
+}
+
+// Ends the move, and plays the rest of the game. Only the mold that has just moved has the bias.
+fn played_by_instinct(take game: Game, bias: Bias) -> Game {
+  mold = game.mover
+  game.end_move()
+  while not game.is_over() {
+    decreases (turns_per_game - game.turns_played, if game.mover is :player { 1 } else { 0 })
+
+    _ = instinct.use_up_move(edit game, if game.mover == mold { bias } else { Bias {} })
+    game.end_move()
+  }
+
+  game
+}
+
+// How good the ending looks to the mold whose move it is now.
+fn value_of_ending(now: Game, ending: Game) -> Int {
+  mold = now.mover
+  lead = connected_food(ending.dish, mold) - connected_food(ending.dish, mold.rival())
+  lead + worth_of_a_grain(now) * ending.grains_left(mold)
+}
+
+// Salt is saved until it seems to gain more than this much food. Instinct is poor at repairs, so an
+// early cut looks better than it is.
+fn worth_of_a_grain(game: Game) -> Int { max(last_salt_turn - game.turns_played, 0) }
+
+fn after(take game: Game, actions: [Action]) -> Game {
+  proved require game.accepts(actions)
+  claim (old game).after_actions(actions) is some(next) and identical(result, next)
+
+  game.play(actions)
+  game
+}
