@@ -6,10 +6,13 @@
 import ./dish { Cell, Dish, Food }
 import ./grid { Spot, spot_at }
 
-// Pictures begin a little way in, to clear the rim.
-pub fn at(column: Int, row: Int) -> Spot {
-  spot_at(column + 3, row + 3) else panic("that's outside the grid")
+// A spot of any dish, counted from the top left of the grid.
+pub fn place(column: Int, row: Int) -> Spot {
+  spot_at(column, row) else panic("that's outside the grid")
 }
+
+// A spot of a picture. Pictures begin a little way in, to clear the rim.
+pub fn at(column: Int, row: Int) -> Spot { place(column + 3, row + 3) }
 
 pub fn dish_of(picture: [Str]) -> Dish {
   var dish = Dish.new()

@@ -1,10 +1,79 @@
-// A Session runs the view with no terminal.
+// Runs the view with no terminal. The tests that use this are in screens/, by subject.
 import extra/tui { Color, Frame, Run }
 import ./game { Action }
 import ./grid { Spot, column_of, row_of }
-import ./pictures { at, dish_of }
+import ./pictures { at, dish_of, place }
 import ./score
 import ./scrambles { playable_dish }
+
+// The program in a window. Each step returns a new Window, so a test can go on from an earlier one.
+pub type Window { screen: Screen, session: ui.Session, pub readonly frame: Frame }
+
+fn Window.new(screen: Screen, size: (Int, Int)) -> Window {
+  Window { screen, session: ui.Session.new(size), frame: Frame.new(size) }.after("")
+}
+
+// As `--dish` starts it, with the help showing.
+pub fn started_on(number: u32, size: (Int, Int) = (80, 24)) -> Window {
+  Window.new(Screen.new(number), size)
+}
+
+// In play on a numbered dish, with the help closed.
+pub fn on_dish(number: u32) -> Window { started_on(number).after("\r") }
+
+// The keys arrive in one burst.
+pub fn Window.after(take self, keys: Str) -> Window {
+  @session.send_keys(keys)
+  @frame = @session.render((edit provider) => with ui.View = edit provider { show(edit @screen) })
+  self
+}
+
+pub fn Window.resized(take self, size: (Int, Int)) -> Window {
+  @session.resize(size)
+  @after("")
+}
+
+// Ends this many turns, in each of which the computer passes.
+pub fn Window.after_quiet_turns(take self, turns: Int) -> Window {
+  for _ in 0..turns { @screen.app.finish_turn_with([]) }
+  @after("")
+}
+
+pub fn Window.app(self) -> read App { @screen.app }
+
+pub fn Window.has_quit(self) -> Bool { @session.has_quit() }
+
+// Both the state and all that's drawn, including its colors and underlining.
+pub fn Window.snapshot(self) -> (Screen, List<List<Run>>) { (@screen, @frame.runs()) }
+
+pub fn Window.text(self) -> Text { @frame.text() }
+
+pub fn Window.key_list(self) -> Text { @text().lines()[min_rows - 1] }
+
+fn Window.sidebar_lines(self) -> List<Text> {
+  @text().lines().first_items(drawing.rows).map(line => {
+    chars = line.char_list()
+    copy chars[min(drawing.columns, chars.size)..].map(char => "{char}").join("").trim()
+  })
+}
+
+// The sidebar's four lines about a mold.
+pub fn Window.standing(self, name: Str) -> List<Text> {
+  lines = @sidebar_lines()
+  first = lines.find_where(line => line.starts_with("{name} ")) else panic("there's no such mold")
+  copy lines[first..first + 4]
+}
+
+// The spots that are marked for fresh oats.
+pub fn Window.oat_marks(self) -> List<Spot> {
+  rows = @text().lines().map(line => line.char_list())
+  @app().game.dish.spots_where(cell => cell is not :glass).filter(spot => {
+    (column, row) = position_of(spot)
+    rows[row][column - 1] == '»' and rows[row][column + 1] == '«'
+  })
+}
+
+fn position_of(spot: Spot) -> (Int, Int) { (2 * column_of(spot) + 3, row_of(spot) + 1) }
 
 fn render_frame(edit session: ui.Session, edit screen: Screen) -> Frame {
   session.render((edit provider) => with ui.View = edit provider { show(edit screen) })
@@ -247,11 +316,6 @@ test "the computer's move is marked in any turn, including the one that ends the
   frame = frame_after_theft(turn)
   expect frame.text().contains("The computer wins") == (turn == 15)
   expect spots_in(frame, white) == [(at(0, 0), '1'), (at(1, 0), '═')]
-}
-
-// A spot of a numbered dish, counted from the top left of the grid.
-fn place(column: Int, row: Int) -> Spot {
-  grid.spot_at(column, row) else panic("that's outside the grid")
 }
 
 test "a flake that the computer has just taken is white, and its older ones aren't" {
@@ -693,24 +757,6 @@ test "the last turn for salt is only announced until the player has moved" {
   expect screen.contains("This is the last turn for salt.") == is_announced
 }
 
-test "the rules come first, fit the screen, and can be read again" {
-  var screen = Screen.new(1), session = ui.Session.new((80, 24))
-  rules = render(edit session, edit screen)
-  expect rules.contains("ties count") and rules.contains("this one.") and not rules.contains("…")
-  expect rules.contains("Rejoin") and rules.contains("from your main piece.")
-  expect screen_after("?") == rules and screen_after("j ??") == screen_after("j ")
-}
-
-test "Tab turns to the rules for letting go and fresh oats, which fit the screen too" {
-  expect screen_after("?").contains("x lets go") and screen_after("?").contains("tab letting go")
-
-  rules = screen_after("?\t")
-  expect rules.contains("press x.") and rules.contains("turns 5, 8 and 11")
-  expect rules.contains("On salt, it's lost.") and not rules.contains("…")
-  expect screen_after(each("?\t\t", "?\t\r?")) == screen_after("?")
-  expect screen_after("?\t\r") == screen_after("")
-}
-
 test "the longest advice shows whole" {
   app = after_quiet_turns(App.on_dish(0, dish_of(all_tubes_fed[..2] + ["...Pppppppppp"])), 1)
   screen = frame_of(app).text()
@@ -722,207 +768,6 @@ test "Tab goes through the free flakes from the nearest, and comes round again" 
   expect screen_after("\t").contains("A free flake with 2 food, 2 steps and 1 tube away.")
   expect Set.of(List.filled_by(19, tabs => after_typing("\t".repeat(tabs + 1)).0.cursor)).size == 19
   expect screen_after("\t".repeat(20)) == screen_after("\t")
-}
-
-test "a game that's under way is only given up after a yes" {
-  key = each("q", "n", "r")
-  expect screen_after("p{key}").contains("Give up this game?")
-  expect screen_after("p{key}n") == screen_after("p")
-}
-
-test "r restarts the dish, and n draws a new one" {
-  expect screen_after("pry") == screen_after("")
-  expect screen_after("{"p".repeat(15)}r") == screen_after("")
-
-  Random.below.answer_next(77)
-  expect after_typing("pny").0 == App.new(77)
-}
-
-test "a window that's too small says so, and no move is made unseen" {
-  var screen = Screen.new(1), session = ui.Session.new(each((79, 24), (80, 23), (20, 5)))
-  session.send_keys("\rp")
-  expect render(edit session, edit screen).contains("needs a")
-  expect screen.app.game.turns_played == 0
-
-  session.send_keys("q")
-  _ = render(edit session, edit screen)
-  expect session.has_quit()
-}
-
-fn type_at_size(
-  edit session: ui.Session,
-  edit screen: Screen,
-  size: (Int, Int),
-  keys: Str,
-) -> Text {
-  session.resize(size)
-  session.send_keys(keys)
-  render(edit session, edit screen)
-}
-
-test "in a small window q asks first, n or Escape goes on, and y quits" {
-  var screen = Screen.new(1), session = ui.Session.new((80, 24))
-  game = type_at_size(edit session, edit screen, (80, 24), "\rp")
-  small = each((79, 24), (80, 23), (20, 2), (5, 1), (1, 1), (0, 0))
-  question = type_at_size(edit session, edit screen, small, "q")
-  if small.0 >= 20 {
-    expect question.trim() == "Give up this game?\ny quit  n go on"
-  }
-
-  _ = type_at_size(edit session, edit screen, small, each("n", "\x1b"))
-  expect type_at_size(edit session, edit screen, (80, 24), "") == game and not session.has_quit()
-
-  _ = type_at_size(edit session, edit screen, small, "qy")
-  expect session.has_quit()
-}
-
-test "q and y quit from a window that was shrunk while it asked about another dish" {
-  var screen = Screen.new(1), session = ui.Session.new((80, 24))
-  _ = type_at_size(edit session, edit screen, (80, 24), each("\rpn", "\rpr", "\rp[", "\rp]"))
-  _ = type_at_size(edit session, edit screen, (20, 2), "y")
-  expect screen.app.game.turns_played == 1
-
-  _ = type_at_size(edit session, edit screen, (20, 2), "qy")
-  expect session.has_quit()
-}
-
-test "at any size, no one key throws away a game that's under way" {
-  size = each((200, 60), (80, 24), (79, 24), (80, 23), (20, 2), (1, 1))
-  start = Screen { app: after_typing(each("p", "j j ")).0, is_showing_help: each(false, true) }
-  ctrl_c = 3
-  for byte in 0..128 {
-    if byte == ctrl_c { continue }
-
-    var screen = copy start, session = ui.Session.new(size)
-    _ = type_at_size(edit session, edit screen, size, "{Char(u8(byte))}")
-    expect screen.app.is_mid_game() and not session.has_quit()
-  }
-}
-
-// Returns the state and the frame after these keys are typed, starting on this dish's opening help.
-fn from_dish(number: u32, keys: Str) -> (Screen, Frame) {
-  var screen = Screen.new(number), session = ui.Session.new((80, 24))
-  session.send_keys(keys)
-  frame = render_frame(edit session, edit screen)
-  (screen, frame)
-}
-
-// Both the state and all that's drawn, including its colors and underlining.
-fn outcome_of(number: u32, keys: Str) -> (Screen, List<List<Run>>) {
-  (screen, frame) = from_dish(number, keys)
-  (screen, frame.runs())
-}
-
-test "] opens the next dish, and [ the one before" {
-  (next, frame) = from_dish(1, "\r]")
-  expect frame.text().contains("Dish 2\n") and frame.text().contains("Turn 1 of 15")
-  expect standing(frame, "You")[2] == "11 fed, 0 starving, 13 in supply"
-  expect next.app.cursor == place(1, 7) and oat_marks(next.app) == [place(6, 8), place(12, 10)]
-  expect outcome_of(1, "\r]") == outcome_of(2, "\r")
-
-  back = after_typing("][").0
-  expect back.cursor == place(2, 7) and oat_marks(back) == [place(17, 4), place(1, 14)]
-  expect outcome_of(1, "\r][") == outcome_of(1, "\r")
-}
-
-test "[ and ] close either page of the help, which then opens at its first" {
-  expect outcome_of(1, each("]", "\t]")) == outcome_of(2, "\r")
-  expect outcome_of(1, each("]?[", "]?\t[")) == outcome_of(1, "\r")
-  expect from_dish(1, "]?\t[?").1.text().contains("page 1 of 2")
-}
-
-test "the dishes' numbers go round, and go past those that n draws" {
-  (last, frame) = from_dish(0, "[")
-  expect frame.text().contains("Dish 4294967295\n")
-  expect last.app.cursor == place(1, 8) and oat_marks(last.app) == [place(5, 7), place(13, 11)]
-  expect outcome_of(0, "[]") == outcome_of(0, "\r")
-  expect outcome_of(99_999, "]") == outcome_of(100_000, "\r")
-}
-
-test "nothing is left of a finished game, and the next dish plays as a fresh one does" {
-  var flipped = Screen.new(1), flipped_session = ui.Session.new((80, 24))
-  flipped_session.send_keys("\rjs\r{"p".repeat(14)}")
-  ending = render(edit flipped_session, edit flipped)
-  expect ending.contains("The dish has dried out.") and ending.contains("Salt ◆◆◇")
-
-  flipped_session.send_keys("]")
-  opening = render_frame(edit flipped_session, edit flipped)
-  expect (flipped, opening.runs()) == outcome_of(2, "\r")
-  expect opening.text().count("Salt ◆◆◆") == 2 and not opening.text().contains("The computer")
-  expect opening.runs().all(row => row.all(run => not run.style.underline))
-
-  var fresh = from_dish(2, "\r").0, fresh_session = ui.Session.new((80, 24))
-  for _ in 1..=15 {
-    flipped_session.send_keys("p")
-    fresh_session.send_keys("p")
-    expect render_frame(edit flipped_session, edit flipped).runs()
-      == render_frame(edit fresh_session, edit fresh).runs()
-  }
-
-  expect flipped.app.game.is_over() and app_after(flipped.app, "[") == App.new(1)
-}
-
-test "every press in a burst counts, no complaint or undo is left, and r retries the new dish" {
-  expect screen_after("jx").contains("You can only let go")
-
-  (app, screen) = after_typing("jx]]]")
-  expect screen.contains("Dish 4\n") and app.cursor == place(1, 8)
-  expect not screen.contains("You can only let go")
-  expect screen_after("jx]]]u").contains("There's nothing to undo")
-  expect outcome_of(1, each("\rjx]]]", "\rjx]]]ur", "\rjx]]]pry")) == outcome_of(4, "\r")
-}
-
-test "] counts from the dish that n drew" {
-  Random.below.answer_next(77)
-  expect outcome_of(1, "\rn]") == outcome_of(78, "\r")
-}
-
-test "any run of [ and ] leads to the dish that --dish gives" (start: u32, forward: [Bool; 5]) {
-  keys = forward.map(is_forward => if is_forward { "]" } else { "[" }).join("")
-  number = (Int(start) + keys.count("]") - keys.count("[")).floor_mod(4_294_967_296)
-  expect outcome_of(start, keys) == outcome_of(u32(number), "\r")
-}
-
-test "[ and ] do nothing in a window that's too small" {
-  var screen = Screen.new(1), session = ui.Session.new((80, 24))
-  before = type_at_size(edit session, edit screen, (80, 24), each("", "\r", "\rp"))
-  state = copy screen
-  _ = type_at_size(edit session, edit screen, each((60, 20), (79, 24), (80, 23)), each("[", "]"))
-  expect type_at_size(edit session, edit screen, (80, 24), "") == before and screen == state
-  expect type_at_size(edit session, edit screen, (80, 24), "\r").contains("Dish 1\n")
-}
-
-test "[ and ] ask before they give up a game that's under way, also from the help" {
-  playing = "\r{each("p", "j ", "js", "x")}{each("", "?", "?\t")}"
-  (key, number) = each(("[", u32(0)), ("]", u32(2)))
-  expect from_dish(1, playing + key).1.text().contains("Give up this game?")
-  expect outcome_of(1, "{playing}{key}y") == outcome_of(number, "\r")
-  for refusal in ["n", "\x1b"] {
-    expect outcome_of(1, playing + key + refusal) == outcome_of(1, playing)
-  }
-}
-
-test "] doesn't ask once the only move has been undone" {
-  expect outcome_of(1, "\rjsu]") == outcome_of(2, "\r")
-}
-
-test "[ and ] neither answer a question nor change it" {
-  asking = "\rp{each("[", "]", "?]", "r", "q")}"
-  expect outcome_of(1, asking + each("]]]", "[[[")) == outcome_of(1, asking)
-}
-
-test "[ and ] are listed once the dish has dried out" {
-  expect frame_of(after_quiet_turns(App.new(1), 15)).text().lines().last()
-    == "n new dish  r retry this dish  [ previous dish  ] next dish  ? help  q quit"
-}
-
-test "[ and ] are listed on both pages of the help, and explained on the second" {
-  expect screen_after("?").lines().last()
-    == "enter play  tab letting go and fresh oats  [ previous dish  ] next dish  q quit"
-
-  second = screen_after("?\t")
-  expect second.lines().last() == "enter play  tab first page  [ previous dish  ] next dish  q quit"
-  expect second.contains("] goes to the dish") and second.contains("they ask first.")
 }
 
 test "whatever keys are pressed, everything fits on the screen" (dish: u32, choices: [u8; 24]) {
