@@ -6,6 +6,9 @@
 import ./dish { Cell, Dish, Food }
 import ./grid { Spot, spot_at }
 
+// The computer can only grow along the second row, and the player can't get in.
+pub const corridor: [Str; 4] = [".******.", "*C....5*", ".******.", "PP......"]
+
 // A spot of any dish, counted from the top left of the grid.
 pub fn place(column: Int, row: Int) -> Spot {
   spot_at(column, row) else panic("that's outside the grid")

@@ -2,7 +2,7 @@
 import extra/tui { Color, Frame, Run }
 import ./game { Action }
 import ./grid { Spot, column_of, row_of }
-import ./pictures { at, dish_of, place }
+import ./pictures { corridor, dish_of, place }
 import ./score
 import ./scrambles { playable_dish }
 
@@ -18,8 +18,14 @@ pub fn started_on(number: u32, size: (Int, Int) = (80, 24)) -> Window {
   Window.new(Screen.new(number), size)
 }
 
-// In play on a numbered dish, with the help closed.
+// This and the next two are in play, with the help closed.
 pub fn on_dish(number: u32) -> Window { started_on(number).after("\r") }
+
+pub fn on_app(app: App) -> Window { Window.new(Screen { app }, (80, 24)).after("\r") }
+
+pub fn on_picture(picture: [Str], oat_spots: List<Spot> = []) -> Window {
+  on_app(App.on_dish(0, dish_of(picture), oat_spots))
+}
 
 // The keys arrive in one burst.
 pub fn Window.after(take self, keys: Str) -> Window {
@@ -28,8 +34,28 @@ pub fn Window.after(take self, keys: Str) -> Window {
   self
 }
 
+// Types the keys that take the cursor there, by way of the middle row, which clears the rim.
+pub fn Window.pointing_at(self, spot: Spot) -> Window {
+  from = @app().cursor
+  @after(
+    along(9 - row_of(from), "k", "j")
+      + along(column_of(spot) - column_of(from), "h", "l")
+      + along(row_of(spot) - 9, "k", "j")
+  )
+}
+
+fn along(distance: Int, back: Str, forward: Str) -> Text {
+  if distance < 0 { back.repeat(-distance) } else { forward.repeat(distance) }
+}
+
 pub fn Window.resized(take self, size: (Int, Int)) -> Window {
   @session.resize(size)
+  @after("")
+}
+
+// Ends the turn with this move of the computer's, whatever it would choose.
+pub fn Window.after_reply(take self, reply: [Action]) -> Window {
+  @screen.app.finish_turn_with(reply)
   @after("")
 }
 
@@ -48,6 +74,9 @@ pub fn Window.snapshot(self) -> (Screen, List<List<Run>>) { (@screen, @frame.run
 
 pub fn Window.text(self) -> Text { @frame.text() }
 
+// The line below the dish, which says what's under the cursor.
+pub fn Window.caption(self) -> Text { @text().lines()[drawing.rows] }
+
 pub fn Window.key_list(self) -> Text { @text().lines()[min_rows - 1] }
 
 fn Window.sidebar_lines(self) -> List<Text> {
@@ -57,11 +86,38 @@ fn Window.sidebar_lines(self) -> List<Text> {
   })
 }
 
+// All that the sidebar says, on one line, so that a sentence can be found even if it wraps.
+pub fn Window.sidebar(self) -> Text { @sidebar_lines().join(" ") }
+
 // The sidebar's four lines about a mold.
 pub fn Window.standing(self, name: Str) -> List<Text> {
   lines = @sidebar_lines()
   first = lines.find_where(line => line.starts_with("{name} ")) else panic("there's no such mold")
   copy lines[first..first + 4]
+}
+
+// Where each of this many presses of Tab leaves the cursor.
+pub fn Window.tab_stops(self, presses: Size) -> List<Spot> {
+  var window = copy self
+  List.filled_by(presses, _ => {
+    window = window.after("\t")
+    window.app().cursor
+  })
+}
+
+pub fn Window.has_cursor(self) -> Bool {
+  @text().lines().first_items(drawing.rows).any(line => line.has('[') or line.has('{'))
+}
+
+// The spots of the dish that are drawn in this color, each with its character.
+pub fn Window.marks_in(self, color: Color) -> List<(Spot, Char)> {
+  rows = @frame.runs()
+    .map(runs => runs.flat_map(run => run.text.char_list().map(char => (char, run.style.color))))
+  @app().game.dish.spots_where(cell => cell is not :glass).filter_map(spot => {
+    (column, row) = position_of(spot)
+    (char, shown) = rows[row][column]
+    if shown == color { (spot, char) } else { none }
+  })
 }
 
 // The spots that are marked for fresh oats.
@@ -117,9 +173,7 @@ fn after_quiet_turns(take app: App, turns: Int) -> App {
   app
 }
 
-const white: Color = :numbered(231)
 const yellow: Color = :numbered(220)
-const red: Color = :numbered(196)
 
 // The spots of the dish that are drawn in this color, each with its character.
 fn spots_in(frame: Frame, color: Color) -> List<(Spot, Char)> {
@@ -199,20 +253,6 @@ test "Space says at once that it has run out of tubes" {
   expect frame_of(app, keys).text().contains("You're out of tubes.")
 }
 
-test "the standings show what a shortcut will starve, before the turn ends" {
-  expect screen_after("").contains("13 fed, 0 starving, 11 in supply")
-
-  // These three tubes join the two starting flakes directly.
-  screen = screen_after("j j h ")
-  expect screen.contains("3 fed, 13 starving, 8 in supply")
-  expect screen.contains("You      2 food connected") and screen.contains("Press Enter")
-}
-
-test "starved tubes come back to the supply, after a warning" {
-  expect screen_after("j j h \rp").contains("13 of your tubes will wither")
-  expect screen_after("j j h \rpp").contains("3 fed, 0 starving, 21 in supply")
-}
-
 test "the spot under the cursor is described" {
   (keys, description) = each(
     ("", "Your flake, with 1 food."),
@@ -232,26 +272,6 @@ test "a mold that's cut in two is told so, and is still warned of deadlines" {
   expect screen_after("lls\r{"p".repeat(10)}").contains("last turn for salt")
 }
 
-test "the end of the game names the winner, and play stops" {
-  ending = "p".repeat(15)
-  expect screen_after(ending).contains("The computer wins")
-  expect screen_after("{ending}xj sup\r") == screen_after(ending)
-}
-
-test "each ending is announced with both scores, and not a turn early" {
-  endings = ["You win!", "The computer wins.", "It's a draw."]
-  (picture, yours, computers, ending) =
-    each(("PPP.CC", 3, 2, 0), ("PP.CCC", 2, 3, 1), ("PP.CC", 2, 2, 2), ("P", 0, 0, 2))
-  early = frame_after([picture], "p".repeat(14)).text()
-  last = frame_after([picture], "p".repeat(15)).text()
-  for which, words in endings {
-    expect not early.contains(words) and last.contains(words) == (which == ending)
-  }
-
-  expect last.contains("You      {yours} food connected")
-  expect last.contains("Computer {computers} food connected")
-}
-
 fn sidebar_lines(frame: Frame) -> List<Text> {
   frame.text().lines().first_items(drawing.rows).map(line => {
     chars = line.char_list()
@@ -263,99 +283,6 @@ fn sidebar_lines(frame: Frame) -> List<Text> {
 fn sidebar_text(frame: Frame) -> Text { sidebar_lines(frame).join(" ") }
 
 fn sidebar_after(keys: Str) -> Text { sidebar_text(frame_of(App.new(1), keys)) }
-
-// The sidebar's four lines about a mold.
-fn standing(frame: Frame, name: Str) -> List<Text> {
-  lines = sidebar_lines(frame)
-  first = lines.find_where(line => line.starts_with("{name} ")) else panic("there's no such mold")
-  copy lines[first..first + 4]
-}
-
-test "the computer's standing follows its own food, tubes and salt" {
-  picture = ["PP..C.5"]
-  expect standing(frame_after(picture, ""), "Computer")[0] == "Computer 0 food connected"
-  expect standing(frame_after(picture, "p"), "Computer") == [
-    "Computer 6 food connected",
-    "═{"·".repeat(23)}",
-    "1 fed, 0 starving, 23 in supply",
-    "Salt ◆◆◆",
-  ]
-
-  cut = frame_after(picture, "pllllls")
-  expect standing(cut, "Computer")
-    == ["Computer 0 food connected", "·".repeat(24), "0 fed, 0 starving, 24 in supply", "Salt ◆◆◆"]
-  expect standing(cut, "You")
-    == ["You      2 food connected", "·".repeat(24), "0 fed, 0 starving, 24 in supply", "Salt ◆◆◇"]
-}
-
-// The computer can only grow along the second row.
-const corridor: [Str; 4] = [".******.", "*C....5*", ".******.", "PP......"]
-
-// Salt is white too, so it's left out.
-fn white_marks_after(keys: Str) -> List<(Spot, Char)> {
-  spots_in(frame_after(corridor, keys), white).filter(((_, char)) => char != '◆')
-}
-
-test "the computer's latest tubes and flakes are white, and no others are" {
-  expect white_marks_after("") == []
-  expect white_marks_after(each("p", "pj ", "pj u"))
-    == [(at(2, 1), '○'), (at(3, 1), '○'), (at(4, 1), '○')]
-  expect white_marks_after("pp") == [(at(5, 1), '═'), (at(6, 1), '5')]
-  expect white_marks_after("ppp") == []
-}
-
-// The player lays a tube beside a lone flake in each of the first turns, and then passes. Three
-// turns later the last tube has withered, and the computer lays one to steal the flake.
-fn frame_after_theft(turn: Size) -> Frame {
-  guarding = List.filled_by(turn - 3, earlier => ["k \rj", "h \rl", "j \rk"][earlier % 3])
-  frame_after(["P.C"], "{guarding.join("")}ppp")
-}
-
-test "the computer's move is marked in any turn, including the one that ends the game" {
-  turn = each(4..=15)
-  frame = frame_after_theft(turn)
-  expect frame.text().contains("The computer wins") == (turn == 15)
-  expect spots_in(frame, white) == [(at(0, 0), '1'), (at(1, 0), '═')]
-}
-
-test "a flake that the computer has just taken is white, and its older ones aren't" {
-  var app = App.new(1)
-  app.finish_turn_with([12, 11, 10].map(column => Action.grow(place(column, 7))))
-  app.finish_turn_with([9, 8, 7].map(column => Action.grow(place(column, 7))))
-  marked = spots_in(frame_of(app), white).map(((spot, _)) => spot)
-  expect marked == [place(7, 7), place(8, 7), place(9, 7)]
-  expect spots_in(frame_of(app, "p"), white).all(((spot, _)) => not marked.has(spot))
-}
-
-test "all that the computer has just gained is white while it's the computer's, and no more" (
-  seed: u32,
-) {
-  var app = App.on_dish(0, playable_dish(seed))
-  before = app.game.dish.body(:computer)
-  app.pass()
-  for _ in 0..3 {
-    gained =
-      app.game.dish.spots_where(cell => cell.owner() == :computer).filter(spot => not before[spot])
-    marked = spots_in(frame_of(app), white).filter(((_, char)) => char != '◆')
-    expect marked.map(((spot, _)) => spot) == gained
-
-    app.point_at_next_flake()
-    app.grow()
-  }
-}
-
-test "the computer's latest salt is red, for one turn" {
-  // The computer saves its salt until a cut is worth more than a grain, which here is in turn 12.
-  picture = [".*.", "*P*", "*p*", "*P*", ".*.", "CC."]
-  expect spots_in(frame_after(picture, "p".repeat(11)), red) == []
-  expect spots_in(frame_after(picture, "p".repeat(12)), red) == [(at(1, 2), '◆')]
-  expect spots_in(frame_after(picture, "p".repeat(13)), red) == []
-}
-
-test "the player's salt on one of the computer's latest tubes isn't shown as the computer's" {
-  frame = frame_after(corridor, "pkklls")
-  expect spots_in(frame, red) == [] and spots_in(frame, white).has((at(2, 1), '◆'))
-}
 
 fn yellow_marks(frame: Frame) -> List<Spot> {
   spots_in(frame, yellow).filter(((_, char)) => char == '+').map(((spot, _)) => spot)
@@ -386,10 +313,6 @@ fn keys_between(from: Spot, to: Spot) -> Text {
   along(9 - row_of(from), "k", "j")
     + along(column_of(to) - column_of(from), "h", "l")
     + along(row_of(to) - 9, "k", "j")
-}
-
-fn along(distance: Int, back: Str, forward: Str) -> Text {
-  if distance < 0 { back.repeat(-distance) } else { forward.repeat(distance) }
 }
 
 // These keys, and then those that point at a spot of dish 1.
@@ -519,142 +442,6 @@ test "taking the last flake back in time ends those warnings" {
   expect sidebar_after(saved).contains("13 of your tubes will wither at the end of this turn.")
   expect after_typing("{saved}\r").0.game.dish.flakes(:player) == [place(1, 10)]
   expect not sidebar_after("{saved}\r").contains(each(no_flake, has_died))
-}
-
-// The spots that are marked for fresh oats.
-fn oat_marks(app: App) -> List<Spot> {
-  rows = frame_of(app).text().lines().map(line => line.char_list())
-  app.game.dish.spots_where(cell => cell is not :glass).filter(spot => {
-    (row, column) = (rows[row_of(spot) + 1], 2 * column_of(spot) + 3)
-    row[column - 1] == '»' and row[column + 1] == '«'
-  })
-}
-
-// Every spot that Tab stops at.
-fn tab_stops(take app: App) -> Set<Spot> {
-  var stops = Set<Spot>()
-  for _ in 0..30 {
-    app.point_at_next_flake()
-    stops.add(app.cursor)
-  }
-
-  stops
-}
-
-fn free_flakes(app: App) -> List<Spot> {
-  app.game.dish.spots_where(cell => cell is :flake(_, none))
-}
-
-fn pointing_at(app: App, spot: Spot) -> Text {
-  frame_of(app, keys_between(app.cursor, spot)).text()
-}
-
-test "oats land on the two marked spots after turns 5, 8 and 11, and again after r" {
-  var app = App.new(1), seen = List<Spot>()
-  for (first, last) in [(1, 5), (6, 8), (9, 11)] {
-    marked = oat_marks(app)
-    flakes = free_flakes(app)
-    expect marked.size == 2 and marked[0] + marked[1] == 360 and not marked.any(s => seen.has(s))
-    for turn in first..=last {
-      screen = frame_of(app).text()
-      expect oat_marks(app) == marked and free_flakes(app) == flakes
-      expect screen.contains("Oats land after turn {last}.")
-      expect screen.contains("oats have landed") == (turn is 6 | 9)
-      for spot in marked {
-        expect pointing_at(app, spot).contains("Oats land here after turn {last}. Bare agar, ")
-        expect not tab_stops(app).has(spot)
-      }
-
-      app.finish_turn_with([])
-    }
-
-    expect frame_of(app).text().contains("Fresh oats have landed.")
-    for spot in marked {
-      expect app.game.dish.cells[spot] == :flake(5, none) and tab_stops(app).has(spot)
-    }
-
-    seen.extend(marked)
-  }
-
-  for _ in 12..=15 {
-    expect not frame_of(app).text().contains("»")
-    app.finish_turn_with([])
-  }
-
-  expect free_flakes(app).size == 25 and app_after(app, "r") == App.new(1)
-}
-
-// The player lays three tubes from its lower flake's route to a marked spot, in this turn.
-fn with_branch_to_oats(turn: Int) -> App {
-  app = after_quiet_turns(App.new(1), turn - 1)
-  app_after(app, keys_between(app.cursor, place(1, 14)) + " ")
-}
-
-test "oats on the end of an unfed branch are the player's flake, and feed it" {
-  app = with_branch_to_oats(5)
-  screen = frame_of(app).text()
-  expect screen.contains("You      2 food") and screen.contains("14 fed, 2 starving, 8 in supply")
-  expect screen.contains("Oats land here after turn 5. Your tube is starving, but will last.")
-
-  landed = frame_of(after_quiet_turns(app, 1)).text()
-  expect landed.contains("You      7 food") and landed.contains("15 fed, 0 starving, 9 in supply")
-  expect landed.contains("Your flake, with 5 food.")
-}
-
-test "a tube that's laid on a marked spot in turn 3 and never fed withers before the oats land" {
-  app = with_branch_to_oats(3)
-  expect frame_of(app).text().contains("Your tube withers in 3 turns unless fed.")
-  expect frame_of(with_branch_to_oats(4)).text().contains("Your tube is starving, but will last.")
-  expect frame_of(after_quiet_turns(app, 2)).text().contains("tube withers this turn unless fed.")
-
-  landed = frame_of(after_quiet_turns(app, 3)).text()
-  expect landed.contains("You      2 food") and landed.contains("13 fed, 0 starving, 11 in supply")
-  expect landed.contains("A free flake with 5 food")
-}
-
-test "oats on salt are said to be lost" {
-  salted = after_typing("{then_point("", 1, 14)}s").0
-  expect frame_of(salted).text().contains("They'll be lost on this salt.")
-
-  app = after_quiet_turns(salted, 5)
-  expect app.game.dish.cells[place(1, 14)] == :salt
-  expect app.game.dish.cells[place(17, 4)] == :flake(5, none)
-  expect frame_of(app).text().contains("One oat landed, and one was lost.")
-
-  var both = after_quiet_turns(salted, 4)
-  both.finish_turn_with([:salt(place(17, 4))])
-  expect frame_of(both).text().contains("Both oats were lost on salt.")
-}
-
-test "what's said of the computer's tube on a marked spot shows whole" {
-  (picture, turns, words) = each(
-    ("P.C.C", 0, "is fed."),
-    ("P.C", 0, "withers in 2 turns unless fed."),
-    ("P.C", 1, "withers this turn unless fed."),
-  )
-  var app = after_quiet_turns(App.on_dish(0, dish_of([picture]), [at(0, 4), at(2, 4), at(3, 0)]), 8)
-  app.finish_turn_with([:grow(at(3, 0))])
-  expect pointing_at(after_quiet_turns(app, turns), at(3, 0))
-    .contains("Oats land here after turn 11. The computer's tube {words}")
-}
-
-test "a turn starts with what the computer did, which stays unless a complaint covers it" {
-  var app = App.new(1)
-  expect not frame_of(app).text().contains("The computer")
-
-  app.finish_turn_with([:let_go(place(17, 8)), :grow(place(12, 9)), :grow(place(11, 9))])
-  words = "The computer let go of a flake with 1 food and laid 2 tubes."
-  expect frame_of(app, each("", "j", "j ", "sj")).text().contains(words)
-  expect not frame_of(app, "s").text().contains(words)
-  expect frame_of(after_quiet_turns(app, 1)).text().contains("The computer passed.")
-}
-
-test "a tube that oats then land on is reported as a tube, along with the oats" {
-  var app = after_quiet_turns(App.on_dish(0, dish_of(["P.C"]), [at(3, 0)]), 4)
-  app.finish_turn_with([:grow(at(3, 0))])
-  screen = frame_of(app).text()
-  expect screen.contains("The computer laid 1 tube.") and screen.contains("oats have landed")
-  expect screen.contains("Computer 6 food connected")
 }
 
 const no_gain = "This trail wouldn't raise your score."
