@@ -9,6 +9,9 @@ import ./grid { Spot, spot_at }
 // The computer can only grow along the second row, and the player can't get in.
 pub const corridor: [Str; 4] = [".******.", "*C....5*", ".******.", "PP......"]
 
+// The player has none in supply.
+pub const all_tubes_fed: [Str; 3] = ["Ppppppppppppp", "............p", ".Pppppppppppp"]
+
 // A spot of any dish, counted from the top left of the grid.
 pub fn place(column: Int, row: Int) -> Spot {
   spot_at(column, row) else panic("that's outside the grid")

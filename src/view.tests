@@ -2,7 +2,7 @@
 import extra/tui { Color, Frame, Run }
 import ./game { Action }
 import ./grid { Spot, column_of, row_of }
-import ./pictures { corridor, dish_of, place }
+import ./pictures { all_tubes_fed, corridor, dish_of, place }
 import ./score
 import ./scrambles { playable_dish }
 
@@ -66,6 +66,12 @@ pub fn Window.after_quiet_turns(take self, turns: Int) -> Window {
 }
 
 pub fn Window.app(self) -> read App { @screen.app }
+
+// The player's food connected, tubes in supply and steps left.
+pub fn Window.tally(self) -> (Int, Int, Int) {
+  game = @app().game
+  (score.connected_food(game.dish, :player), game.dish.supply(:player), game.steps_left)
+}
 
 pub fn Window.has_quit(self) -> Bool { @session.has_quit() }
 
@@ -173,21 +179,6 @@ fn after_quiet_turns(take app: App, turns: Int) -> App {
   app
 }
 
-const yellow: Color = :numbered(220)
-
-// The spots of the dish that are drawn in this color, each with its character.
-fn spots_in(frame: Frame, color: Color) -> List<(Spot, Char)> {
-  rows = frame.runs()
-    .map(runs => runs.flat_map(run => run.text.char_list().map(char => (char, run.style.color))))
-  var found = List<(Spot, Char)>()
-  for spot in dish_of([]).spots_where(cell => cell is not :glass) {
-    (char, shown) = rows[row_of(spot) + 1][2 * column_of(spot) + 3]
-    if shown == color { found.push((spot, char)) }
-  }
-
-  found
-}
-
 test "the arrows and h, j, k and l move the cursor" {
   start = App.new(1).cursor
   expect after_typing(each("\x1b[C\x1b[C\x1b[B", "llj")).0.cursor == start + 2 + 19
@@ -272,234 +263,11 @@ test "a mold that's cut in two is told so, and is still warned of deadlines" {
   expect screen_after("lls\r{"p".repeat(10)}").contains("last turn for salt")
 }
 
-fn sidebar_lines(frame: Frame) -> List<Text> {
-  frame.text().lines().first_items(drawing.rows).map(line => {
-    chars = line.char_list()
-    copy chars[min(drawing.columns, chars.size)..].map(char => "{char}").join("").trim()
-  })
-}
-
-// All that the sidebar says, on one line, so that a sentence can be found even if it wraps.
-fn sidebar_text(frame: Frame) -> Text { sidebar_lines(frame).join(" ") }
-
-fn sidebar_after(keys: Str) -> Text { sidebar_text(frame_of(App.new(1), keys)) }
-
-fn yellow_marks(frame: Frame) -> List<Spot> {
-  spots_in(frame, yellow).filter(((_, char)) => char == '+').map(((spot, _)) => spot)
-}
-
-test "with one tube left, only one mark is yellow" {
-  frame = frame_after(["P...2", "p****", "ppppppppppp", "ppppppppppp"], "kkklll")
-  expect frame.text().contains("1 in supply") and yellow_marks(frame).size == 1
-}
-
-test "the yellow marks are exactly where Space then lays tubes" (
-  seed: u32,
-  walks: [[Direction; 6]; 3],
-) {
-  var app = App.on_dish(0, playable_dish(seed))
-  for walk in walks {
-    app.point_at_next_flake()
-    for direction in walk { app.move_cursor(direction) }
-    promised = yellow_marks(frame_of(app))
-    bare = app.game.dish.spots_where(cell => cell is :agar)
-    app.grow()
-    expect promised == bare.filter(spot => app.game.dish.cells[spot] is not :agar)
-  }
-}
-
 // The keys that take the cursor from one spot to another, by way of the middle row.
 fn keys_between(from: Spot, to: Spot) -> Text {
   along(9 - row_of(from), "k", "j")
     + along(column_of(to) - column_of(from), "h", "l")
     + along(row_of(to) - 9, "k", "j")
-}
-
-// These keys, and then those that point at a spot of dish 1.
-fn then_point(keys: Str, column: Int, row: Int) -> Text {
-  keys + keys_between(after_typing(keys).0.cursor, place(column, row))
-}
-
-// The player takes a flake, cuts its own mold in two, and then points at a spot.
-fn cut_and_point(column: Int, row: Int) -> Text {
-  then_point("{then_point("\t \r", 5, 10)}s\r", column, row)
-}
-
-// The player's food connected, tubes in supply and steps left.
-fn tally_after(keys: Str) -> (Int, Int, Int) {
-  game = after_typing(keys).0.game
-  (score.connected_food(game.dish, :player), game.dish.supply(:player), game.steps_left)
-}
-
-test "Space on any part of a lost piece rejoins it, and u takes that back" {
-  keys = each(cut_and_point(1, 10), cut_and_point(4, 12))
-  expect yellow_marks(frame_of(App.new(1), keys)) == [place(4, 10)]
-  expect tally_after(keys) == (3, 11, 3) and tally_after("{keys} ") == (4, 10, 2)
-  expect screen_after("{keys} u") == screen_after(keys)
-}
-
-test "a lost piece's steps and tubes are given, as well as what's under the cursor" {
-  (keys, description) = each(
-    (cut_and_point(1, 10), "Your flake, with 1 food."),
-    (cut_and_point(4, 12), "Your tube. Unless it's fed, it withers in 2 turns."),
-  )
-  screen = screen_after(keys)
-  expect screen.contains("It's 1 step and 1 tube away.") and screen.contains(description)
-  expect frame_after(["PP.3p"], "llll").text().contains("It's 2 steps and 1 tube away.")
-}
-
-test "a piece that's walled off is said to be out of reach" {
-  screen = frame_after(["....*.", "PP.*P*", "....*."], "llll ").text()
-  expect screen.contains("This piece is out of reach.") and screen.contains("You can't get there.")
-  expect screen.contains("Your flake, with 1 food.")
-}
-
-test "a long trail to a piece shows whole, along with the longest advice and a complaint" {
-  screen = frame_after(["PP", "", "", "............P"], "jjj{"l".repeat(12)} ").text()
-  expect screen.contains("This piece is cut off.")
-    and screen.contains("It's 10 steps and 10 tubes away.")
-  expect screen.contains("scores.") and screen.contains("Your move is used up.")
-  expect not screen.contains("…")
-}
-
-test "Space on the main piece is refused" {
-  keys = cut_and_point(4, 8)
-  (app, screen) = after_typing("{keys} ")
-  expect screen.contains("You're already there.") and not screen.contains("+")
-  expect not screen.contains("This piece")
-  expect app.game == after_typing(keys).0.game
-}
-
-test "of two equal pieces that don't score, Space grows from the higher" {
-  cut = "{then_point("", 4, 8)}s\r"
-  expect screen_after("{then_point(cut, 2, 7)} ").contains("You're already there.")
-  expect tally_after("{then_point(cut, 1, 10)} ") == (2, 10, 1)
-}
-
-test "x is listed with the other keys" {
-  expect screen_after("").lines().last()
-    == "tab aim  space grow  s salt  x let go  u undo  enter end  p pass  ? help  q quit"
-}
-
-test "x lets go at the price that was shown, Space takes the flake back, and u undoes each" {
-  expect screen_after("").contains("Letting go costs 2 food and starves 13 tubes.")
-  expect screen_after("x").contains("A free flake with 1 food") and tally_after("x") == (0, 11, 2)
-  expect screen_after("x").contains("0 fed, 13 starving, 11 in supply")
-  expect screen_after("xjs").contains("Salt takes a whole move.")
-  expect screen_after("x ").contains("13 fed, 0 starving") and tally_after("x ") == (2, 11, 1)
-  expect screen_after("x u") == screen_after("x") and screen_after("x uu") == screen_after("")
-}
-
-test "letting go counts as a move" {
-  expect screen_after("xp").contains("You've already moved.")
-  expect screen_after("x\r").contains("Turn 2 of 15")
-}
-
-test "x can be a move's last step, and the tubes come back after three turns" {
-  keys = then_point("\t ", 1, 10)
-  expect screen_after(keys).contains("Letting go costs 1 food and starves 12 tubes.")
-  expect screen_after("{keys}x").contains("2 fed, 12 starving, 10 in supply")
-  expect tally_after("{keys}x") == (3, 10, 0)
-  expect screen_after("{then_point("{keys}x", 2, each(7, 8))}x").contains("Your move is used up.")
-
-  app = after_typing("{keys}x").0
-  expect frame_of(after_quiet_turns(app, 2)).text().contains("12 starving, 10 in supply")
-
-  later = frame_of(after_quiet_turns(app, 3)).text()
-  expect later.contains("Turn 4 of 15") and later.contains("0 starving, 22 in supply")
-}
-
-test "letting go of the flake that joins two others costs them too, and cuts the mold" {
-  keys = then_point("k k l \r", 2, 7)
-  expect screen_after(keys).contains("Letting go costs 4 food and starves 15 tubes.")
-
-  screen = screen_after(then_point("{keys}x", 1, 10))
-  expect screen.contains("This piece is cut off.") and screen.contains("It's 1 step and 1 tube")
-}
-
-test "x is refused anywhere but on the player's flake, and isn't a move" {
-  (column, row) = each((2, 8), (3, 7), (3, 5), (17, 8))
-  keys = then_point("", column, row)
-  (app, screen) = after_typing("{keys}x")
-  expect screen.contains("You can only let go of your own flake.") and app.game == App.new(1).game
-  expect screen_after("{keys}x\r").contains("You haven't moved yet.")
-}
-
-const no_flake = "You have no flake. Take one before your tubes wither."
-const has_died = "Your mold has died, and can't grow again."
-
-test "the player is warned before letting go of the last flake, and told what follows" {
-  expect screen_after("xhjjj")
-    .contains("\nYour last flake, with 1 food. With no flake, your whole mold withers away.\n")
-  for keys in ["xhjjjx", "xhjjjx\r", "xhjjjx\rp"] { expect sidebar_after(keys).contains(no_flake) }
-
-  dead = sidebar_after("xhjjjx\rpp")
-  expect dead.contains("Turn 4 of") and dead.contains(" 24 in supply") and dead.contains(has_died)
-}
-
-test "taking the last flake back in time ends those warnings" {
-  saved = "xhjjjx\rp "
-  expect sidebar_after(saved).contains("13 of your tubes will wither at the end of this turn.")
-  expect after_typing("{saved}\r").0.game.dish.flakes(:player) == [place(1, 10)]
-  expect not sidebar_after("{saved}\r").contains(each(no_flake, has_died))
-}
-
-const no_gain = "This trail wouldn't raise your score."
-
-test "a flake that wouldn't raise the score says so, and Space still takes it" {
-  keys = each(cut_and_point(4, 14), cut_and_point(6, 13))
-  expect sidebar_after(keys).contains(no_gain) and screen_after(keys).contains("A free flake with")
-
-  (app, screen) = (after_typing("{keys} ").0, sidebar_after("{keys} "))
-  expect app.game.dish.cells[app.cursor].is_flake_of(:player) and not screen.contains(no_gain)
-  expect screen.contains("You      3 food connected")
-}
-
-test "a flake is judged by its whole trail, whatever steps and tubes are left" {
-  far = cut_and_point(8, 12)
-  expect screen_after(far).contains("4 steps") and not sidebar_after(far).contains(no_gain)
-
-  spent = frame_after(all_tubes_fed[..] + ["", "...2"], "\t")
-  expect spent.text().contains(" 0 in supply") and spent.text().contains("2 steps and 1 tube away")
-  expect not sidebar_text(spent).contains(no_gain)
-}
-
-test "only a flake that isn't the player's and has a trail is said not to score" {
-  (row, is_warned) = each(
-    ("PP.p.5", true),
-    ("PP.p.C", true),
-    ("PP.p.CC", false),
-    ("PP.p.P", false),
-    ("PP.p..", false),
-  )
-  expect sidebar_text(frame_after([row], "lllll")).contains(no_gain) == is_warned
-}
-
-// On dish 5, these take the 4 on (7, 8), and then cut the player's own mold in two.
-const cut_on_dish_5 = "llllll \rhhhks\r"
-
-test "a flake that's as near the main piece as a lost one is grown to from the main piece" {
-  app = app_after(App.new(5), "{cut_on_dish_5}llk")
-  frame = frame_of(app)
-  expect app.cursor == place(6, 6) and frame.text().contains("2 steps and 1 tube away")
-  expect yellow_marks(frame) == [place(6, 7)] and not frame.text().contains("wouldn't")
-  expect frame.text().contains("You      5 food")
-  expect frame_of(app, " ").text().contains("You      7 food")
-}
-
-test "a flake that's nearer a lost piece is grown to from there, with a warning" {
-  app = app_after(App.new(5), "{cut_on_dish_5}hkkk")
-  frame = frame_of(app)
-  expect app.cursor == place(3, 4) and yellow_marks(frame) == [place(3, 5)]
-  for shown in [frame, frame_after(["PP..1.P"], "\t")] {
-    expect shown.text().contains("2 steps and 1 tube away")
-    expect sidebar_text(shown).contains(no_gain)
-    expect sidebar_text(shown)
-      .contains("Your mold is in pieces. Only the richest with two or more flakes scores.")
-  }
-
-  expect app_after(app, " ").game.dish.cells[app.cursor] == :flake(1, :player)
-  expect frame_of(app, " ").text().contains("You      5 food")
 }
 
 test "wherever the cursor is on a dish in pieces, every message shows whole" (
@@ -525,8 +293,6 @@ test "it says when a flake can be stolen, nothing can be reached, or tubes are s
     .text()
     .contains("Tubes are short.")
 }
-
-const all_tubes_fed: [Str; 3] = ["Ppppppppppppp", "............p", ".Pppppppppppp"]
 
 test "a player with no tubes isn't told to lay a shortcut" {
   screen = frame_after(all_tubes_fed, "j ").text()
