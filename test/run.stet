@@ -1,6 +1,6 @@
 // Types into the built program, PROGRAM, on a terminal of its own, and checks what it draws.
 // It plays one whole game, times the replies, and leafs through the dishes. Whole screens are
-// tested in src/view.tests.
+// tested in src/screens/.
 import exec
 import net
 import settings
