@@ -1,7 +1,6 @@
-import random
 import ./dish { Mold }
 import ./pictures { at, dish_of, picture_of }
-import ./scrambles { playable_dish, scrambled_dish }
+import ./scrambles { patch_dish, playable_dish, random_choices, scrambled_dish }
 
 fn app_of(picture: [Str], cursor: Spot) -> App {
   App { dish_number: 0, game: Game.new(dish_of(picture)), cursor }
@@ -17,14 +16,14 @@ test "growing goes as far toward the cursor as the move allows" {
 
   app.end_turn()
   app.grow()
-  expect picture_of(app.game.dish, 6, 1) == ["PppppP"] and app.game.steps_left == 1
+  expect picture_of(app.game.dish, 6, 1) == ["Ppppp②"] and app.game.steps_left == 1
   expect app.complaint == ""
 }
 
 test "growing stops when the tubes run out, and says why at once and at the next try" {
   var app = app_of(["Ppppppppp.2..", "pppppppp", "ppppppp"], at(12, 0))
   app.grow()
-  expect picture_of(app.game.dish, 13, 1) == ["PpppppppppP.."]
+  expect picture_of(app.game.dish, 13, 1) == ["Pppppppppp②.."]
   expect app.game.steps_left == 1 and app.complaint == "You're out of tubes."
 
   app.grow()
@@ -85,10 +84,7 @@ test "a rejoining by way of a third piece doesn't stop where the next press woul
 }
 
 test "once part of a trail to a piece is grown, the trail is the rest of it" (seed: u32) {
-  var rng = random.new(seed)
-  marks = ["P", "P", "2", "*", ".", ".", ".", "."]
-  rows = List.filled_by(13, _ => List.filled_by(13, _ => marks[rng.below(marks.size)]).join(""))
-  start = Game.new(dish_of(rows.map(row => row[..])))
+  start = Game.new(patch_dish(random_choices(seed, 13 * 13), "PP2*....", columns: 13))
   for cursor in start.dish.spots_where(cell => cell.owner() == :player) {
     var app = App { dish_number: 0, game: start, cursor }
     trail = app.trail() else continue
@@ -128,7 +124,7 @@ test "a trail raises the score if the main piece is as near the flake, or else i
 }
 
 test "of two equal trails that both raise the score, Space takes the one that raises it more" {
-  (before, after) = each(("PP..2..PPP", "PP..PppPPP"), (".P5.2..PPP", ".PPpP..PPP"))
+  (before, after) = each(("PP..2..PPP", "PP..②ppPPP"), (".P5.2..PPP", ".P⑤p②..PPP"))
   var app = app_of([before], at(4, 0))
   app.grow()
   expect picture_of(app.game.dish, 10, 1) == [after]
@@ -137,7 +133,7 @@ test "of two equal trails that both raise the score, Space takes the one that ra
 test "a piece with no flake can be rejoined, by way of a free flake" {
   var app = app_of(["P2p"], at(2, 0))
   app.grow()
-  expect picture_of(app.game.dish, 3, 1) == ["PPp"]
+  expect picture_of(app.game.dish, 3, 1) == ["P②p"]
 }
 
 test "a piece that's walled off can't be rejoined" {
@@ -177,8 +173,8 @@ test "undo takes back a tube, a taken flake and a stolen one, one at a time" {
     app.grow()
   }
 
-  expect picture_of(app.game.dish, 4, 1) == ["PpPP"]
-  for picture in ["PpPC", "Pp4C", "P.4C"] {
+  expect picture_of(app.game.dish, 4, 1) == ["Pp④P"]
+  for picture in ["Pp④C", "Pp4C", "P.4C"] {
     app.undo()
     expect picture_of(app.game.dish, 4, 1) == [picture] and earlier.pop() == app.game
   }
@@ -190,7 +186,7 @@ test "one undo takes back all the steps of one growing" {
   var app = app_of(["P.4C"], at(3, 0))
   start = app
   app.grow()
-  expect picture_of(app.game.dish, 4, 1) == ["PpPP"]
+  expect picture_of(app.game.dish, 4, 1) == ["Pp④P"]
 
   app.undo()
   expect app == start
@@ -270,7 +266,7 @@ test "whatever is tried, undo agrees with a plain stack of this turn's games" (
 test "the computer replies, and then both molds starve" {
   var app = app_of(["Pp...C.2"], at(0, 0))
   app.pass()
-  expect picture_of(app.game.dish, 8, 1) == ["Pp...CcC"]
+  expect picture_of(app.game.dish, 8, 1) == ["Pp...Cc❷"]
   expect app.game.dish.cells[at(1, 0)] == :tube(:player, 1) and app.game.mover == :player
 }
 

@@ -17,7 +17,7 @@ fn Game.pass_turns(edit self, turns: Int) {
 test "a move is three steps, and a step onto a flake uses no tube" {
   var game = game_of(["P..2."])
   for column in 1..=3 { game.act(:grow(at(column, 0))) }
-  expect picture_of(game.dish, 5, 1) == ["PppP."] and game.dish.supply(:player) == 22
+  expect picture_of(game.dish, 5, 1) == ["Ppp②."] and game.dish.supply(:player) == 22
   expect game.act(:grow(at(4, 0))) fails :move_used_up
 }
 

@@ -8,8 +8,8 @@ fn after_move(picture: [Str], turns_passed: Int = 0) -> List<Text> {
 }
 
 test "it goes for the most food for each step" {
-  expect after_move(["1.P..4"]) == ["1.PppP"]
-  expect after_move(["3.P...4"]) == ["PpPp..4"]
+  expect after_move(["1.P..4"]) == ["1.Ppp④"]
+  expect after_move(["3.P...4"]) == ["③pPp..4"]
 }
 
 test "it repairs a cut" {

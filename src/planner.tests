@@ -1,7 +1,7 @@
 import random
 import ./dish { Dish, Food, Mold }
 import ./game { computer_to_move }
-import ./pictures { at, dish_of }
+import ./pictures { at, dish_of, mark_of }
 import ./scrambles { penned_dish, scrambled_dish }
 import ./setup
 import ./trails { Trails }
@@ -129,8 +129,7 @@ test "it passes when it's walled in, or has nothing left" {
 }
 
 test "it plays on with another piece when its richest is walled in" {
-  var dish = dish_of([".*....", "*5*...", ".*....", "PpP.4."])
-  dish.take_flake(:player, at(1, 1))
+  dish = dish_of([".*....", "*⑤*...", ".*....", "PpP.4."])
   expect connected_food(play_out(Game.new(dish), [:player]).dish, :player) == 6
 }
 
@@ -140,18 +139,13 @@ data Pen { first: Food, second: Food?, free: Food? }
 fn dish_of_pens(pens: [Pen]) -> Dish {
   var picture: List<Text> = ["******"]
   for pen in pens {
-    second = pen.second.map(food => "{food}") else "*"
+    first = mark_of(:flake(pen.first, :player))
+    second = pen.second.map(food => mark_of(:flake(food, :player))) else "*"
     free = pen.free.map(food => "{food}") else "*"
-    picture.append(["*{second}{pen.first}.{free}*", "******"])
+    picture.append(["*{second}{first}.{free}*", "******"])
   }
 
-  var dish = dish_of(picture.map(row => row[..]))
-  for number, pen in pens {
-    dish.take_flake(:player, at(2, 2 * number + 1))
-    if pen.second is not none { dish.take_flake(:player, at(1, 2 * number + 1)) }
-  }
-
-  dish
+  dish_of(picture.map(row => row[..]))
 }
 
 test "however it's been cut up, it adds to its score if any piece can" (pens: [Pen; 3]) {
@@ -184,11 +178,7 @@ test "with no flake, it crawls to food that's too far for a whole trail to last"
 }
 
 // The computer's richest piece scores 4 and is walled in. These rows are below it.
-fn below_a_walled_piece(rows: [Str]) -> Dish {
-  var dish = dish_of(["****", "*22*", "****"][..] + rows)
-  for column in 1..=2 { dish.take_flake(:computer, at(column, 1)) }
-  dish
-}
+fn below_a_walled_piece(rows: [Str]) -> Dish { dish_of(["****", "*❷❷*", "****"][..] + rows) }
 
 test "it grows from another piece, though it takes two flakes to raise its score" {
   expect final_score(computer_to_move(below_a_walled_piece(["C.33"]), turn: each(1, 13, 15))) == 7

@@ -1,23 +1,20 @@
 import ./grid { steps_between }
 import ./pictures { at, dish_of }
-import ./scrambles { scrambled_dish }
+import ./scrambles { patch_dish, scrambled_dish }
 import ./trails { Trails }
 
 test "a mold scores the food in the flakes that it has joined" {
-  var dish = dish_of(["Pp3p2", ".....", "CcC.."])
-  dish.take_flake(:player, at(2, 0))
+  dish = dish_of(["Pp③p2", ".....", "CcC.."])
   expect connected_food(dish, :player) == 4 and connected_food(dish, :computer) == 2
 }
 
 test "a flake by itself scores nothing, however rich it is" {
-  var dish = dish_of(["5p.PpP", "......", "Cc.cC."])
-  dish.take_flake(:player, at(0, 0))
+  dish = dish_of(["⑤p.PpP", "......", "Cc.cC."])
   expect connected_food(dish, :player) == 2 and connected_food(dish, :computer) == 0
 }
 
 test "a mold that's cut in two scores the richer part" {
-  var dish = dish_of(["PpPpPpPp4"])
-  dish.take_flake(:player, at(8, 0))
+  var dish = dish_of(["PpPpPpPp④"])
   expect connected_food(dish, :player) == 8
 
   dish.drop_salt(at(5, 0))
@@ -26,10 +23,8 @@ test "a mold that's cut in two scores the richer part" {
 
 test "an empty dish scores nothing" { expect connected_food(Dish.new(), :player) == 0 }
 
-test "starving never parts two flakes" (patch: [u8; 24]) {
-  kinds = ["p", "p", "p", "p", "P", ".", "c", "C"]
-  rows = patch.chunks(6).map(row => row.map(kind => kinds[kind % 8]).join(""))
-  var dish = dish_of(rows.map(row => row[..]))
+test "starving never parts two flakes" (choices: [u8; 24]) {
+  var dish = patch_dish(choices, "ppppP.cC", columns: 6)
   before = Mold.all.map(mold => networks(dish, mold))
   for _ in 0..4 {
     dish.starve()
@@ -63,11 +58,8 @@ fn food_by_labeling(dish: Dish, mold: Mold, trail: [Spot] = []) -> Int {
   best
 }
 
-test "the score agrees with a plain model" (patch: [u8; 24]) {
-  kinds = ["p", "p", "P", "4", ".", "c", "c", "C"]
-  rows = patch.chunks(6).map(row => row.map(kind => kinds[kind % 8]).join(""))
-  var dish = dish_of(rows.map(row => row[..]))
-  for spot in dish.spots_where(cell => cell is :flake(_, none)) { dish.take_flake(:player, spot) }
+test "the score agrees with a plain model" (choices: [u8; 24]) {
+  dish = patch_dish(choices, "ppP④.ccC", columns: 6)
   for mold in Mold.all {
     expect connected_food(dish, mold) == food_by_labeling(dish, mold)
   }
@@ -101,25 +93,21 @@ test "of those dishes, many have a mold with several networks that could score" 
 }
 
 test "the richest network scores, and not the one with the most flakes" {
-  var dish = dish_of(["PPP.CCC", ".......", "P3..C4."])
-  dish.take_flake(:player, at(1, 2))
-  dish.take_flake(:computer, at(5, 2))
+  dish = dish_of(["PPP.CCC", ".......", "P③..C❹."])
   expect connected_food(dish, :player) == 4 and connected_food(dish, :computer) == 5
 }
 
 test "the main piece scores, or else has the richest flake, and of equals is highest and leftmost" {
   (top, bottom, column, row) = each(
-    ("5p..PP", "......", 4, 0),
-    ("PPP...", "..P3..", 2, 2),
-    ("Pppp.2", "3.....", 0, 2),
-    ("....P2", "PPP...", 4, 0),
-    ("P2.PPP", "......", 0, 0),
-    ("....3.", "3ppppp", 4, 0),
-    ("p.....", ".2.2pp", 1, 2),
+    ("⑤p..PP", "......", 4, 0),
+    ("PPP...", "..P③..", 2, 2),
+    ("Pppp.②", "③.....", 0, 2),
+    ("....P②", "PPP...", 4, 0),
+    ("P②.PPP", "......", 0, 0),
+    ("....③.", "③ppppp", 4, 0),
+    ("p.....", ".②.②pp", 1, 2),
   )
-  var dish = dish_of([top, "", bottom])
-  for spot in dish.spots_where(cell => cell is :flake(_, none)) { dish.take_flake(:player, spot) }
-  expect main_flake(dish, :player) == at(column, row)
+  expect main_flake(dish_of([top, "", bottom]), :player) == at(column, row)
 }
 
 test "a mold with no flake has no main piece" {

@@ -35,17 +35,26 @@ pub fn playable_dish(seed: u32) -> Dish {
   if dish.flakes(:player).is_empty() { playable_dish(seed +% 1) } else { dish }
 }
 
-// A patch that's filled from `marks`, as pictures have them. Salt pens it in, so that a test can
-// afford to try every move.
-pub fn penned_dish(seed: u32, marks: Str) -> Dish {
-  var rng = random.new(seed), picture: List<Text> = ["*******"]
-  for _ in 0..5 {
-    row = List.filled_by(5, _ => "{Char(marks[rng.below(marks.size)])}").join("")
-    picture.push("*{row}*")
-  }
+// A picture with one of the marks for each choice. A mark that's given twice is twice as likely.
+fn patch(choices: [u8], marks: Str, columns: Size) -> List<Text> {
+  chars = marks.char_list()
+  choices.chunks(columns).map(row => row.map(choice => "{chars[choice % chars.size]}").join(""))
+}
 
-  picture.push("*******")
-  dish_of(picture.map(row => row[..]))
+pub fn patch_dish(choices: [u8], marks: Str, columns: Size) -> Dish {
+  dish_of(patch(choices, marks, columns).map(row => row[..]))
+}
+
+pub fn random_choices(seed: u32, count: Size) -> List<u8> {
+  var rng = random.new(seed)
+  List.filled_by(count, _ => u8(rng.below(256)))
+}
+
+// A patch of 5 by 5. Salt pens it in, so that a test can afford to try every move.
+pub fn penned_dish(seed: u32, marks: Str) -> Dish {
+  wall: List<Text> = ["*******"]
+  rows = patch(random_choices(seed, 5 * 5), marks, columns: 5).map(row => "*{row}*")
+  dish_of((wall + rows + wall).map(row => row[..]))
 }
 
 fn add_part(edit dish: Dish, edit rng: Rng, mold: Mold, spot: Spot) {
