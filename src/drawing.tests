@@ -1,4 +1,5 @@
 import colors { ColorSupport }
+import ./game { pass_until }
 import ./pictures { at, dish_of }
 
 // Returns the part of the drawing that shows the picture.
@@ -46,10 +47,10 @@ test "a marked spot can still be told from others under the cursor" {
 
 test "a tube turns red in its last turn" {
   var game = Game.new(dish_of(["Pp"]))
-  for turn in 0..3 {
+  for turn in 1..=3 {
+    pass_until(edit game, turn)
     bead = draw(game, Marks {}).runs().flat_map(row => row.filter(run => run.text.contains("●")))
-    expect (bead[0].style.color == withering_color) == (turn == 2)
-    for _ in Mold.all { game.end_move() }
+    expect (bead[0].style.color == withering_color) == (turn == 3)
   }
 }
 
@@ -80,7 +81,7 @@ fn without_color(frame: Frame, spot: Spot) -> (Char, Style) {
 
 test "marks that have the same shape differ in more than color" {
   var game = Game.new(dish_of(["P....", "", "CcCcC", "", "**", "", "Pp"]))
-  for _ in 0..4 { game.end_move() }
+  pass_until(edit game, turn: 3)
   game.act(:grow(at(2, 6)))
   marks = Marks {
     trail: [at(1, 0), at(2, 0), at(3, 0)],
@@ -108,7 +109,7 @@ fn as_shown(run: tui.Run, palette: ColorSupport) -> tui.Run {
 
 test "with 16 colors, the yellow mold isn't on yellow agar in the last turn" {
   var game = Game.new(dish_of(["PpP"]))
-  while game.turns_played < 14 { game.end_move() }
+  pass_until(edit game, turn: 15)
   tubes = draw(game, Marks {}).runs().flat_map(row => row.filter(run => run.text.contains("━")))
   expect as_shown(tubes[0], :ansi16).style.background is not :yellow | :numbered(3)
 }

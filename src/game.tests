@@ -5,13 +5,15 @@ import ./scrambles { scrambled_dish }
 
 fn game_of(picture: [Str]) -> Game { Game.new(dish_of(picture)) }
 
-// The dish is just as given, and it's the computer's move in this turn.
-pub fn computer_to_move(dish: Dish, turn: Size) -> Game {
-  Game { ..Game.new(dish), turns_played: turn - 1, mover: :computer }
+// Tests get to a turn in one of these two ways. In this one no time has passed, so the dish is just
+// as it's given.
+pub fn game_in_turn(dish: Dish, turn: Size, mover: Mold = :player) -> Game {
+  Game { ..Game.new(dish), turns_played: turn - 1, mover }
 }
 
-fn Game.pass_turns(edit self, turns: Int) {
-  for _ in 0..2 * turns { @end_move() }
+// In this one both molds pass, so tubes starve and oats land on the way. Turn 16 is the end.
+pub fn pass_until(edit game: Game, turn: Size, mover: Mold = :player) {
+  while (game.turns_played, game.mover) != (turn - 1, mover) { game.end_move() }
 }
 
 test "a move is three steps, and a step onto a flake uses no tube" {
@@ -36,7 +38,7 @@ test "a mold grows only from its own body, onto agar or an open flake" {
 test "a flake that salt has cut off can be taken" {
   var game = game_of(["PpCcC"])
   game.act(:salt(at(3, 0)))
-  game.pass_turns(1)
+  pass_until(edit game, turn: 2)
   game.act(:grow(at(2, 0)))
   expect picture_of(game.dish, 5, 1) == ["PpP*C"]
 }
@@ -81,10 +83,10 @@ test "a flake that's let go carries no route, and its tubes come back no sooner 
   game.act(:let_go(at(2, 0)))
   expect connected_food(game.dish, :player) == 0
 
-  game.pass_turns(2)
+  pass_until(edit game, turn: 3)
   expect picture_of(game.dish, 5, 1) == ["Pp1pP"] and game.dish.supply(:player) == 22
 
-  game.pass_turns(1)
+  pass_until(edit game, turn: 4)
   expect picture_of(game.dish, 5, 1) == ["P.1.P"] and game.dish.supply(:player) == 24
 }
 
@@ -95,7 +97,7 @@ test "salt takes a whole move, and can't go on a flake, salt or the glass" {
   game.act(:grow(at(1, 0)))
   expect game.act(:salt(at(4, 0))) fails :already_growing
 
-  game.pass_turns(1)
+  pass_until(edit game, turn: 2)
   game.act(:salt(at(4, 0)))
   expect game.act(:grow(at(0, 1))) fails :move_used_up
 }
@@ -104,7 +106,7 @@ test "each mold has three grains of salt" {
   var game = game_of([])
   for column in 0..3 {
     game.act(:salt(at(column, 0)))
-    game.pass_turns(1)
+    pass_until(edit game, turn: column + 2)
   }
 
   expect game.act(:salt(at(3, 0))) fails :out_of_salt and game.grains_left(:computer) == 3
@@ -112,9 +114,9 @@ test "each mold has three grains of salt" {
 
 test "the last three turns are too dry for salt" {
   var game = game_of([])
-  game.pass_turns(11)
+  pass_until(edit game, turn: 12)
   game.act(:salt(at(0, 0)))
-  game.pass_turns(1)
+  pass_until(edit game, turn: 13)
   expect game.act(:salt(at(1, 0))) fails :too_dry
 }
 
@@ -131,14 +133,13 @@ test "nothing starves until both molds have moved" {
 test "either mold's new tube withers in its third unfed turn, counting the one it's laid in" {
   (mold, spot) = each((Mold.player, at(1, 0)), (Mold.computer, at(3, 0)))
   var game = game_of(["P...C"])
-  game.pass_turns(each(0..=12))
-  if mold is :computer { game.end_move() }
+  turn = each(1..=13)
+  pass_until(edit game, turn, mold)
   game.act(:grow(spot))
-  game.pass_turns(2)
+  pass_until(edit game, turn + 2, mold)
   expect game.dish.cells[spot] == :tube(mold, 2) and game.dish.supply(mold) == 23
 
-  game.end_move()
-  if mold is :player { game.end_move() }
+  pass_until(edit game, turn + 3)
   expect game.dish.cells[spot] == :agar and game.dish.supply(mold) == 24
 }
 
@@ -146,10 +147,10 @@ test "a mold can just reach a flake nine steps away" {
   var game = game_of(["P........1"])
   for column in 1..=9 {
     game.act(:grow(at(column, 0)))
-    if column % 3 == 0 { game.pass_turns(1) }
+    if column % 3 == 0 { pass_until(edit game, turn: column / 3 + 1) }
   }
 
-  game.pass_turns(5)
+  pass_until(edit game, turn: 9)
   expect picture_of(game.dish, 10, 1) == ["PppppppppP"]
 }
 
@@ -160,10 +161,10 @@ test "after 15 turns, the mold with more food connected wins" {
     ("PpP.P.CcC", Outcome.draw),
   )
   var game = game_of([picture])
-  game.pass_turns(14)
+  pass_until(edit game, turn: 15)
   expect game.outcome() is none
 
-  game.pass_turns(1)
+  pass_until(edit game, turn: 16)
   expect game.outcome() == outcome
   expect game.act(:grow(at(0, 1))) fails :game_over
 }
@@ -189,24 +190,23 @@ test "oats land in pairs after turns 5, 8 and 11, just where they were shown" {
 test "oats on either mold's tube, fed or not, are its flake, and the tube goes back" {
   (mold, column) = each((Mold.player, 1), (Mold.computer, 5))
   var game = Game.new(dish_of([each("P.P.C.C", "P.....C")]), [at(column, 0)])
-  game.pass_turns(each(3, 4))
-  if mold is :computer { game.end_move() }
+  pass_until(edit game, turn: each(4, 5), mover: mold)
   game.act(:grow(at(column, 0)))
-  while game.turns_played < 5 { game.end_move() }
+  pass_until(edit game, turn: 6)
   expect game.dish.cells[at(column, 0)] == :flake(5, mold) and game.dish.supply(mold) == 24
 }
 
 test "oats on a tube that has just withered are free, and the tube comes back once" {
   var game = Game.new(dish_of(["P."]), [at(1, 0)])
-  game.pass_turns(2)
+  pass_until(edit game, turn: 3)
   game.act(:grow(at(1, 0)))
-  game.pass_turns(3)
+  pass_until(edit game, turn: 6)
   expect picture_of(game.dish, 2, 1) == ["P5"] and game.dish.supply(:player) == 24
 }
 
 test "oats on salt are lost, and the other of the pair still lands" {
   var game = Game.new(dish_of(["*"]), [each(at(0, 0), opposite(at(0, 0)))])
-  game.pass_turns(5)
+  pass_until(edit game, turn: 6)
   expect game.dish.cells[at(0, 0)] == :salt
   expect game.dish.spots_where(cell => cell == :flake(5, none)) == [opposite(at(0, 0))]
 }

@@ -1,8 +1,8 @@
+import ./game { game_in_turn, pass_until }
 import ./pictures { at, dish_of, picture_of }
 
-fn after_move(picture: [Str], turns_passed: Int = 0) -> List<Text> {
-  var game = Game.new(dish_of(picture))
-  for _ in 0..2 * turns_passed { game.end_move() }
+fn after_move(picture: [Str], turn: Size = 1) -> List<Text> {
+  var game = game_in_turn(dish_of(picture), turn)
   _ = use_up_move(edit game)
   picture_of(game.dish, picture[0].size, picture.size)
 }
@@ -22,7 +22,7 @@ test "it doesn't start a trail that would wither before it's finished" {
 }
 
 test "in the last turn, it takes what it can reach" {
-  expect after_move(["1..P...5"], turns_passed: 14) == ["PppP...5"]
+  expect after_move(["1..P...5"], turn: 15) == ["PppP...5"]
 }
 
 test "a mold with nothing left does nothing" { expect after_move(["C.2"]) == ["C.2"] }
@@ -30,6 +30,6 @@ test "a mold with nothing left does nothing" { expect after_move(["C.2"]) == ["C
 test "it lays a tube where oats will land, once that tube would last until they do" {
   var game = Game.new(dish_of(["P.."]), [at(2, 0)])
   turn = each(1..=5)
-  for _ in 0..2 * (turn - 1) { game.end_move() }
+  pass_until(edit game, turn)
   expect use_up_move(edit game) == if turn < 4 { [] } else { [:grow(at(1, 0)), :grow(at(2, 0))] }
 }

@@ -1,6 +1,6 @@
 import random
 import ./dish { Dish, Food, Mold }
-import ./game { computer_to_move }
+import ./game { game_in_turn, pass_until }
 import ./pictures { at, dish_of, mark_of }
 import ./scrambles { penned_dish, scrambled_dish }
 import ./setup
@@ -70,12 +70,12 @@ test "it takes a shortcut to free the tubes for a far flake" {
   expect connected_food(play_out(game, [:player]).dish, :player) == 7
 }
 
-// All 24 tubes lead to one poor flake, and there's no salt left to cut them with.
+// It's turn 4. All 24 tubes lead to one poor flake, and there's no salt left to cut them with.
 fn stretched_game(top_row: Str) -> Game {
   var game = Game.new(dish_of([top_row, "", "PPppppppppppp", "............p", "Ppppppppppppp"]))
   for column in 0..3 {
     game.act(:salt(at(column, 10)))
-    for _ in Mold.all { game.end_move() }
+    pass_until(edit game, turn: column + 2)
   }
 
   game
@@ -87,7 +87,7 @@ test "it lets go of a poor flake to reach a rich one, and leaves its tubes to wi
   expect game.dish.supply(:player) == 0 and move is [:let_go(_)]
 
   var next = after(game, move)
-  for _ in Mold.all { next.end_move() }
+  pass_until(edit next, turn: 5)
   expect after(next, choose_move(next)).dish.starving_tubes(:player).size == 24
   expect connected_food(play_out(game, [:player]).dish, :player) >= 7
 }
@@ -95,13 +95,12 @@ test "it lets go of a poor flake to reach a rich one, and leaves its tubes to wi
 test "it keeps its flakes when there's nothing to gain, or no time to gain it" {
   (top_row, turn) = each(("", 4), ("5", 13))
   var game = stretched_game(top_row)
-  while game.turns_played + 1 < turn { game.end_move() }
+  pass_until(edit game, turn)
   expect choose_move(game) == []
 }
 
 test "in the last turn, it takes every flake that's beside it" {
-  var game = Game.new(dish_of(["2PP3", ".4"]))
-  for _ in 0..28 { game.end_move() }
+  game = game_in_turn(dish_of(["2PP3", ".4"]), turn: 15)
   expect connected_food(after(game, choose_move(game)).dish, :player) == 11
 }
 
@@ -119,8 +118,7 @@ test "it has a tube on a marked spot when the oats land" {
 }
 
 test "it salts a route that can't be repaired" {
-  var game = Game.new(dish_of([".*.", "*C*", "*c*", "*C*", ".*.", "PpP"]))
-  for _ in 0..22 { game.end_move() }
+  game = game_in_turn(dish_of([".*.", "*C*", "*c*", "*C*", ".*.", "PpP"]), turn: 12)
   expect choose_move(game) == [:salt(at(1, 2))]
 }
 
@@ -159,8 +157,9 @@ test "however it's been cut up, it adds to its score if any piece can" (pens: [P
   expect move.is_empty() == not can_gain
 }
 
-// What the computer ends with, if the player only passes.
-fn final_score(take game: Game) -> Int {
+// What the computer ends with, if it starts from this dish in this turn and the player only passes.
+fn final_score(dish: Dish, turn: Size) -> Int {
+  var game = game_in_turn(dish, turn, :computer)
   while not game.is_over() {
     if game.mover is :computer { game = after(game, choose_move(game)) }
     game.end_move()
@@ -170,33 +169,33 @@ fn final_score(take game: Game) -> Int {
 }
 
 test "with no flake, it grows from its tubes to food" {
-  expect final_score(computer_to_move(dish_of(["3c3"]), turn: each(1, 15))) == 6
+  expect final_score(dish_of(["3c3"]), turn: each(1, 15)) == 6
 }
 
 test "with no flake, it crawls to food that's too far for a whole trail to last" {
-  expect final_score(computer_to_move(dish_of(["c..........33"]), turn: each(1, 12))) == 6
+  expect final_score(dish_of(["c..........33"]), turn: each(1, 12)) == 6
 }
 
 // The computer's richest piece scores 4 and is walled in. These rows are below it.
 fn below_a_walled_piece(rows: [Str]) -> Dish { dish_of(["****", "*❷❷*", "****"][..] + rows) }
 
 test "it grows from another piece, though it takes two flakes to raise its score" {
-  expect final_score(computer_to_move(below_a_walled_piece(["C.33"]), turn: each(1, 13, 15))) == 7
+  expect final_score(below_a_walled_piece(["C.33"]), turn: each(1, 13, 15)) == 7
 }
 
 test "it grows from another piece, though it takes several turns to raise its score" {
   (row, turn, food) = each(("C..2..2", 1, 5), ("C..2..2", 14, 5), ("c..2...2....2", 1, 6))
-  expect final_score(computer_to_move(below_a_walled_piece([row]), turn)) == food
+  expect final_score(below_a_walled_piece([row]), turn) == food
 }
 
 test "in the last turn, it lays the one tube that two flakes are beside" {
   dish = below_a_walled_piece(each(["C..", ".3.", "3.."], ["C.3", ".3.", "..."]))
-  expect final_score(computer_to_move(dish, turn: 15)) == 7
+  expect final_score(dish, turn: 15) == 7
 }
 
 test "it grows from the piece that can score most, though its richest could grow too" {
   dish = dish_of(["CCC1*", "*****", "C.55*"])
-  expect final_score(computer_to_move(dish, turn: 15)) == 11
+  expect final_score(dish, turn: 15) == 11
 }
 
 // Every dish that the mover could leave by growing, found by offering the rules each spot in turn.
@@ -216,7 +215,7 @@ type Turn = Size where 1 <= it <= 15
 test "it never lets its whole mold wither when it could have a flake" (seed: u32, turn: Turn) {
   var dish = penned_dish(seed, each("........**ccpP13", "........**ccCpP"))
   for _ in 0..=2 {
-    game = computer_to_move(dish, turn)
+    game = game_in_turn(dish, turn, :computer)
     if every_growth(game).any(grown => not grown.flakes(:computer).is_empty()) {
       expect after(game, choose_move(game)).after_move().dish.body(:computer).has(true)
     }
@@ -231,14 +230,15 @@ test "it keeps its last flake" (seed: u32, turn: Turn) {
     if dish.flakes(:computer).size > 1 { dish.free_flake(flake) }
   }
 
-  expect not choose_move(computer_to_move(dish, turn)).any(action => action is :let_go(_))
+  move = choose_move(game_in_turn(dish, turn, :computer))
+  expect not move.any(action => action is :let_go(_))
 }
 
 test "in the last turn, no way to grow would score more than its move" (seed: u32) {
   marks = each(".........**cCCpP1235", "......*****cCC135", "..........*ccP123")
-  game = computer_to_move(penned_dish(seed, marks), turn: 15)
+  game = game_in_turn(penned_dish(seed, marks), turn: 15, mover: :computer)
   expect every_growth(game).map(grown => connected_food(grown, :computer)).max()
-    == final_score(game)
+    == final_score(game.dish, turn: 15)
 }
 
 // A row between walls of salt, which begins with a flake or a tube of the computer's.
@@ -259,7 +259,7 @@ test "it ends with as much as any one piece had the time to gather" (
   }
 
   dish = below_a_walled_piece(rows.map(row => row[..]))
-  expect final_score(computer_to_move(dish, turn)) == best
+  expect final_score(dish, turn) == best
 }
 
 test "it plays legally against a rival that grows and salts at random" {
