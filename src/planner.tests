@@ -11,13 +11,27 @@ fn numbered_game(number: u32) -> Game {
   Game.new(dish, setup.oat_spots(dish, number))
 }
 
-// The mold that isn't `planning` plays by instinct. `act` fails if either makes an illegal move.
-fn play_out(take game: Game, planning: [Mold]) -> Game {
-  while not game.is_over() {
-    if planning.has(game.mover) {
-      for action in choose_move(game) { game.act(action) }
-    } else {
-      _ = instinct.use_up_move(edit game)
+// How a mold chooses its moves. The last two use chance, from a seed.
+type Style = planning | greedy | passing | blind | erratic
+
+// The mold plans its moves, and its rival plays in the given style. `act` fails if either makes an
+// illegal move.
+fn play_out(
+  take game: Game,
+  mold: Mold,
+  rival: Style,
+  seed: u32 = 0,
+  last_turn: Size = turns_per_game,
+) -> Game {
+  var rng = random.new(seed)
+  while game.turns_played < last_turn {
+    style = if game.mover == mold { Style.planning } else { rival }
+    match style {
+      :planning => for action in choose_move(game) { game.act(action) }
+      :greedy => _ = instinct.use_up_move(edit game)
+      :passing => {}
+      :blind => make_blind_move(edit game, edit rng)
+      :erratic => make_erratic_move(edit game, edit rng)
     }
 
     game.end_move()
@@ -26,13 +40,40 @@ fn play_out(take game: Game, planning: [Mold]) -> Game {
   game
 }
 
+// Tries to grow on spots anywhere, or now and then to salt one.
+fn make_blind_move(edit game: Game, edit rng: random.Rng) {
+  for _ in 0..60 {
+    spot = rng.below(area)
+    action = if rng.below(40) == 0 { Action.salt(spot) } else { Action.grow(spot) }
+    if game.refusal(action) is none { game.act(action) }
+  }
+}
+
+// Salts one of the rival's tubes, heads for any flake or any spot, or passes.
+fn make_erratic_move(edit game: Game, edit rng: random.Rng) {
+  dish = game.dish
+  rival_tubes = dish.spots_where(cell => cell.is_tube_of(game.mover.rival()))
+  if rng.below(4) == 0 and rng.choice(rival_tubes) is some(spot) {
+    if game.refusal(:salt(spot)) is none { game.act(:salt(spot)) }
+    return
+  }
+
+  trails = Trails.from_body(dish, game.mover)
+  goals = dish.spots_where(cell => cell is :flake(_, _)) + [rng.below(area)]
+  near = goals.filter_map(goal => trails.to(goal)).filter(trail => 1 <= trail.size <= 6)
+  trail = rng.choice(near) else return
+  for spot in trail.first_items(3) {
+    game.act(:grow(spot)) catch :out_of_tubes { return }
+  }
+}
+
 test "it beats a greedy rival from either side" {
   mold = each(Mold.all)
-  expect play_out(numbered_game(each(1, 2, 3)), [mold]).outcome() == :win(mold)
+  expect play_out(numbered_game(each(1, 2, 3)), mold, rival: :greedy).outcome() == :win(mold)
 }
 
 test "it plays a whole game against itself by the rules" {
-  game = play_out(numbered_game(each(4, 5)), Mold.all)
+  game = play_out(numbered_game(each(4, 5)), :player, rival: :planning)
   for mold in Mold.all { expect connected_food(game.dish, mold) > 2 }
 }
 
@@ -67,7 +108,7 @@ test "it takes a shortcut to free the tubes for a far flake" {
     "5..........",
   ]))
   expect choose_move(game).has(:grow(at(0, 1)))
-  expect connected_food(play_out(game, [:player]).dish, :player) == 7
+  expect connected_food(play_out(game, :player, rival: :greedy).dish, :player) == 7
 }
 
 // It's turn 4. All 24 tubes lead to one poor flake, and there's no salt left to cut them with.
@@ -89,7 +130,7 @@ test "it lets go of a poor flake to reach a rich one, and leaves its tubes to wi
   var next = after(game, move)
   pass_until(edit next, turn: 5)
   expect after(next, choose_move(next)).dish.starving_tubes(:player).size == 24
-  expect connected_food(play_out(game, [:player]).dish, :player) >= 7
+  expect connected_food(play_out(game, :player, rival: :greedy).dish, :player) >= 7
 }
 
 test "it keeps its flakes when there's nothing to gain, or no time to gain it" {
@@ -105,16 +146,8 @@ test "in the last turn, it takes every flake that's beside it" {
 }
 
 test "it has a tube on a marked spot when the oats land" {
-  var game = Game.new(dish_of(["PP....."]), [at(6, 0)])
-  while game.turns_played < 5 {
-    if game.mover is :player {
-      for action in choose_move(game) { game.act(action) }
-    }
-
-    game.end_move()
-  }
-
-  expect connected_food(game.dish, :player) == 7
+  start = Game.new(dish_of(["PP....."]), [at(6, 0)])
+  expect connected_food(play_out(start, :player, rival: :passing, last_turn: 5).dish, :player) == 7
 }
 
 test "it salts a route that can't be repaired" {
@@ -128,7 +161,7 @@ test "it passes when it's walled in, or has nothing left" {
 
 test "it plays on with another piece when its richest is walled in" {
   dish = dish_of([".*....", "*⑤*...", ".*....", "PpP.4."])
-  expect connected_food(play_out(Game.new(dish), [:player]).dish, :player) == 6
+  expect connected_food(play_out(Game.new(dish), :player, rival: :greedy).dish, :player) == 6
 }
 
 // One or two flakes of a mold in a pen of salt, perhaps with a free flake two steps away.
@@ -159,13 +192,8 @@ test "however it's been cut up, it adds to its score if any piece can" (pens: [P
 
 // What the computer ends with, if it starts from this dish in this turn and the player only passes.
 fn final_score(dish: Dish, turn: Size) -> Int {
-  var game = game_in_turn(dish, turn, :computer)
-  while not game.is_over() {
-    if game.mover is :computer { game = after(game, choose_move(game)) }
-    game.end_move()
-  }
-
-  connected_food(game.dish, :computer)
+  ending = play_out(game_in_turn(dish, turn, :computer), :computer, rival: :passing)
+  connected_food(ending.dish, :computer)
 }
 
 test "with no flake, it grows from its tubes to food" {
@@ -264,54 +292,8 @@ test "it ends with as much as any one piece had the time to gather" (
 
 test "it plays legally against a rival that grows and salts at random" {
   number = u32(each(0..4))
-  var game = numbered_game(number), rng = random.new(number)
-  while not game.is_over() {
-    for _ in 0..60 {
-      spot = rng.below(area)
-      action = if rng.below(40) == 0 { Action.salt(spot) } else { Action.grow(spot) }
-      if game.refusal(action) is none { game.act(action) }
-    }
-
-    game.end_move()
-    for action in choose_move(game) { game.act(action) }
-    game.end_move()
-  }
-
+  game = play_out(numbered_game(number), :computer, rival: :blind, seed: number)
   expect game.outcome() == :win(:computer)
-}
-
-// Salts one of the rival's tubes, heads for any flake or any spot, or passes.
-fn make_erratic_move(edit game: Game, edit rng: random.Rng) {
-  dish = game.dish
-  rival_tubes = dish.spots_where(cell => cell.is_tube_of(game.mover.rival()))
-  if rng.below(4) == 0 and rng.choice(rival_tubes) is some(spot) {
-    if game.refusal(:salt(spot)) is none { game.act(:salt(spot)) }
-    return
-  }
-
-  trails = Trails.from_body(dish, game.mover)
-  goals = dish.spots_where(cell => cell is :flake(_, _)) + [rng.below(area)]
-  near = goals.filter_map(goal => trails.to(goal)).filter(trail => 1 <= trail.size <= 6)
-  trail = rng.choice(near) else return
-  for spot in trail.first_items(3) {
-    game.act(:grow(spot)) catch :out_of_tubes { return }
-  }
-}
-
-// `act` fails if either mold makes an illegal move.
-fn play_erratic_rival(take game: Game, planning: Mold, seed: u32) -> Game {
-  var rng = random.new(seed)
-  while not game.is_over() {
-    if game.mover == planning {
-      for action in choose_move(game) { game.act(action) }
-    } else {
-      make_erratic_move(edit game, edit rng)
-    }
-
-    game.end_move()
-  }
-
-  game
 }
 
 test "it finishes a game on any dish, against a rival that cuts and steals" (
@@ -319,10 +301,10 @@ test "it finishes a game on any dish, against a rival that cuts and steals" (
   seed: u32,
 ) {
   set_time_limit(120s)
-  expect play_erratic_rival(numbered_game(number), :computer, seed).outcome() is not none
+  expect play_out(numbered_game(number), :computer, :erratic, seed).outcome() is not none
 }
 
 test "it finishes a game from any mess, on either side" (seed: u32, mold: Mold) {
   set_time_limit(120s)
-  expect play_erratic_rival(Game.new(scrambled_dish(seed)), mold, seed).outcome() is not none
+  expect play_out(Game.new(scrambled_dish(seed)), mold, :erratic, seed).outcome() is not none
 }
