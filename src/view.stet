@@ -2,6 +2,7 @@
 import extra/term_ui as ui
 import extra/tui { Key, Style }
 import ./app { App }
+import ./caption
 import ./drawing { Marks }
 import ./grid { Direction }
 import ./help
@@ -88,7 +89,7 @@ fn show_game(edit screen: Screen) {
     ui.column(width: :fixed(sidebar.columns), () => sidebar.show(screen.app))
   })
 
-  ui.label(if is_over { "" } else { sidebar.describe_cursor(screen.app) })
+  ui.label(if is_over { "" } else { caption.of_cursor(screen.app) })
   show_message(screen.app)
 
   if not is_over { handle_play_keys(edit screen.app) }

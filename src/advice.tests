@@ -1,3 +1,6 @@
+import ./app { App }
+import ./caption
+import ./grid { Spot }
 import ./pictures { at, dish_of }
 import ./scrambles { penned_dish }
 
@@ -23,7 +26,7 @@ test "advice only names what the player has the means and the time for" {
   turn = each(1..=15)
   var app = app_in_turn(turn, supply: each(0..=3), grains: each(0, 1))
   for _ in 0..4 {
-    words = "{advice(app)} {app.complaint}".lower_ascii()
+    words = "{for_player(app.game)} {app.complaint}".lower_ascii()
     if words.contains("shortcut") { expect app.game.dish.supply(:player) > 0 }
     if words.contains("salt") { expect app.game.grains_left(:player) > 0 and turn <= 12 }
     if words.contains("space") { expect app.game.steps_left > 0 }
@@ -43,7 +46,7 @@ test "a player who is short of tubes is told each way that's left to get some" {
     (0, 1, "Letting go (x), or salt on a branch of yours,"),
     (0, 0, "Letting go of a flake (x)"),
   )
-  expect advice(app_in_turn(11, supply, grains))
+  expect for_player(app_in_turn(11, supply, grains).game)
     == "Tubes are short. {remedy} would starve some back."
 }
 
@@ -72,7 +75,7 @@ test "a player who is short of tubes hears of salt just while the rules will sti
 
   next_turn = app.game.after_move().after_move()
   can_salt = [app.game, next_turn].any(game => game.refusal(:salt(grid.center)) is none)
-  expect advice(app).contains("salt") == can_salt
+  expect for_player(app.game).contains("salt") == can_salt
 }
 
 type Deed = let_go | take_flake | undo | end_turn
@@ -90,11 +93,13 @@ test "however flakes come and go, the player is told just how near the mold is t
 
     flakes = app.game.dish.flakes(:player)
     has_tubes = app.game.dish.supply(:player) < 24
-    expect advice(app).starts_with("You have no flake.") == (flakes.is_empty() and has_tubes)
-    expect advice(app).starts_with("Your mold has died") == (flakes.is_empty() and not has_tubes)
+    expect for_player(app.game).starts_with("You have no flake.")
+      == (flakes.is_empty() and has_tubes)
+    expect for_player(app.game).starts_with("Your mold has died")
+      == (flakes.is_empty() and not has_tubes)
     for flake in flakes {
       point_at(edit app, flake)
-      words = describe_cursor(app)
+      words = caption.of_cursor(app)
       food = app.game.dish.cells[flake].food()
       expect words.starts_with("Your last flake, with {food} food.") == (flakes.size == 1)
       expect words.contains("Letting go costs") == (flakes.size > 1)
@@ -116,8 +121,8 @@ test "a player whose last flake is stolen is told so, even in the last turn for 
   (row, words) = each(("P.C", "Your mold has died"), ("P.C.p", "You have no flake."))
   var app = App.on_dish(0, dish_of([row]))
   app.pass()
-  expect advice(app).starts_with(words)
+  expect for_player(app.game).starts_with(words)
 
   for _ in 2..12 { app.pass() }
-  expect advice(app).starts_with("Your mold has died")
+  expect for_player(app.game).starts_with("Your mold has died")
 }
