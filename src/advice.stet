@@ -1,5 +1,5 @@
 // The most pressing thing that the player may not have noticed.
-import ./dish { turns_to_wither }
+import ./dish { turns_to_live, turns_to_wither }
 import ./game { Game, last_salt_turn, steps_per_move, turns_per_game }
 import ./score
 
@@ -11,15 +11,13 @@ pub fn for_player(game: Game) -> Text {
   }
 
   withering = dish.starving_tubes(:player)
-    .count(spot => { dish.cells[spot] == :tube(:player, turns_to_wither - 1) })
+    .count(spot => dish.cells[spot] is :tube(_, hunger) and turns_to_live(hunger) == 1)
   if withering > 0 {
     return "{withering} of your tubes will wither at the end of this turn."
   }
 
   has_salt = can_still_salt(game)
-  if has_salt and game.turns_played + 1 == last_salt_turn {
-    return "This is the last turn for salt."
-  }
+  if has_salt and game.turn() == last_salt_turn { return "This is the last turn for salt." }
 
   if score.networks(dish, :player).size > 1 {
     return "Your mold is in pieces. Only the richest with two or more flakes scores."
@@ -30,7 +28,7 @@ pub fn for_player(game: Game) -> Text {
     return "Tubes are short. {way} would starve some back."
   }
 
-  if game.turns_played == 0 and game.steps_left > 0 {
+  if game.turn() == 1 and game.steps_left > 0 {
     "Aim at an oat flake with Tab or the arrows, and press Space to grow."
   } else {
     ""
@@ -39,8 +37,7 @@ pub fn for_player(game: Game) -> Text {
 
 // Salt takes a whole move, so once the player has moved, the next chance is in the next turn.
 fn can_still_salt(game: Game) -> Bool {
-  turn = game.turns_played + 1
-  next_chance = if game.steps_left == steps_per_move { turn } else { turn + 1 }
+  next_chance = if game.steps_left == steps_per_move { game.turn() } else { game.turn() + 1 }
   game.grains_left(:player) > 0 and next_chance <= last_salt_turn
 }
 

@@ -1,38 +1,27 @@
 // What's under the cursor, in words.
 import ./app { App }
-import ./dish { Dish, Hunger, Mold, turns_to_wither }
+import ./dish { Dish, Hunger, Mold, turns_to_live }
+import ./game { Game }
 import ./grid { Spot }
 import ./price
 import ./score
+import ./trails { tubes_needed }
 
 // The line below the dish.
 pub fn of_cursor(app: App) -> Text {
-  if app.game.next_oats() is some(oats) and oats.spots.has(app.cursor) {
-    "Oats land here after turn {oats.turn}. {describe_marked_spot(app, oats.turn)}"
+  if app.game.landing_turn(app.cursor) is some(turn) {
+    "Oats land here after turn {turn}. {describe_spot(app)}"
   } else {
     describe_spot(app)
   }
 }
 
-// This shares its line with the oats, so it's brief.
-fn describe_marked_spot(app: App, landing_turn: Size) -> Text {
-  dish = app.game.dish
-  match dish.cells[app.cursor] {
-    :salt => "They'll be lost on this salt."
-    :tube(mold, _) if dish.fed_region(mold)[app.cursor] => "{whose(mold)} tube is fed."
-    :tube(mold, hunger) if app.game.turns_played + turns_to_wither - hunger > landing_turn =>
-      "{whose(mold)} tube is starving, but will last."
-    :tube(mold, hunger) if hunger == turns_to_wither - 1 =>
-      "{whose(mold)} tube withers this turn unless fed."
-    :tube(mold, hunger) => "{whose(mold)} tube withers {deadline(hunger)} unless fed."
-    :glass | :agar | :flake(_, _) => describe_spot(app)
-  }
-}
-
 fn describe_spot(app: App) -> Text {
   dish = app.game.dish
+  is_marked = app.game.is_marked(app.cursor)
   match dish.cells[app.cursor] {
     :glass => "Glass."
+    :salt if is_marked => "They'll be lost on this salt."
     :salt => "Salt. Nothing will grow here."
     :agar => "Bare agar, {distance(app)}."
     :flake(food, none) => "A free flake with {food} food, {distance(app)}."
@@ -42,9 +31,36 @@ fn describe_spot(app: App) -> Text {
     :flake(food, some(:player)) if dish.flakes(:player).size == 1 =>
       "Your last flake, with {food} food. With no flake, your whole mold withers away."
     :flake(food, some(:player)) => "Your flake, with {food} food. {price_tag(dish, app.cursor)}"
-    :tube(mold, _) if dish.fed_region(mold)[app.cursor] =>
-      "{whose(mold)} tube. It's on a shortest route, so it's fed."
-    :tube(mold, hunger) => "{whose(mold)} tube. Unless it's fed, it withers {deadline(hunger)}."
+    :tube(mold, hunger) => {
+      state = tube_state(app.game, app.cursor, mold, hunger)
+      "{whose(mold)} {describe_tube(state, is_marked)}"
+    }
+  }
+}
+
+type TubeState = fed | lasting_until_oats | withering_now | withering_in(turns: Size)
+
+fn tube_state(game: Game, spot: Spot, mold: Mold, hunger: Hunger) -> TubeState {
+  if game.dish.fed_region(mold)[spot] { return :fed }
+
+  turns = turns_to_live(hunger)
+  if game.landing_turn(spot) is some(landing) and game.turns_played + turns > landing {
+    return :lasting_until_oats
+  }
+
+  if turns == 1 { :withering_now } else { :withering_in(turns) }
+}
+
+// A marked spot shares its line with the oats, so its words are brief.
+fn describe_tube(state: TubeState, is_marked: Bool) -> Text {
+  match state {
+    :fed if is_marked => "tube is fed."
+    :fed => "tube. It's on a shortest route, so it's fed."
+    :lasting_until_oats => "tube is starving, but will last."
+    :withering_now if is_marked => "tube withers this turn unless fed."
+    :withering_now => "tube. Unless it's fed, it withers at the end of this turn."
+    :withering_in(turns) if is_marked => "tube withers in {turns} turns unless fed."
+    :withering_in(turns) => "tube. Unless it's fed, it withers in {turns} turns."
   }
 }
 
@@ -79,11 +95,6 @@ fn distance(app: App) -> Text {
 }
 
 fn length(dish: Dish, trail: [Spot]) -> Text {
-  tubes = trail.count(spot => dish.cells[spot] is :agar)
+  tubes = tubes_needed(dish, trail)
   "{trail.size.with_noun("step", "steps")} and {tubes.with_noun("tube", "tubes")}"
-}
-
-fn deadline(hunger: Hunger) -> Text {
-  turns = turns_to_wither - hunger
-  if turns == 1 { "at the end of this turn" } else { "in {turns} turns" }
 }

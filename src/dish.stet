@@ -20,6 +20,9 @@ pub const fresh_oat_food: Food = 5
 // The number of turns in a row that a tube has gone unfed.
 pub type Hunger = Int where 0 <= it < turns_to_wither
 
+// How long a tube has left unless it's fed, counting the turn that's being played.
+pub fn turns_to_live(hunger: Hunger) -> Size { turns_to_wither - hunger }
+
 pub type Cell = glass | agar | salt | tube(Mold, Hunger) | flake(Food, Mold?)
 
 pub fn Cell.owner(self) -> Mold? {

@@ -1,7 +1,7 @@
 // Draws the dish. Each spot takes one character, with another between it and the next, which makes
 // the dish look round and leaves room for a tube to join up sideways.
 import extra/tui { Color, Frame, Style }
-import ./dish { Dish, Hunger, Mold, turns_to_wither }
+import ./dish { Dish, Hunger, Mold, turns_to_live }
 import ./game { Action, Game, turns_per_game }
 import ./grid { Direction, Spot, area, column_of, neighbor, row_of }
 import ./routes
@@ -157,7 +157,7 @@ fn Painter.draw_tubes(edit self, dish: Dish, mold: Mold, fresh: [Action]) {
 }
 
 fn starving_style(look: Look, hunger: Hunger) -> Style {
-  if hunger == turns_to_wither - 1 {
+  if turns_to_live(hunger) == 1 {
     Style { color: withering_color, bold: true }
   } else {
     Style { color: look.starving_color }

@@ -61,6 +61,11 @@ pub fn Game.new(take dish: Dish, take oat_spots: List<Spot> = []) -> Game {
 
 pub fn Game.is_over(self) -> Bool { @turns_played >= turns_per_game }
 
+// The turn that's being played, counted from 1, or the last one once the game is over.
+pub fn Game.turn(self) -> Size {
+  if @is_over() { turns_per_game } else { @turns_played + 1 }
+}
+
 fn Game.is_too_dry_for_salt(self) -> Bool { @turns_played >= last_salt_turn }
 
 pub fn Game.grains_left(self, mold: Mold) -> Size { @grains[Int(mold)] }
@@ -78,9 +83,13 @@ pub fn Game.next_oats(self) -> Landing? {
   Landing { turn, spots: [spot, opposite(spot)] }
 }
 
-pub fn Game.is_marked(self, spot: Spot) -> Bool {
-  @next_oats() is some(oats) and oats.spots.has(spot)
+// The turn after which oats will land on the spot, or none if it isn't marked.
+pub fn Game.landing_turn(self, spot: Spot) -> Size? {
+  oats = try @next_oats()
+  if oats.spots.has(spot) { oats.turn } else { none }
 }
+
+pub fn Game.is_marked(self, spot: Spot) -> Bool { @landing_turn(spot) is not none }
 
 // The game as the molds know it, with no oats to come after those that have been shown.
 pub fn Game.as_shown(self) -> Game {
@@ -96,7 +105,7 @@ pub spec fn Game.looks_like(self, other: Game) -> Bool {
 // The oats that will land at the end of this turn.
 pub fn Game.oats_due(self) -> Landing? {
   oats = try @next_oats()
-  if oats.turn == @turns_played + 1 { oats } else { none }
+  if oats.turn == @turn() { oats } else { none }
 }
 
 // Returns why the mold whose move it is can't do this, or none if it can.

@@ -3,7 +3,7 @@ import ./dish { fresh_oat_food, turns_to_wither }
 import ./game { Action, Game, actions_follow_on, steps_per_move, turns_per_game }
 import ./grid { Spot }
 import ./score
-import ./trails { Trails, can_grow_along, steps_are_accepted }
+import ./trails { Trails, can_grow_along, steps_are_accepted, tubes_needed }
 
 // How a plan steers instinct. The default leaves it to itself.
 pub data Bias {
@@ -98,8 +98,7 @@ fn prizes_for(game: Game, networks: [score.Network]) -> List<(Spot, Int)> {
 fn can_finish(game: Game, trail: [Spot], max_turns: Size) -> Bool {
   turns = min(max_turns, turns_per_game - game.turns_played)
   steps = game.steps_left + (turns - 1) * steps_per_move
-  tubes = trail.count(spot => game.dish.cells[spot] is :agar)
-  1 <= trail.size <= steps and tubes <= game.dish.supply(game.mover)
+  1 <= trail.size <= steps and tubes_needed(game.dish, trail) <= game.dish.supply(game.mover)
 }
 
 fn best_goal(game: Game, bias: Bias) -> Goal? {

@@ -35,9 +35,8 @@ pub fn show(app: App) {
 }
 
 fn show_clock(game: Game) {
-  turn = min(game.turns_played + 1, turns_per_game)
   ui.styled_text([
-    Run { text: "Turn {turn} of {turns_per_game}".pad_end(15) },
+    Run { text: "Turn {game.turn()} of {turns_per_game}".pad_end(15) },
     Run { text: "▰".repeat(turns_per_game - game.turns_played), style: Style { color: :cyan } },
     Run { text: "▱".repeat(game.turns_played), style: muted },
   ])

@@ -183,6 +183,11 @@ pub fn Trails.to(self, goal: Spot) -> List<Spot>? {
   trail
 }
 
+// A step onto a flake takes no tube.
+pub fn tubes_needed(dish: Dish, trail: [Spot]) -> Size {
+  trail.count(spot => dish.cells[spot] is :agar)
+}
+
 // If there's any way from one part of the mold to another, there's a trail, and no way takes fewer
 // steps.
 pub spec fn is_best_join(
