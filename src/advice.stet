@@ -1,7 +1,7 @@
 // The most pressing thing that the player may not have noticed.
 import ./dish { turns_to_live, turns_to_wither }
 import ./game { Game, last_salt_turn, steps_per_move, turns_per_game }
-import ./score
+import ./pieces
 
 pub fn for_player(game: Game) -> Text {
   dish = game.dish
@@ -19,7 +19,7 @@ pub fn for_player(game: Game) -> Text {
   has_salt = can_still_salt(game)
   if has_salt and game.turn() == last_salt_turn { return "This is the last turn for salt." }
 
-  if score.networks(dish, :player).size > 1 {
+  if pieces.networks(dish, :player).size > 1 {
     return "Your mold is in pieces. Only the richest with two or more flakes scores."
   }
 

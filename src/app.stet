@@ -2,9 +2,9 @@
 import ./dish { Dish }
 import ./game { Action, Game, Landing, Refusal }
 import ./grid { Direction, Spot, neighbor }
+import ./pieces { is_main_flake, main_flake }
 import ./planner
 import ./report
-import ./score { is_main_flake, main_flake }
 import ./setup
 import ./trails { Trails, is_best_join, joining_trail, taking_trail }
 

@@ -174,28 +174,6 @@ pub fn Dish.flakes(self, mold: Mold) -> List<Spot> {
   @spots_where(cell => cell.is_flake_of(mold))
 }
 
-// The mold's tubes and flakes that are joined to this one, in order.
-pub fn Dish.piece_around(self, mold: Mold, part: Spot) -> List<Spot> {
-  claim every spot: Spot {
-    result.has(spot) == routes.are_joined(@body(mold), part, spot)
-  }
-
-  claim result.has(part)
-
-  distances = routes.distances(@body(mold), part)
-  var piece = List<Spot>()
-  for spot in 0..area {
-    if distances[spot] is not none { piece.push(spot) }
-  }
-
-  piece
-}
-
-// The first spot of each piece that the mold is in, including those with no flake.
-pub fn Dish.tops_of_pieces(self, mold: Mold) -> List<Spot> {
-  @spots_where(cell => cell.owner() == mold).filter(spot => @piece_around(mold, spot)[0] == spot)
-}
-
 pub spec fn Dish.feeds(self, mold: Mold, spot: Spot) -> Bool {
   routes.is_fed(@body(mold), @flakes(mold), spot)
 }

@@ -31,6 +31,10 @@ pub fn neighbor(spot: Spot, direction: Direction) -> Spot? {
   }
 }
 
+pub fn neighbors(spot: Spot) -> List<Spot> {
+  Direction.all.filter_map(direction => neighbor(spot, direction))
+}
+
 // Whether two spots share a side.
 pub spec fn touches(a: Spot, b: Spot) -> Bool {
   (a / width - b / width).abs() + (a % width - b % width).abs() == 1
@@ -51,9 +55,9 @@ pub fn steps_between(a: Spot, b: Spot) -> Int {
 
 test "a spot's neighbors are the spots one step away" {
   for spot in 0..area {
-    neighbors = Direction.all.filter_map(direction => neighbor(spot, direction))
+    beside = neighbors(spot)
     for other in 0..area {
-      expect neighbors.has(other) == (steps_between(spot, other) == 1)
+      expect beside.has(other) == (steps_between(spot, other) == 1)
     }
   }
 }

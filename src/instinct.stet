@@ -2,6 +2,7 @@
 import ./dish { fresh_oat_food, turns_to_wither }
 import ./game { Action, Game, actions_follow_on, steps_per_move, turns_per_game }
 import ./grid { Spot }
+import ./pieces
 import ./score
 import ./trails { Trails, can_grow_along, steps_are_accepted, tubes_needed }
 
@@ -38,7 +39,7 @@ pub fn Goal.first_steps(self, game: Game) -> List<Action> {
 pub fn goals(game: Game) -> List<Goal> {
   claim every goal in result { goal.is_within_reach(game) }
 
-  networks = score.networks(game.dish, game.mover)
+  networks = pieces.networks(game.dish, game.mover)
   prizes = prizes_for(game, networks)
   if networks.is_empty() {
     // It has nothing to stay joined to, so the trail may wither behind it.
@@ -63,7 +64,7 @@ pub fn goals_from(game: Game, parts: [Spot]) -> List<Goal> {
 
   if parts.is_empty() { return [] }
 
-  prizes = prizes_for(game, score.networks(game.dish, game.mover))
+  prizes = prizes_for(game, pieces.networks(game.dish, game.mover))
   goals_along(game, Trails.new(game.dish, game.mover, parts), prizes, turns_to_wither)
 }
 
@@ -79,7 +80,7 @@ fn goals_along(game: Game, trails: Trails, prizes: [(Spot, Int)], max_turns: Siz
 
 // Where there's food to be joined, and how much: the mover's own networks, open flakes, and spots
 // where oats will land before a tube that's laid now would wither.
-fn prizes_for(game: Game, networks: [score.Network]) -> List<(Spot, Int)> {
+fn prizes_for(game: Game, networks: [pieces.Network]) -> List<(Spot, Int)> {
   var prizes = networks.map(network => (network.flakes[0], network.food))
   for spot in game.dish.spots_where(cell => cell is :flake(_, _)) {
     if game.dish.is_flake_open_to(game.mover, spot) {

@@ -6,6 +6,7 @@ import ./game {
 import ./grid { Direction, Spot, area, neighbor }
 import ./harvest
 import ./instinct { Bias }
+import ./pieces { tops_of_pieces }
 import ./score { connected_food }
 
 const shortcuts_to_try = 6
@@ -117,7 +118,7 @@ fn plans_for_each_piece(game: Game) -> List<Plan> {
   proved require not game.is_over()
   claim every plan in result { game.accepts(plan.opening) }
 
-  tops = game.dish.tops_of_pieces(game.mover)
+  tops = tops_of_pieces(game.dish, game.mover)
   if tops.size < 2 { return [] }
 
   var found = List<Plan>()

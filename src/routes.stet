@@ -1,4 +1,4 @@
-// Shortest routes through one mold's body, which decide what's fed.
+// Shortest routes through one mold's body, which decide what's fed. AGENTS.md defines the terms.
 part proofs/routes
 
 import ./grid { Direction, Spot, area, neighbor, touches }

@@ -5,69 +5,11 @@ import ./dish {
   Dish, Mold, has_had_oats, oats_part_and_starve_nothing, starving_never_parts_flakes,
 }
 import ./grid { Spot }
+import ./pieces { Network, flakes_joined_to, food_in, networks, worth_of_network }
 import ./routes { Region, are_joined, includes }
 
-// Flakes of one mold that are joined to each other, and to no others. It may be just one flake.
-pub data Network { flakes: List<Spot>, food: Int }
-
-// The mold's flakes that a route through its body leads to from `start`, including `start`.
-pub spec fn flakes_joined_to(dish: Dish, mold: Mold, start: Spot) -> [Spot] {
-  dish.flakes(mold).filter(flake => are_joined(dish.body(mold), start, flake))
-}
-
-pub spec fn food_in(dish: Dish, flakes: [Spot]) -> Int {
-  flakes.sum(spot => if dish.cells[spot] is :flake(food, _) { food } else { 0 })
-}
-
-// What the mold would score if the network that has this flake were its only one.
-pub spec fn worth_of_network(dish: Dish, mold: Mold, flake: Spot) -> Int {
-  flakes = flakes_joined_to(dish, mold, flake)
-  if flakes.size >= 2 { food_in(dish, flakes) } else { 0 }
-}
-
-spec fn Network.is_around(self, dish: Dish, mold: Mold, flake: Spot) -> Bool {
-  @flakes == flakes_joined_to(dish, mold, flake)
-    and @food == food_in(dish, flakes_joined_to(dish, mold, flake))
-}
-
-pub fn networks(dish: Dish, mold: Mold) -> List<Network> {
-  claim terminates
-  claim every flake in dish.flakes(mold) {
-    any network in result { network.is_around(dish, mold, flake) }
-  }
-
-  claim every network in result {
-    any flake in dish.flakes(mold) { network.is_around(dish, mold, flake) }
-  }
-
-  body = dish.body(mold)
-  var found = List<Network>(), left = dish.flakes(mold)
-  spec var starts: [Spot] = []
-  while left.first() is some(start) {
-    decreases left.size
-    invariant identical(left, flakes_apart_from(dish, mold, starts))
-    invariant every flake in dish.flakes(mold) {
-      left.has(flake) or any network in found { network.is_around(dish, mold, flake) }
-    }
-
-    invariant every network in found {
-      any flake in dish.flakes(mold) { network.is_around(dish, mold, flake) }
-    }
-
-    distances = routes.distances(body, start)
-    proof next_network_is_whole(dish, mold, starts, left, start, distances)
-    flakes = left.filter(flake => distances[flake] is not none)
-    left.retain(flake => distances[flake] is none)
-    found.push(Network { flakes, food: flakes.sum(flake => dish.cells[flake].food()) })
-    prove found[found.size - 1].is_around(dish, mold, start)
-    spec starts = starts + [start]
-  }
-
-  found
-}
-
 // The network that scores. A flake by itself isn't connected to anything, so it doesn't count.
-pub fn richest_network(dish: Dish, mold: Mold) -> Network? {
+fn richest_network(dish: Dish, mold: Mold) -> Network? {
   networks(dish, mold).filter(network => network.flakes.size >= 2).max_by(network => network.food)
 }
 
@@ -120,37 +62,6 @@ pub fn worth_with(dish: Dish, mold: Mold, trail: [Spot]) -> Int {
   }
 
   if flakes.size >= 2 { flakes.sum(flake => dish.cells[flake].food()) } else { 0 }
-}
-
-// Whether this is the top flake of the mold's main piece. The lower of two spots' numbers is the
-// one that's higher in the dish, or else farther left.
-pub spec fn is_main_flake(dish: Dish, mold: Mold, main: Spot) -> Bool {
-  best = worth_of_network(dish, mold, main)
-  dish.flakes(mold).has(main) and every flake in dish.flakes(mold) {
-    worth = worth_of_network(dish, mold, flake)
-    lead = if best == 0 and worth == 0 {
-      dish.cells[main].food() - dish.cells[flake].food()
-    } else {
-      best - worth
-    }
-
-    lead > 0 or (lead == 0 and main <= flake)
-  }
-}
-
-// The top flake of the mold's main piece, which is the network that scores, or else the piece with
-// the richest flake.
-pub fn main_flake(dish: Dish, mold: Mold) -> Spot? {
-  claim (result is none) == dish.flakes(mold).is_empty()
-  claim if result is some(flake) { is_main_flake(dish, mold, flake) }
-
-  pieces = networks(dish, mold)
-  prove every flake in dish.flakes(mold) { has_a_top_flake(dish, mold, flake) } by {
-    first_flake_is_on_top(dish, mold, flake)
-  }
-
-  main = try pieces.max_by(piece => (piece.flakes.size >= 2, piece.food, -piece.flakes[0]))
-  main.flakes[0]
 }
 
 // However much withers, a starving never costs a mold any of its score.

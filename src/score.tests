@@ -96,20 +96,3 @@ test "the richest network scores, and not the one with the most flakes" {
   dish = dish_of(["PPP.CCC", ".......", "P③..C❹."])
   expect connected_food(dish, :player) == 4 and connected_food(dish, :computer) == 5
 }
-
-test "the main piece scores, or else has the richest flake, and of equals is highest and leftmost" {
-  (top, bottom, column, row) = each(
-    ("⑤p..PP", "......", 4, 0),
-    ("PPP...", "..P③..", 2, 2),
-    ("Pppp.②", "③.....", 0, 2),
-    ("....P②", "PPP...", 4, 0),
-    ("P②.PPP", "......", 0, 0),
-    ("....③.", "③ppppp", 4, 0),
-    ("p.....", ".②.②pp", 1, 2),
-  )
-  expect main_flake(dish_of([top, "", bottom]), :player) == at(column, row)
-}
-
-test "a mold with no flake has no main piece" {
-  expect main_flake(dish_of(["pp.p.CC"]), :player) is none
-}

@@ -1,11 +1,12 @@
-// The cheapest ways for a mold to grow to each spot.
+// The trails that take a mold to a spot in the fewest steps. AGENTS.md defines the terms.
 part proofs/trails
 
 import ./dish { Dish, Mold }
 import ./game { Action, Game }
 import ./grid { Direction, Spot, area, neighbor, touches }
+import ./pieces { is_main_flake, main_flake, piece_around, top_of_piece }
 import ./routes { Region, Route, are_joined, includes }
-import ./score { is_main_flake, main_flake, worth_with, would_rise }
+import ./score { worth_with, would_rise }
 
 // What a search is asked: where this mold can get to from these parts of itself.
 pub spec data Search { dish: Dish, mold: Mold, starts: List<Spot> }
@@ -219,9 +220,7 @@ pub fn joining_trail(dish: Dish, mold: Mold, start: Spot, goal: Spot) -> List<Sp
 
   // Where a search begins decides between equal trails. This one goes back from the top of the
   // goal's piece, which stays as it is while the trail is grown, so the rest of the trail does too.
-  distances = routes.distances(dish.body(mold), goal)
-  top: Spot =
-    distances.find_where(steps => steps is not none) else panic("the goal is in its own piece")
+  top = top_of_piece(dish, mold, goal)
   back = Trails.new(dish, mold, [top]).to(start)
   proof ways_turn_round(dish, mold, start, goal, top)
   trail = try back
@@ -262,7 +261,7 @@ fn trail_from_piece(dish: Dish, mold: Mold, part: Spot, flake: Spot) -> List<Spo
   claim is_best_join(dish, mold, part, flake, result)
   claim if result is some(trail) { trail.last() == flake }
 
-  trails = Trails.new(dish, mold, dish.piece_around(mold, part))
+  trails = Trails.new(dish, mold, piece_around(dish, mold, part))
   found = trails.to(flake)
   proof ways_from_a_piece_join_it(trails.search, part, flake)
   found
