@@ -99,7 +99,7 @@ test "however flakes come and go, the player is told just how near the mold is t
       == (flakes.is_empty() and not has_tubes)
     for flake in flakes {
       point_at(edit app, flake)
-      words = caption.of_cursor(app)
+      words = caption.of_cursor(app, app.aim())
       food = app.game.dish.cells[flake].food()
       expect words.starts_with("Your last flake, with {food} food.") == (flakes.size == 1)
       expect words.contains("Letting go costs") == (flakes.size > 1)

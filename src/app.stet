@@ -2,11 +2,11 @@
 import ./dish { Dish }
 import ./game { Action, Game, Landing, Refusal }
 import ./grid { Direction, Spot, neighbor }
-import ./pieces { is_main_flake, main_flake }
+import ./pieces { is_main_flake }
 import ./planner
 import ./report
 import ./setup
-import ./trails { Trails, is_best_join, joining_trail, taking_trail }
+import ./trails { Aim, Trails, aim_at, is_best_join, taking_trail }
 
 pub type App {
   pub readonly dish_number: u32,
@@ -51,8 +51,9 @@ pub fn App.move_cursor(edit self, direction: Direction) {
   }
 }
 
-// The spots that the player would have to grow on to reach the cursor. If that's on the player's
-// own body, they lead there from the main piece.
+pub fn App.aim(self) -> Aim { aim_at(@game.dish, :player, @cursor) }
+
+// The spots that the player would have to grow on to reach the cursor.
 pub fn App.trail(self) -> List<Spot>? {
   claim every main: Spot {
     if is_main_flake(@game.dish, :player, main) and @game.dish.body(:player)[@cursor] {
@@ -64,14 +65,7 @@ pub fn App.trail(self) -> List<Spot>? {
     result == taking_trail(@game.dish, :player, @cursor)
   }
 
-  dish = @game.dish
-  if dish.cells[@cursor].owner() == :player and main_flake(dish, :player) is some(main) {
-    joining_trail(dish, :player, main, @cursor)
-  } else if dish.is_flake_open_to(:player, @cursor) {
-    taking_trail(dish, :player, @cursor)
-  } else {
-    Trails.from_body(dish, :player).to(@cursor)
-  }
+  @aim().trail
 }
 
 // Moves the cursor through the flakes that the player could grow to, from the nearest outward.

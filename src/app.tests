@@ -1,5 +1,6 @@
 import ./dish { Mold }
 import ./pictures { at, dish_of, picture_of }
+import ./pieces { main_flake }
 import ./score
 import ./scrambles { patch_dish, playable_dish, random_choices, scrambled_dish }
 

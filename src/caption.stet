@@ -5,28 +5,28 @@ import ./game { Game }
 import ./grid { Spot }
 import ./price
 import ./score
-import ./trails { tubes_needed }
+import ./trails { Aim, tubes_needed }
 
 // The line below the dish.
-pub fn of_cursor(app: App) -> Text {
+pub fn of_cursor(app: App, aim: Aim) -> Text {
   if app.game.landing_turn(app.cursor) is some(turn) {
-    "Oats land here after turn {turn}. {describe_spot(app)}"
+    "Oats land here after turn {turn}. {describe_spot(app, aim)}"
   } else {
-    describe_spot(app)
+    describe_spot(app, aim)
   }
 }
 
-fn describe_spot(app: App) -> Text {
+fn describe_spot(app: App, aim: Aim) -> Text {
   dish = app.game.dish
   is_marked = app.game.is_marked(app.cursor)
   match dish.cells[app.cursor] {
     :glass => "Glass."
     :salt if is_marked => "They'll be lost on this salt."
     :salt => "Salt. Nothing will grow here."
-    :agar => "Bare agar, {distance(app)}."
-    :flake(food, none) => "A free flake with {food} food, {distance(app)}."
+    :agar => "Bare agar, {distance(dish, aim)}."
+    :flake(food, none) => "A free flake with {food} food, {distance(dish, aim)}."
     :flake(food, some(:computer)) if dish.is_flake_open_to(:player, app.cursor) =>
-      "You can steal this flake with {food} food, {distance(app)}."
+      "You can steal this flake with {food} food, {distance(dish, aim)}."
     :flake(food, some(:computer)) => "The computer's flake, with {food} food."
     :flake(food, some(:player)) if dish.flakes(:player).size == 1 =>
       "Your last flake, with {food} food. With no flake, your whole mold withers away."
@@ -65,19 +65,15 @@ fn describe_tube(state: TubeState, is_marked: Bool) -> Text {
 }
 
 // What there's no room for on the line that describes the cursor. It has two rows of the sidebar.
-pub fn note_on_trail(app: App) -> Text {
-  dish = app.game.dish
-  cell = dish.cells[app.cursor]
-  if cell.owner() == :player {
-    trail = app.trail() else return "This piece is out of reach."
-    if not trail.is_empty() {
-      return "This piece is cut off.\nIt's {length(dish, trail)} away."
-    }
-  } else if cell is :flake(_, _) and app.trail() is some(trail) {
-    if not score.would_rise(dish, :player, trail) { return "This trail wouldn't raise your score." }
+pub fn note_on_trail(dish: Dish, aim: Aim) -> Text {
+  match (aim.purpose, aim.trail) {
+    (:rejoining, none) => "This piece is out of reach."
+    (:rejoining, some(trail)) if not trail.is_empty() =>
+      "This piece is cut off.\nIt's {length(dish, trail)} away."
+    (:taking, some(trail)) if not score.would_rise(dish, :player, trail) =>
+      "This trail wouldn't raise your score."
+    else => ""
   }
-
-  ""
 }
 
 fn price_tag(dish: Dish, flake: Spot) -> Text {
@@ -89,9 +85,9 @@ fn whose(mold: Mold) -> Str {
   if mold is :player { "Your" } else { "The computer's" }
 }
 
-fn distance(app: App) -> Text {
-  trail = app.trail() else return "out of your reach"
-  "{length(app.game.dish, trail)} away"
+fn distance(dish: Dish, aim: Aim) -> Text {
+  trail = aim.trail else return "out of your reach"
+  "{length(dish, trail)} away"
 }
 
 fn length(dish: Dish, trail: [Spot]) -> Text {

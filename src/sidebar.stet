@@ -10,12 +10,13 @@ import ./game { Game, grains_per_mold, last_salt_turn, steps_per_move, turns_per
 import ./grid { Spot }
 import ./price
 import ./score { connected_food }
+import ./trails { Aim }
 
 pub const columns = 35
 
 const muted = Style { dim: true }
 
-pub fn show(app: App) {
+pub fn show(app: App, aim: Aim) {
   ui.label("OATS FOR THE SLIME MOLD", style: Style { bold: true })
   ui.label("Dish {app.dish_number}", style: muted)
   show_clock(app.game)
@@ -31,7 +32,7 @@ pub fn show(app: App) {
 
   ui.text(advice.for_player(app.game))
   ui.spacer()
-  ui.text(caption.note_on_trail(app), style: Style { color: :cyan, bold: true })
+  ui.text(caption.note_on_trail(app.game.dish, aim), style: Style { color: :cyan, bold: true })
 }
 
 fn show_clock(game: Game) {

@@ -189,6 +189,23 @@ pub fn tubes_needed(dish: Dish, trail: [Spot]) -> Size {
   trail.count(spot => dish.cells[spot] is :agar)
 }
 
+// What growing to a spot would be for. Each purpose has its own kind of trail.
+pub type Purpose = rejoining | taking | spreading
+
+// The trail is none if the spot is out of reach.
+pub data Aim { purpose: Purpose, trail: List<Spot>? }
+
+// A trail to the mold's own body leads there from its main piece.
+pub fn aim_at(dish: Dish, mold: Mold, goal: Spot) -> Aim {
+  if dish.cells[goal].owner() == mold and main_flake(dish, mold) is some(main) {
+    Aim { purpose: :rejoining, trail: joining_trail(dish, mold, main, goal) }
+  } else if dish.is_flake_open_to(mold, goal) {
+    Aim { purpose: :taking, trail: taking_trail(dish, mold, goal) }
+  } else {
+    Aim { purpose: :spreading, trail: Trails.from_body(dish, mold).to(goal) }
+  }
+}
+
 // If there's any way from one part of the mold to another, there's a trail, and no way takes fewer
 // steps.
 pub spec fn is_best_join(
@@ -214,7 +231,7 @@ spec fn joins(dish: Dish, mold: Mold, start: Spot, goal: Spot, trail: [Spot]) ->
 }
 
 // The spots to grow on to join two parts of the mold, from `start` outward.
-pub fn joining_trail(dish: Dish, mold: Mold, start: Spot, goal: Spot) -> List<Spot>? {
+fn joining_trail(dish: Dish, mold: Mold, start: Spot, goal: Spot) -> List<Spot>? {
   proved require dish.cells[start].owner() == mold and dish.cells[goal].owner() == mold
   claim is_best_join(dish, mold, start, goal, result)
 

@@ -8,6 +8,7 @@ import ./grid { Direction }
 import ./help
 import ./setup
 import ./sidebar
+import ./trails { Aim }
 
 const cursor_keys: [(Key, Key, Direction); 4] = [
   (:up, :char('k'), :up),
@@ -84,12 +85,13 @@ fn show_help(edit screen: Screen) {
 
 fn show_game(edit screen: Screen) {
   is_over = screen.app.game.is_over()
+  aim = screen.app.aim()
   ui.row(height: :fixed(drawing.rows), gap: 2, () => {
-    show_dish(screen.app)
-    ui.column(width: :fixed(sidebar.columns), () => sidebar.show(screen.app))
+    show_dish(screen.app, aim)
+    ui.column(width: :fixed(sidebar.columns), () => sidebar.show(screen.app, aim))
   })
 
-  ui.label(if is_over { "" } else { caption.of_cursor(screen.app) })
+  ui.label(if is_over { "" } else { caption.of_cursor(screen.app, aim) })
   show_message(screen.app)
 
   if not is_over { handle_play_keys(edit screen.app) }
@@ -184,11 +186,11 @@ fn open_dish(edit screen: Screen, number: u32) {
   screen = Screen { ..Screen.new(number), is_showing_help: false }
 }
 
-fn show_dish(app: App) {
+fn show_dish(app: App, aim: Aim) {
   marks = if app.game.is_over() {
     Marks { fresh: app.last_reply }
   } else {
-    Marks { cursor: app.cursor, trail: app.trail() else [], fresh: app.last_reply }
+    Marks { cursor: app.cursor, trail: aim.trail else [], fresh: app.last_reply }
   }
 
   ui.canvas(width: :fixed(drawing.columns), (edit frame) => {
