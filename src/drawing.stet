@@ -40,9 +40,10 @@ pub table look_of(mold: Mold) -> Look {
   }
 }
 
-pub const oat_color: Color = :numbered(230)
+const free_flake_color: Color = :numbered(230)
 pub const fresh_oat_color: Color = :numbered(120)
-pub const withering_color: Color = :numbered(196)
+const withering_color: Color = :numbered(196)
+const reply_salt_color: Color = :numbered(196)
 const bright: Color = :numbered(231)
 const rim_color: Color = :numbered(67)
 const faint: Color = :numbered(242)
@@ -53,7 +54,7 @@ pub data Marks {
   // Where the player would grow to reach the cursor.
   trail: List<Spot> = [],
   // What the computer has just done.
-  fresh: List<Action> = [],
+  reply: List<Action> = [],
 }
 
 type Painter { frame: Frame, agar: Color }
@@ -72,8 +73,8 @@ pub fn draw(game: Game, marks: Marks) -> Frame {
     painter.put_styled(spot, 0, "+", style)
   }
 
-  for mold in Mold.all { painter.draw_tubes(game.dish, mold, marks.fresh) }
-  painter.draw_flakes_and_salt(game.dish, marks.fresh)
+  for mold in Mold.all { painter.draw_tubes(game.dish, mold, marks.reply) }
+  painter.draw_flakes_and_salt(game.dish, marks.reply)
 
   // These go on each side of a spot, so that they don't hide what's on it.
   if game.next_oats() is some(oats) {
@@ -130,7 +131,7 @@ fn Painter.draw_agar(edit self, dish: Dish) {
 
 // A tube is drawn as starving as soon as it's off the shortest routes, so that the player can see
 // what a move will do before ending the turn.
-fn Painter.draw_tubes(edit self, dish: Dish, mold: Mold, fresh: [Action]) {
+fn Painter.draw_tubes(edit self, dish: Dish, mold: Mold, reply: [Action]) {
   look = look_of(mold)
   body = dish.body(mold)
   fed = dish.fed_region(mold)
@@ -144,8 +145,8 @@ fn Painter.draw_tubes(edit self, dish: Dish, mold: Mold, fresh: [Action]) {
       (look.bead, starving_style(look, hunger))
     }
 
-    is_fresh = fresh.has(:grow(spot))
-    @put_styled(spot, 0, glyph, if is_fresh { as_fresh(style, bright) } else { style })
+    is_in_reply = reply.has(:grow(spot))
+    @put_styled(spot, 0, glyph, if is_in_reply { highlighted(style, bright) } else { style })
     if neighbor(spot, :right) is some(next) and body[next] {
       if fed[spot] and fed[next] {
         @put(spot, 1, look.line, look.color)
@@ -165,7 +166,7 @@ fn starving_style(look: Look, hunger: Hunger) -> Style {
 }
 
 // The computer's latest move is underlined, so that it shows without color too.
-fn as_fresh(style: Style, color: Color) -> Style { Style { ..style, color, underline: true } }
+fn highlighted(style: Style, color: Color) -> Style { Style { ..style, color, underline: true } }
 
 fn joint_index(fed: routes.Region, spot: Spot) -> Int {
   Direction.all.sum(direction => {
@@ -173,21 +174,21 @@ fn joint_index(fed: routes.Region, spot: Spot) -> Int {
   })
 }
 
-fn Painter.draw_flakes_and_salt(edit self, dish: Dish, fresh: [Action]) {
+fn Painter.draw_flakes_and_salt(edit self, dish: Dish, reply: [Action]) {
   for spot, cell in dish.cells {
     match cell {
-      :salt if fresh.has(:salt(spot)) =>
-        @put_styled(spot, 0, "◆", as_fresh(Style {}, withering_color))
+      :salt if reply.has(:salt(spot)) =>
+        @put_styled(spot, 0, "◆", highlighted(Style {}, reply_salt_color))
       :salt => @put(spot, 0, "◆", bright)
-      :flake(food, none) => @put(spot, -1, "({food})", oat_color)
+      :flake(food, none) => @put(spot, -1, "({food})", free_flake_color)
       :flake(food, some(mold)) => {
         look = look_of(mold)
         style = Style { color: look.color, reverse: true, bold: true }
         @put_styled(spot, -1, "{look.flake_edge}{food}{look.flake_edge}", style)
 
         // The edges keep the owner's color. The player may have stolen the flake since.
-        if mold is :computer and fresh.has(:grow(spot)) {
-          @put_styled(spot, 0, "{food}", as_fresh(style, bright))
+        if mold is :computer and reply.has(:grow(spot)) {
+          @put_styled(spot, 0, "{food}", highlighted(style, bright))
         }
       }
       :glass | :agar | :tube(_, _) => {}

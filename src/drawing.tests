@@ -55,8 +55,8 @@ test "a tube turns red in its last turn" {
 }
 
 // The parts of the molds' flakes, which are all that's drawn in reverse, each with its color.
-fn held_flakes(picture: [Str], fresh: List<Action>) -> List<(Text, Color)> {
-  runs = draw(Game.new(dish_of(picture)), Marks { fresh }).runs()
+fn held_flakes(picture: [Str], reply: List<Action>) -> List<(Text, Color)> {
+  runs = draw(Game.new(dish_of(picture)), Marks { reply }).runs()
   runs.flat_map(row => row.filter(run => run.style.reverse)).map(run => (run.text, run.style.color))
 }
 
@@ -85,7 +85,7 @@ test "marks that have the same shape differ in more than color" {
   game.act(:grow(at(2, 6)))
   marks = Marks {
     trail: [at(1, 0), at(2, 0), at(3, 0)],
-    fresh: [:grow(at(3, 2)), :grow(at(4, 2)), :salt(at(1, 4))],
+    reply: [:grow(at(3, 2)), :grow(at(4, 2)), :salt(at(1, 4))],
   }
 
   (first, second) = each(
@@ -126,7 +126,7 @@ fn is_dark(color: Color) -> Bool {
 test "in every turn and with every palette, the dish is light marks on dark agar" {
   palette = each(ColorSupport.ansi16, :ansi256, :true_color)
   var game = Game.new(dish_of(["PpPp.CcCc", "*.3......"]), [at(0, 4), at(2, 4), at(4, 4)])
-  marks = Marks { cursor: at(0, 2), trail: [at(1, 1)], fresh: [:grow(at(6, 0)), :grow(at(7, 0))] }
+  marks = Marks { cursor: at(0, 2), trail: [at(1, 1)], reply: [:grow(at(6, 0)), :grow(at(7, 0))] }
   loop {
     for row in draw(game, marks).runs() {
       for run in row.filter(part => part.style.background is not :usual) {

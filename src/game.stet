@@ -10,7 +10,7 @@ pub const turns_per_game = 15
 pub const steps_per_move = 3
 pub const grains_per_mold = 3
 
-// Salt does nothing after this turn, so that there's time to repair any cut.
+// No salt can be dropped after this turn, so that there's time to repair any cut.
 pub const last_salt_turn = turns_per_game - 3
 
 // Fresh oats land just after the starving that ends each of these turns.

@@ -28,7 +28,7 @@ test "a trail goes the long way through the mold, if that takes fewer steps" {
   expect trails.to(at(4, 0)) == [at(4, 0)]
 }
 
-test "a trail goes through a flake that the rival has let go of" {
+test "a trail goes through a flake of the rival's that can be stolen" {
   trails = Trails.from_body(dish_of(["PC."]), :player)
   expect trails.to(at(2, 0)) == [at(1, 0), at(2, 0)]
 }

@@ -188,9 +188,9 @@ fn open_dish(edit screen: Screen, number: u32) {
 
 fn show_dish(app: App, aim: Aim) {
   marks = if app.game.is_over() {
-    Marks { fresh: app.last_reply }
+    Marks { reply: app.last_reply }
   } else {
-    Marks { cursor: app.cursor, trail: aim.trail else [], fresh: app.last_reply }
+    Marks { cursor: app.cursor, trail: aim.trail else [], reply: app.last_reply }
   }
 
   ui.canvas(width: :fixed(drawing.columns), (edit frame) => {

@@ -1,5 +1,10 @@
-// Why the first arrival at a spot is the cheapest. The queue is in order of steps, and a spot costs
-// the same to enter from any side, so no later neighbor can offer less.
+// The lemmas for trails, in this order:
+// - The first arrival at a spot is the cheapest. The queue is in order of steps, and a spot costs
+//   the same to enter from any side, so no later neighbor can offer less.
+// - A trail that's traced back from its goal can be grown, and the rules accept its steps.
+// - A way between two pieces is as good backward as forward, so `joining_trail` may search from the
+//   far end.
+// - A trail from anywhere in a piece joins its goal to all of that piece.
 part of trails
 
 spec fn Search.cost_of(self, spot: Spot) -> Int {
