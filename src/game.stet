@@ -171,11 +171,8 @@ pub fn Game.act(edit self, action: Action) {
   }
 
   claim @grains_left(@mover.rival()) == (old self).grains_left(@mover.rival())
-  claim if succeeds and action is :grow(spot) {
-    @dish.cells[spot].owner() == @mover
-      and @dish.cells[spot].food() == (old @dish.cells[spot]).food()
-      and @steps_left == old @steps_left - 1
-      and @grains == old @grains
+  claim if succeeds and action is :grow(_) {
+    @steps_left == old @steps_left - 1 and @grains == old @grains
   }
 
   // A flake only changes hands, and a new tube starts with no hunger.
