@@ -57,34 +57,40 @@ Your tubes are the yellow `━`, and the computer's are the pink `═`. Starving
 - On salt it's lost, and the other of the pair still lands.
 
 ## What's proved
-These are proved of the game behind the screen. Which key does what, and what the screen shows, such as the scores, prices, trails and marks for oats, are only tested. So are the numbers themselves: 24 tubes, 15 turns, 3 steps, 3 grains, and no salt after turn 12. It isn't proved that the program never crashes.
+`stet prove` shows that these always hold of the game behind the screen.
 
 - **Feeding.** A tube is fed exactly when it lies on a shortest route between two different flakes of its owner, including ties.
-- **Tubes.** Each mold's tubes in the dish and in supply always add up to 24.
+- **Tubes.** Each mold's tubes in the dish and in supply always add up to the same number.
 - **Starving.** Both molds starve once, after the computer's move, judged on the same dish by the same rule. A new tube starts with no hunger, a fed one stays, an unfed one withers in its third turn, and nothing else changes but where oats land. Starving never parts two flakes that were joined, and never changes a score.
-- **Moves.** A step or a grain of salt is accepted exactly when the rules above allow it, whichever mold is moving. It changes only its own spot, and one that's refused changes nothing. You drop salt and let go at the cursor. Ending a turn never skips the next one.
-- **Letting go.** It frees that flake with the same food, for one step, and changes no other spot, supply or grain. Its price is exact: your score falls by that much, and that many tubes stop being fed.
-- **Fresh oats.** They land just after the starving of turn 5, 8 or 11, on the two opposite spots that the game has announced, and nowhere else. No move changes those spots or their turn. What they leave on agar, a tube or salt is as described above. They never lower a score, part two flakes or starve a tube that was fed. That a game announces three different pairs is only tested.
-- **The score.** It's exactly the food in the mold's richest network of two or more flakes, or 0 if there's none. The game ends after 15 turns, and the higher score wins.
-- **Trails.** There's a trail to a spot exactly when a way leads there over bare agar, flakes that can be taken and the mold's own body. No such way takes fewer steps. The rules accept a trail's steps in order until the move or the tubes run out. That Space follows the trail to the cursor is only tested.
-- **The warning on a trail.** If your main piece can reach an open flake in as few steps as any other part of you, the trail to it takes that many steps, and is judged to raise your score. That this judgment matches the score you'd get, and that the screen follows it, are only tested.
+- **Moves.** A step or a grain of salt is accepted exactly when the rules allow it, whichever mold is moving. It changes only its own spot, and one that's refused changes nothing. You drop salt and let go at the cursor. Ending a turn never skips the next one.
+- **Letting go.** It frees that flake with the same food, for one step, and changes no other spot, supply or grain. The price that the game works out is exact: your score falls by that much, and that many tubes stop being fed.
+- **Fresh oats.** They land just after the starving of turn 5, 8 or 11, on the two opposite spots that the game has announced, and nowhere else. No move changes those spots or their turn. What they leave on agar, a tube or salt is as described above. They never lower a score, part two flakes or starve a tube that was fed.
+- **The score.** It's exactly the food in the mold's richest network of two or more flakes, or 0 if there's none. The game is decided after its last turn and no sooner, and the higher score wins.
+- **Trails.** The search finds a trail to a spot exactly when a way leads there over bare agar, flakes that can be taken and the mold's own body. No such way takes fewer steps. The rules accept a trail's steps in order until the move or the tubes run out.
+- **The trail to a flake.** If your main piece can reach and take a flake in as few steps as any other part of you, the trail to it has that many steps, and the game judges that it would raise your score.
 - **Rejoining.** The main piece is chosen as described above. If there's any way from it to the piece that you point at, there's a trail, no way takes fewer steps, and the two are joined once the whole trail is yours.
-- **The computer.** It only chooses moves that the rules allow. It uses no chance, and oats that haven't been shown never change its move. That it plays well, or does anything but pass, is only tested.
-- **Searches.** The searches for routes, networks, trails and the computer's move always come to an end. How long they take isn't proved.
+- **The computer.** It only chooses moves that the rules allow. It uses no chance, and oats that haven't been shown never change its move.
+- **Searches.** The searches for routes, networks, trails and the computer's move always come to an end.
 - **Undo.** Each undo takes back your latest growing, letting go or salting, and leaves the game exactly as it was before that. It never reaches an earlier turn, and nothing else in a turn loses an undo.
-- **Quitting.** At any window size, a game that's under way is only quit, or replaced by another, while you're being asked whether to give it up. The exception is Ctrl-C, which quits at once. Which games count as under way is only tested, as is that the question appears and waits for y.
-- **Flipping through the dishes.** Going to the next or the previous dish changes the number by one, and goes round between 4294967295 and 0. It closes the help, and leaves the game at turn 1, exactly like a new game with that number: the same dish, oats and cursor, and nothing of the last one. That quick presses all count, that `--dish` starts the number that you give it, and that the same moves then get the same replies, are only tested.
-- **Food.** At the start of every numbered dish, the center is a free flake with 5 food. Any other free flake has 2 to 4 in the middle seven columns, and 1 to 3 at the sides. That there are 19 of them in all is only tested, by sampling dishes and by searching for any way to run out of room.
+- **Quitting.** At any window size, a game that the program counts as under way is only quit, or replaced by another, while its question about that is pending. This doesn't cover Ctrl-C, which quits at once.
+- **Flipping through the dishes.** Going to the next or the previous dish changes the number by one, and goes round between 4294967295 and 0. It closes the help, and leaves the game at turn 1, exactly like a new game with that number.
+- **Food.** At the start of every numbered dish, the center is a free flake with 5 food. Any other free flake has 2 to 4 in the middle seven columns, and 1 to 3 at the sides.
 
 ## What's only tested
-- That a dish is the same for both molds, and that each starts joined up and fed.
-- That a dish's six spots for oats are bare, apart from each other and from its flakes, and vary from dish to dish.
-- The computer's play, in about 450 whole games on numbered dishes and scrambled ones. Most only check that it gets to the end by legal moves, and ten check that it wins. Forty more, against a player who just presses Tab, Space and Enter, check that it does nothing in at most 3 turns a game on average, and wins at least 38. Others check that it plays on once it's been cut up or has no flake, grows from the piece that ends best, waits where that ends better, lets go for richer food and goes after oats. On small dishes, its move is compared with every way to grow: it never withers away when it could have a flake, and in the last turn no way scores more. One game times its replies against half a second.
-- Which key does what, and that ending a turn plays the computer's reply.
-- The screen, including each ending, both standings, the advice, why Space stopped, the distance to a lost piece, the marks and words for the computer's latest move, the news of oats, and the dish on a terminal with few colors or none.
-- The command line, and putting the terminal back.
+`stet test --thorough --scripts` tries these on chosen and generated cases. None of them is proved.
 
-The tests also compare feeding, the score, whether a flake would raise it, trails and undo with plain models.
+- **The numbers.** A mold has 24 tubes and 3 grains, a move has 3 steps, a game has 15 turns, and no salt is dropped after turn 12.
+- **The dishes.** A dish is the same for both molds, and each starts joined up and fed. It has 19 free flakes, which is tested by sampling dishes and by searching for any way to run out of room. Its six spots for oats are bare, apart from each other and from its flakes, and vary from dish to dish.
+- **The keys.** Each key does what the table says, Space follows the trail to the cursor, and ending a turn plays the computer's reply. Quick presses of `[` and `]` all count, and the dish that they reach gets the same replies to the same moves.
+- **Giving up.** A game counts as under way from your first move to its end. The question then appears, and waits for y.
+- **The screen.** It shows the right scores, prices, trails, advice, warnings and endings, and the marks and words for oats and for the computer's latest move. It all fits in 80 by 24, and can be read with few colors or none. The first turn above is one of these tests.
+- **The warning on a trail.** The game's judgment of whether a trail would raise your score matches the score that you'd get.
+- **The computer's play.** It plays about 450 whole games on numbered dishes and scrambled ones. Most only check that it gets to the end by legal moves, and ten check that it wins. Against a player who just presses Tab, Space and Enter on dishes 1 to 40, it has to win at least 38, and do nothing in at most 3 turns a game on average. Other tests check that it plays on once it's been cut up or has no flake, grows from the piece that ends best, waits where that ends better, lets go for richer food and goes after oats. On small dishes, its move is compared with every way to grow: it never withers away when it could have a flake, and in the last turn no way scores more.
+- **Speed.** In one game of the built program, each reply has to come within half a second.
+- **The command line.** `--dish` starts the dish that you name, and the terminal is put back at the end.
 
-## What's checked as it runs
-Every action goes through the same check of the rules, whichever mold makes it. Any index or arithmetic that isn't proved safe is checked too.
+The tests also compare feeding, the score, trails and undo with slow, plain models, as a check on what's proved of them.
+
+It isn't proved that the program never crashes. Any index or arithmetic that isn't proved safe is checked as it runs.
+
+To work on the code, start with AGENTS.md.
