@@ -3,7 +3,7 @@
 //     player    P ② ③ ④ ⑤  a flake with 1 to 5 food    p  a tube
 //     computer  C ❷ ❸ ❹ ❺  a flake with 1 to 5 food    c  a tube
 //     nobody's  1 2 3 4 5  a free flake                *  salt      .  agar
-import ./dish { Cell, Dish, Food, Mold }
+import ./dish { Cell, Dish, Mold }
 import ./grid { Spot, spot_at }
 
 // The computer can only grow along the second row, and the player can't get in.

@@ -4,11 +4,9 @@ import extra/tui { Run, Style }
 import ./advice
 import ./app { App }
 import ./caption
-import ./dish { Dish, Hunger, Mold, tubes_per_mold, turns_to_wither }
+import ./dish { Mold, tubes_per_mold }
 import ./drawing { fresh_oat_color, look_of }
-import ./game { Game, grains_per_mold, last_salt_turn, steps_per_move, turns_per_game }
-import ./grid { Spot }
-import ./price
+import ./game { Game, grains_per_mold, turns_per_game }
 import ./score { connected_food }
 import ./trails { Aim }
 
